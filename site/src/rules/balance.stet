@@ -1,0 +1,78 @@
+// How the island sits in the water.
+import ./grid { Spot }
+import ./island { Plot }
+
+// Each coin sinks the whole island by this many micrometers.
+const sink_per_coin = 50
+
+// Each tick, the island closes one part in this many of the gap to where it will come to rest.
+const sluggishness = 20
+
+// The sea as the island sees it: `depth` is how far it has risen in the middle, and it stands
+// higher by `east` for each column and by `south` for each row.
+pub data Pose { depth: Int = 0, east: Int = 0, south: Int = 0 }
+
+// How far a plot is above the sea. It's wet when this is zero or less.
+pub fn Pose.clearance(self, plot: Plot) -> Int {
+  plot.ground - (@depth + @east * plot.spot.column + @south * plot.spot.row)
+}
+
+// How far one coin raises the sea at a spot. It sinks the whole island, and it's also a lever that
+// presses its own side down and lifts the other. A row is √3 columns long, hence the 3.
+spec fn rise(coin: Spot, at: Spot) -> Int {
+  sink_per_coin + coin.column * at.column + 3 * coin.row * at.row
+}
+
+// Where the island comes to rest under these heaps.
+pub fn resting_pose(plots: [Plot], heaps: [Int]) -> Pose {
+  require heaps.size == plots.size
+  claim result.depth == sink_per_coin * heaps.sum()
+  claim every at: Spot {
+    result.depth + result.east * at.column + result.south * at.row
+      == range_list(0, heaps.size).sum(i => heaps[i] * rise(plots[i].spot, at))
+  }
+
+  var pose = Pose {}
+  for done, heap in heaps {
+    invariant pose.depth == sink_per_coin * heaps[..done].sum()
+    invariant every at: Spot {
+      pose.depth + pose.east * at.column + pose.south * at.row
+        == range_list(0, done).sum(i => heaps[i] * rise(plots[i].spot, at))
+    }
+
+    spot = plots[done].spot
+    pose.depth += heap * sink_per_coin
+    pose.east += heap * spot.column
+    pose.south += heap * 3 * spot.row
+  }
+
+  pose
+}
+
+// Whether a value has come nearer to its goal without passing it, or has stayed on it.
+pub spec fn has_approached(before: Int, after: Int, goal: Int) -> Bool {
+  before < after <= goal or goal <= after < before or (before == goal and after == goal)
+}
+
+pub spec fn has_settled(before: Pose, after: Pose, rest: Pose) -> Bool {
+  has_approached(before.depth, after.depth, rest.depth)
+    and has_approached(before.east, after.east, rest.east)
+    and has_approached(before.south, after.south, rest.south)
+}
+
+// The pose one tick later. The island is heavy, so it takes a couple of seconds to answer a load.
+pub fn Pose.settled_toward(self, rest: Pose) -> Pose {
+  claim has_settled(self, result, rest)
+
+  Pose {
+    depth: approach(@depth, rest.depth),
+    east: approach(@east, rest.east),
+    south: approach(@south, rest.south),
+  }
+}
+
+// The step is rounded away from zero, so that the value reaches its goal exactly.
+fn approach(value: Int, goal: Int) -> Int {
+  gap = goal - value
+  value + (if gap > 0 { gap.ceil_div(sluggishness) } else { gap.floor_div(sluggishness) })
+}

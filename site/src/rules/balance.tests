@@ -1,0 +1,31 @@
+import ./grid { spots_within }
+import ./island { Island, meter }
+
+fn plot_at(column: Int, row: Int) -> Plot {
+  Plot { spot: Spot { column, row }, ground: meter, neighbors: [] }
+}
+
+test "a heap in the east sinks the east shore and lifts the west" {
+  pose = resting_pose([plot_at(10, 0)], [1000])
+  expect pose.clearance(plot_at(20, 0)) == 750_000
+  expect pose.clearance(plot_at(0, 10)) == 950_000
+  expect pose.clearance(plot_at(-20, 0)) == 1_150_000
+}
+
+test "half the coins at twice the distance are a counterweight" {
+  expect resting_pose([plot_at(3, 1), plot_at(-6, -2)], [1000, 500]) == Pose { depth: 75_000 }
+}
+
+test "the island tilts as easily in every direction" {
+  plots = Island(spots_within(1), _ => meter).plots.filter(plot => plot.is_on_rim())
+  for plot in plots {
+    expect resting_pose([copy plot], [1000]).clearance(plot) == 946_000
+  }
+}
+
+test "the island comes exactly to rest" (depth: u16, east: i16, south: i16) {
+  rest = Pose { depth, east, south }
+  var pose = Pose {}
+  for _ in 0..200 { pose = pose.settled_toward(rest) }
+  expect pose == rest
+}
