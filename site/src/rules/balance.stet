@@ -5,6 +5,9 @@ import ./island { Plot }
 // Each coin sinks the whole island by this many micrometers.
 const sink_per_coin = 50
 
+// The island is top-heavy, and this sets how readily it tilts.
+const tippiness = 2
+
 // Each tick, the island closes one part in this many of the gap to where it will come to rest.
 const sluggishness = 20
 
@@ -20,7 +23,7 @@ pub fn Pose.clearance(self, plot: Plot) -> Int {
 // How far one coin raises the sea at a spot. It sinks the whole island, and it's also a lever that
 // presses its own side down and lifts the other. A row is √3 columns long, hence the 3.
 spec fn rise(coin: Spot, at: Spot) -> Int {
-  sink_per_coin + coin.column * at.column + 3 * coin.row * at.row
+  sink_per_coin + tippiness * (coin.column * at.column + 3 * coin.row * at.row)
 }
 
 // Where the island comes to rest under these heaps.
@@ -42,8 +45,8 @@ pub fn resting_pose(plots: [Plot], heaps: [Int]) -> Pose {
 
     spot = plots[done].spot
     pose.depth += heap * sink_per_coin
-    pose.east += heap * spot.column
-    pose.south += heap * 3 * spot.row
+    pose.east += heap * tippiness * spot.column
+    pose.south += heap * tippiness * 3 * spot.row
   }
 
   pose

@@ -7,9 +7,9 @@ fn plot_at(column: Int, row: Int) -> Plot {
 
 test "a heap in the east sinks the east shore and lifts the west" {
   pose = resting_pose([plot_at(10, 0)], [1000])
-  expect pose.clearance(plot_at(20, 0)) == 750_000
+  expect pose.clearance(plot_at(20, 0)) == 550_000
   expect pose.clearance(plot_at(0, 10)) == 950_000
-  expect pose.clearance(plot_at(-20, 0)) == 1_150_000
+  expect pose.clearance(plot_at(-20, 0)) == 1_350_000
 }
 
 test "half the coins at twice the distance are a counterweight" {
@@ -19,7 +19,7 @@ test "half the coins at twice the distance are a counterweight" {
 test "the island tilts as easily in every direction" {
   plots = Island(spots_within(1), _ => meter).plots.filter(plot => plot.is_on_rim())
   for plot in plots {
-    expect resting_pose([copy plot], [1000]).clearance(plot) == 946_000
+    expect resting_pose([copy plot], [1000]).clearance(plot) == 942_000
   }
 }
 

@@ -23,7 +23,12 @@ pub data Facet { a: Size, b: Size, c: Size }
 // `door` is the plot that has its doorstep, and `facing` is the bearing that the door looks along.
 pub data Cottage { owner: Text, door: Size, facing: F64 }
 
-pub data Island { plots: List<Plot>, facets: List<Facet>, cottages: List<Cottage> = [] }
+pub type Island {
+  pub readonly plots: List<Plot>,
+  pub readonly facets: List<Facet>,
+  pub readonly cottages: List<Cottage> = [],
+}
+  claim every cottage in @cottages { cottage.door < @plots.size }
 
 // Makes a bare island from its spots and the height of the ground at each.
 pub fn Island.new(spots: [Spot], ground: fn(Spot) -> Int) -> Island {

@@ -32,7 +32,7 @@ fn Isle.hills(self) -> List<Hill> {
       Hill { bearing: 200.0, distance: 5.5, width: 3.0, height: 3.0 },
     ]
     :cove => [
-      Hill { bearing: 160.0, distance: 6.5, width: 2.8, height: -3.4 },
+      Hill { bearing: 160.0, distance: 7.6, width: 2.5, height: -3.2 },
       Hill { bearing: 165.0, distance: 11.0, width: 2.8, height: -2.2 },
       Hill { bearing: 330.0, distance: 3.0, width: 3.5, height: 1.0 },
     ]
@@ -45,7 +45,7 @@ fn Isle.sites(self) -> List<Site> {
     :holm => [
       Site { owner: "Miller", bearing: 40.0, distance: 10.2, facing: 140.0 },
       Site { owner: "Baker", bearing: 105.0, distance: 10.2, facing: 145.0 },
-      Site { owner: "Fisher", bearing: 175.0, distance: 10.6, facing: 200.0 },
+      Site { owner: "Fisher", bearing: 170.0, distance: 11.6, facing: 200.0 },
       Site { owner: "Weaver", bearing: 245.0, distance: 10.2, facing: 215.0 },
       Site { owner: "Cooper", bearing: 315.0, distance: 10.2, facing: 220.0 },
     ]
@@ -56,12 +56,12 @@ fn Isle.sites(self) -> List<Site> {
       Site { owner: "Brewer", bearing: 305.0, distance: 10.4, facing: 220.0 },
     ]
     :cove => [
-      Site { owner: "Chandler", bearing: 40.0, distance: 10.4, facing: 140.0 },
+      Site { owner: "Chandler", bearing: 40.0, distance: 9.8, facing: 140.0 },
       Site { owner: "Salter", bearing: 85.0, distance: 10.2, facing: 145.0 },
       Site { owner: "Pilot", bearing: 128.0, distance: 10.2, facing: 160.0 },
-      Site { owner: "Netter", bearing: 205.0, distance: 10.0, facing: 200.0 },
+      Site { owner: "Netter", bearing: 203.0, distance: 11.4, facing: 200.0 },
       Site { owner: "Potter", bearing: 262.0, distance: 10.2, facing: 215.0 },
-      Site { owner: "Hermit", bearing: 320.0, distance: 10.4, facing: 220.0 },
+      Site { owner: "Hermit", bearing: 315.0, distance: 9.6, facing: 220.0 },
     ]
   }
 }

@@ -4,13 +4,10 @@ import ./hoard { Hoard }
 import ./island { Plot, centimeter }
 
 // Each coin makes its plot's heap this much taller.
-pub const coin_thickness = 9_000
+pub const coin_thickness = 10_000
 
 // A heap stays put until its top is more than this far above a neighbor's.
-const steepest_step = 62 * centimeter
-
-// No more than this many coins leave a heap in one tick, so that a slide can be watched.
-const fastest_slip = 12
+const steepest_step = 85 * centimeter
 
 pub data Slip { from: Size, to: Size, coins: Int }
 pub data Loss { plot: Size, coins: Int }
@@ -38,7 +35,7 @@ fn slip_from(plots: [Plot], pose: Pose, heaps: [Int], from: Size) -> Slip? {
   if excess <= 0 { return none }
 
   // Several heaps may slip onto one plot at once, so each gives only part of its excess.
-  share = min(excess.ceil_div(6 * coin_thickness), fastest_slip)
+  share = excess.ceil_div(4 * coin_thickness)
   Slip { from, to, coins: min(share, heaps[from]) }
 }
 

@@ -23,19 +23,19 @@ fn coins_where(island: Island, hoard: Hoard, is_counted: fn(Plot) -> Bool) -> In
 
 test "a low heap stays put, and a tall one spreads" {
   flat = Island(spots_within(5), _ => meter)
-  expect heap_up(flat, Pose {}, 68).heaps.count(heap => heap > 0) == 1
-  expect heap_up(flat, Pose {}, 69).heaps.count(heap => heap > 0) == 2
+  expect heap_up(flat, Pose {}, 85).heaps.count(heap => heap > 0) == 1
+  expect heap_up(flat, Pose {}, 86).heaps.count(heap => heap > 0) == 2
   expect heap_up(flat, Pose {}, 400).heaps.count(heap => heap > 0) == 7
 }
 
 test "coins run down a slope, and down a tilt just the same" {
-  slope = Island(spots_within(9), spot => 9 * meter - spot.column * 15 * centimeter)
+  slope = Island(spots_within(9), spot => 9 * meter - spot.column * 21 * centimeter)
   hoard = heap_up(slope, Pose {}, 400)
   uphill = coins_where(slope, hoard, plot => plot.spot.column < 0)
   expect coins_where(slope, hoard, plot => plot.spot.column > 0) > 5 * uphill
 
   flat = Island(spots_within(9), _ => 9 * meter)
-  expect heap_up(flat, Pose { east: 15 * centimeter }, 400) == hoard
+  expect heap_up(flat, Pose { east: 21 * centimeter }, 400) == hoard
 }
 
 test "every slide stops, and buries no doorstep" (tens: u8) {
@@ -47,7 +47,7 @@ test "every slide stops, and buries no doorstep" (tens: u8) {
 
 test "what slides over the rim is lost" {
   hoard = heap_up(Island(spots_within(1), _ => meter), Pose {}, 100)
-  expect (hoard.fortune(), hoard.lost) == (68, 32)
+  expect (hoard.fortune(), hoard.lost) == (85, 15)
 }
 
 test "a heap is lost when the sea comes level with its ground" {

@@ -1,0 +1,50 @@
+import ./isles { Isle }
+import ./players { Player, play_out }
+
+fn run(edit reign: Reign, ticks: Int, is_held: Bool) {
+  for _ in 0..ticks { reign.tick(is_held) }
+}
+
+test "the calendar waits for the first pour" {
+  var reign = Reign(Isle.holm.island())
+  run(edit reign, 1000, false)
+  expect (reign.phase, reign.ticks_left, reign.hoard.poured) == (Phase.waiting, 450, 0)
+}
+
+test "the chute shuts once the deposit is in, and the next year asks for more" {
+  var reign = Reign(Isle.holm.island())
+  run(edit reign, 99, true)
+  expect (reign.phase, reign.owed()) == (Phase.collecting, 10)
+  run(edit reign, 75, true)
+  expect (reign.phase, reign.hoard.poured) == (Phase.feasting, 1000)
+  run(edit reign, 1, true)
+  expect (reign.phase, reign.year, reign.owed()) == (Phase.collecting, 2, 1500)
+  expect reign.reckonings.map(past => (past.year, past.fortune)) == [(1, 1000)]
+}
+
+test "the duke pours an overdue deposit himself" {
+  var reign = Reign(Isle.holm.island())
+  run(edit reign, 1, true)
+  run(edit reign, 449, false)
+  expect (reign.phase, reign.hoard.poured) == (Phase.overdue, 10)
+  run(edit reign, 99, false)
+  expect (reign.phase, reign.hoard.poured) == (Phase.feasting, 1000)
+}
+
+test "coins that are lost at sea have to be made good" {
+  var reign = Reign(Isle.cove.island())
+  while reign.hoard.lost == 0 or reign.phase != :feasting {
+    reign.tick(150.0 < chute.aim(F64(reign.chute_steps)).bearing() < 180.0)
+    expect reign.phase != :ended
+  }
+
+  expect reign.hoard.poured >= reign.demanded + reign.hoard.lost
+}
+
+test "every reign ends, and counterweighting beats every thoughtless way to play" {
+  isle = each(Isle.holm, Isle.ridge, Isle.cove)
+  careful = play_out(isle, :careful).hoard.fortune()
+  for player in [Player.idle, Player.greedy, Player.tapping] {
+    expect play_out(isle, player).hoard.fortune() * 5 / 4 < careful
+  }
+}
