@@ -1,0 +1,42 @@
+import ./grid { spots_within }
+import ./island { meter }
+import ./isles { Isle }
+import ./players { Player, play_out }
+
+test "the waterline closes in round a cone as it sinks" {
+  cone =
+    Island(spots_within(1), spot => if spot.point().length() < 0.5 { 3 * meter } else { -meter })
+  (depth, radius) = each((0, 0.75), (2 * meter, 0.25), (-meter, 1.0))
+  line = waterline(cone, Pose { depth })
+  expect line.size == 6
+  expect line.all(stretch => stretch.from.point(cone).length().is_near(radius, 0.000001))
+  expect waterline(cone, Pose { depth: 3 * meter }).is_empty()
+}
+
+// The plots that the open sea can reach from the rim.
+fn open_sea(island: Island, pose: Pose) -> Set<Size> {
+  var reached = Set<Size>(), next = List<Size>()
+  for i, plot in island.plots {
+    if plot.is_on_rim() { next.push(i) }
+  }
+
+  while next.pop() is some(plot) {
+    if reached.has(plot) or pose.clearance(island.plots[plot]) > 0 { continue }
+    reached.add(plot)
+    next.extend(island.plots[plot].neighbors)
+  }
+
+  reached
+}
+
+test "a reign ends with the open sea's waterline at a door" {
+  isle = each(Isle.holm, Isle.ridge, Isle.cove)
+  reign = play_out(isle, each(Player.idle, Player.greedy, Player.tapping, Player.careful))
+  flooded = reign.island.cottages.filter(cottage => reign.margin(cottage) <= 0)[0]
+  expect open_sea(reign.island, reign.pose).has(flooded.door)
+
+  // A twentieth of a plot is a pixel or two.
+  door = reign.island.point(flooded.door)
+  ends = waterline(reign.island, reign.pose).flat_map(stretch => [stretch.from, stretch.to])
+  expect ends.any(end => end.point(reign.island).distance_to(door) < 0.05)
+}
