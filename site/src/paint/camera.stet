@@ -1,0 +1,29 @@
+// The scene is seen from the south and above. Its units are pixels of a picture of a fixed size,
+// which the canvas scales.
+import ../rules/balance { Pose }
+import ../rules/grid { Point }
+import ../rules/island { Plot, meter }
+
+pub const width = 1100.0
+pub const height = 800.0
+
+const middle = Point { x: 550.0, y: 405.0 }
+pub const plot_width = 33.0
+pub const plot_depth = 21.5
+pub const meter_height = 16.0
+
+pub fn meters(micrometers: Int) -> F64 { F64(micrometers) / F64(meter) }
+
+// How far a step on the map, with a climb in meters, moves something in the picture.
+pub fn offset(step: Point, climb: F64) -> Point {
+  Point { x: step.x * plot_width, y: step.y * plot_depth - climb * meter_height }
+}
+
+pub fn project(point: Point, above_sea: F64) -> Point { middle.plus(offset(point, above_sea)) }
+
+pub fn ground_at(plot: Plot, pose: Pose) -> Point {
+  project(plot.spot.point(), meters(pose.clearance(plot)))
+}
+
+// The angle by which anything that stands on the island leans to the right.
+pub fn lean(pose: Pose) -> F64 { (meters(2 * pose.east) * meter_height / plot_width).atan() }

@@ -1,0 +1,110 @@
+// The ground, the shallows over its sunken parts, and the waterline between them.
+import browser
+import ../rules/balance { Pose }
+import ../rules/grid { Point }
+import ../rules/island { Facet, Island }
+import ../rules/shore { Crossing }
+import ./brush { Color, Pen, at, noise, outline, polygon, stroke }
+import ./camera { ground_at, meters, project }
+
+const sand = Color(238.0, 216.0, 160.0)
+const meadow = Color(134.0, 186.0, 92.0)
+const upland = Color(66.0, 138.0, 84.0)
+const rock = Color(150.0, 152.0, 138.0)
+
+// The water over sunken ground, a shade for each tenth of a meter.
+const shallows = List.filled_by(24, tenths => {
+  depth = F64(tenths) / 23.0
+  Color(132.0, 226.0, 210.0)
+    .mix(Color(44.0, 164.0, 184.0), depth * 2.2)
+    .css(opacity: 0.86 * (1.0 - depth).powi(3) + 0.06)
+})
+
+// The color of each facet while it's dry, with the sun in the west.
+pub fn colors(island: Island) -> List<Text> {
+  island.facets.map(facet => {
+    corners = [facet.a, facet.b, facet.c]
+    middle =
+      island.point(facet.a).plus(island.point(facet.b)).plus(island.point(facet.c)).times(1.0 / 3.0)
+    var height = 0.0, sunward = 0.0
+    for corner in corners {
+      ground = meters(island.plots[corner].ground)
+      step = island.point(corner).minus(middle)
+      height += ground / 3.0
+      sunward += ground * (step.x - 0.3 * step.y)
+    }
+
+    grain = noise(facet.a + 7 * facet.b) - 0.5
+    cover = sand.mix(meadow, (height - 0.95 + 0.3 * grain) * 3.5).mix(upland, (height - 1.7) / 2.4)
+    cover.mix(rock, height - 5.2).lit(1.0 + 0.3 * sunward + 0.045 * grain).css()
+  })
+}
+
+pub fn paint(pen: Pen, island: Island, pose: Pose, dry_colors: [Text], seconds: F64) {
+  paint_shallows(pen, island, pose)
+  paint_ripples(pen, island, pose, seconds)
+  for i, facet in island.facets { paint_dry_part(pen, island, pose, facet, dry_colors[i]) }
+
+  trace_waterline(pen, island, pose)
+  stroke(pen, "#fff", 3.0)
+}
+
+fn paint_shallows(pen: Pen, island: Island, pose: Pose) {
+  // Adding the facets together, on a clear canvas, leaves no seams between them.
+  pen.global_composite_operation = :lighter
+  depths = island.plots.map(plot => -meters(pose.clearance(plot)))
+  for facet in island.facets {
+    corners = [facet.a, facet.b, facet.c]
+    if corners.all(corner => depths[corner] < 0.0) { continue }
+    tenths = corners.sum(corner => depths[corner]) * 10.0 / 3.0
+
+    // Water makes things look shallower than they are.
+    seen = corners.map(corner => project(island.point(corner), -0.5 * depths[corner]))
+    polygon(pen, shallows[tenths.to_int_clamped(low: 0, high: shallows.size - 1)], seen)
+  }
+
+  pen.global_composite_operation = :source_over
+}
+
+// Each ripple is the waterline of a sea that's a little lower, so it never runs ahead of the real
+// one.
+fn paint_ripples(pen: Pen, island: Island, pose: Pose, seconds: F64) {
+  for ripple in [0.0, 0.5] {
+    nearness = (seconds / 5.0 + ripple).floor_mod(1.0)
+    ebb = ((1.0 - nearness) * 650_000.0).to_int_clamped()
+    trace_waterline(pen, island, Pose { ..pose, depth: pose.depth - ebb })
+    stroke(pen, Color(255.0, 255.0, 255.0).css(opacity: 0.55 * nearness), 1.6)
+  }
+}
+
+fn paint_dry_part(pen: Pen, island: Island, pose: Pose, facet: Facet, color: Str) {
+  plots = island.plots
+  if shore.stretch_in(plots, pose, facet) is some(stretch) {
+    polygon(pen, color, [
+      on_sea(island, stretch.from),
+      ground_at(plots[stretch.from.dry], pose),
+      ground_at(plots[stretch.to.dry], pose),
+      on_sea(island, stretch.to),
+    ])
+    stroke(pen, color, 1.0)
+  } else if pose.clearance(plots[facet.a]) > 0 {
+    (a, b, c) = (
+      ground_at(plots[facet.a], pose),
+      ground_at(plots[facet.b], pose),
+      ground_at(plots[facet.c], pose),
+    )
+
+    // The facet is enlarged a little to hide its seams, which is much quicker than outlining it.
+    middle = a.plus(b).plus(c).times(1.0 / 3.0)
+    polygon(pen, color, [middle.toward(a, 1.14), middle.toward(b, 1.14), middle.toward(c, 1.14)])
+  }
+}
+
+fn trace_waterline(pen: Pen, island: Island, pose: Pose) {
+  pen.begin_path()
+  for stretch in shore.waterline(island, pose) {
+    outline(pen, [on_sea(island, stretch.from), on_sea(island, stretch.to)])
+  }
+}
+
+fn on_sea(island: Island, crossing: Crossing) -> Point { project(crossing.point(island), 0.0) }
