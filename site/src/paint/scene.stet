@@ -1,16 +1,60 @@
 // Paints one frame of the game.
-import ../rules/island { Island }
+import ../rules/grid { Spot }
+import ../rules/island { Island, Plot, centimeter }
 import ../rules/reign { Reign }
-import ./brush { Pen }
+import ./brush { Pen, at, noise, placed }
+import ./camera
+import ./cottage
 import ./land
 import ./sea
+import ./village
 
-// What can be worked out once for an island.
-pub type Scene { colors: List<Text> }
+type Feature = keep | cottage(Int) | tree(F64)
 
-pub fn Scene.new(island: Island) -> Scene { Scene { colors: land.colors(island) } }
+// What can be worked out once for an island: a color for each facet, and what stands on each plot.
+pub type Scene { colors: List<Text>, features: List<Feature?> }
+
+pub fn Scene.new(island: Island) -> Scene {
+  features = List.filled_by(island.plots.size, plot => feature_on(island, plot))
+  Scene { colors: land.colors(island), features }
+}
+
+fn feature_on(island: Island, number: Int) -> Feature? {
+  plot = island.plots[number]
+  if plot.spot == (Spot { column: 0, row: 0 }) { return :keep }
+  if island.cottages.find_where(home => home.door == number) is some(found) {
+    return :cottage(found)
+  }
+
+  // Trees keep clear of the cottages, so that they never hide a door.
+  point = plot.spot.point()
+  is_clear = island.cottages.all(home => island.point(home.door).distance_to(point) > 3.2)
+  is_wooded = point.length() > 8.0 and plot.ground > 130 * centimeter and noise(number) < 0.2
+  if is_clear and is_wooded { :tree(0.7 + 0.4 * noise(-number)) } else { none }
+}
 
 pub fn Scene.paint(self, pen: Pen, reign: Reign, seconds: F64) {
   land.paint(pen, reign.island, reign.pose, @colors, seconds)
   sea.paint_behind(pen, seconds)
+
+  // The plots run from north to south, so nearer things are painted over farther ones.
+  for i, plot in reign.island.plots {
+    if @features[i] is some(feature) { paint_feature(pen, reign, plot, feature, seconds) }
+  }
+}
+
+fn paint_feature(pen: Pen, reign: Reign, plot: Plot, feature: Feature, seconds: F64) {
+  above_sea = camera.meters(reign.pose.clearance(plot))
+  placed(pen, camera.ground_at(plot, reign.pose), camera.lean(reign.pose), () => {
+    match feature {
+      :keep => village.paint_keep(pen, reign.phase is :overdue | :feasting, seconds)
+      :tree(size) => village.paint_tree(pen, size)
+      :cottage(number) => {
+        facing = reign.island.cottages[number].facing
+        cottage.paint(pen, number, facing)
+        feet = at(if facing < 180.0 { -16.0 } else { 16.0 }, 10.0)
+        village.paint_person(pen, feet, "#39486b", above_sea < 0.4, seconds)
+      }
+    }
+  })
 }
