@@ -1,6 +1,49 @@
 // The game's state, and the clock that drives it.
 import ./rules/isles { Isle }
-import ./rules/reign { Reign }
+import ./rules/reign { Events, Reign, ticks_per_second }
+
+// After a longer gap between frames, the game slows down and doesn't jump.
+const longest_frame_seconds = 0.25
+
+// Something that can hold the chute open. Several may at once, and it shuts when the last lets go.
+pub type Grip = key(Text) | pointer(Int)
 
 pub var isle = Isle.holm
 pub var reign = Reign(Isle.holm.island())
+var grips: List<Grip> = []
+
+// A press still pours if it's over before the next tick.
+var was_pressed = false
+
+// The part of a tick that has passed since the last whole one.
+var spare_ticks = 0.0
+
+pub live is_held = not @grips.is_empty()
+pub live is_pouring = @reign.flow(@is_held) > 0
+
+pub fn hold(take grip: Grip) {
+  @grips.push_unique(grip)
+  @was_pressed = true
+}
+
+pub fn let_go(grip: Grip) { @grips.retain(other => other != grip) }
+
+pub fn let_go_of_all() { @grips.clear() }
+
+// Moves the game on, and returns what happened in each tick.
+pub fn advance(seconds: F64) -> List<Events> {
+  var happened = List<Events>()
+  @spare_ticks += min(seconds, longest_frame_seconds) * F64(ticks_per_second)
+  while @spare_ticks >= 1.0 {
+    @spare_ticks -= 1.0
+    happened.push(@reign.tick(@is_held or @was_pressed))
+    @was_pressed = false
+  }
+
+  happened
+}
+
+// How far the chute has flown, counting the time since the last tick so that it moves smoothly.
+pub fn chute_steps() -> F64 {
+  F64(@reign.chute_steps) + @spare_ticks * F64(@reign.phase.speed)
+}

@@ -1,6 +1,7 @@
 // The canvas that shows the island.
 import browser
 import ./game
+import ./paint/balloon
 import ./paint/camera
 import ./paint/scene { Scene }
 
@@ -18,14 +19,18 @@ pub view Stage() {
 fn animate(canvas: HTMLCanvasElement) {
   pen = canvas.get_context("2d") else return
   scene = Scene(game.reign.island)
+  var last_frame = await Window.next_frame()
   loop {
     now = await Window.next_frame()
+    _ = game.advance((now - last_frame) / 1000.0)
+    last_frame = now
     fit(canvas)
     pen.reset()
     pen.scale(F64(canvas.width) / camera.width, F64(canvas.height) / camera.height)
     pen.line_cap = :round
     pen.line_join = :round
     scene.paint(pen, game.reign, now / 1000.0)
+    balloon.paint(pen, game.reign, game.chute_steps(), game.is_pouring, now / 1000.0)
   }
 }
 

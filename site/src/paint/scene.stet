@@ -5,6 +5,7 @@ import ../rules/reign { Reign }
 import ./brush { Pen, at, noise, placed }
 import ./camera
 import ./cottage
+import ./gold { Stacks }
 import ./land
 import ./sea
 import ./village
@@ -12,11 +13,11 @@ import ./village
 type Feature = keep | cottage(Int) | tree(F64)
 
 // What can be worked out once for an island: a color for each facet, and what stands on each plot.
-pub type Scene { colors: List<Text>, features: List<Feature?> }
+pub type Scene { colors: List<Text>, features: List<Feature?>, stacks: Stacks }
 
 pub fn Scene.new(island: Island) -> Scene {
   features = List.filled_by(island.plots.size, plot => feature_on(island, plot))
-  Scene { colors: land.colors(island), features }
+  Scene { colors: land.colors(island), features, stacks: Stacks() }
 }
 
 fn feature_on(island: Island, number: Int) -> Feature? {
@@ -40,6 +41,10 @@ pub fn Scene.paint(self, pen: Pen, reign: Reign, seconds: F64) {
   // The plots run from north to south, so nearer things are painted over farther ones.
   for i, plot in reign.island.plots {
     if @features[i] is some(feature) { paint_feature(pen, reign, plot, feature, seconds) }
+    coins = reign.hoard.heaps[i]
+    if coins > 0 {
+      @stacks.paint_heap(pen, camera.ground_at(plot, reign.pose), i, coins)
+    }
   }
 }
 

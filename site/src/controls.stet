@@ -1,0 +1,51 @@
+// The ways to hold the chute open: Space, the button, or a press anywhere on the scene.
+import ./game
+
+// A key that's let go in another window is never reported.
+task let_go_on_leaving {
+  loop {
+    await Window.wait_for(["blur"])
+    game.let_go_of_all()
+  }
+}
+
+pub fn press_key(event: KeyEvent) {
+  if event.key == " " { hold_key(event) }
+}
+
+pub fn release_key(event: KeyEvent) { game.let_go(:key(event.key)) }
+
+fn hold_key(event: KeyEvent) {
+  event.prevent_default()
+  game.hold(:key(event.key))
+}
+
+fn press(event: PointerEvent) {
+  if event.button == 0 { game.hold(:pointer(event.id)) }
+}
+
+fn release(event: PointerEvent) { game.let_go(:pointer(event.id)) }
+
+// The empty on.pointermove makes this follow a pointer that's dragged away, and hear it let go.
+pub view PourSurface(children: view(), ...div) {
+  <div
+    class="surface"
+    on.pointerdown={press(event)}
+    on.pointermove={}
+    on.pointerup={release(event)}
+    on.pointercancel={release(event)}
+    on.contextmenu.prevent={}
+    ...
+  >
+    children()
+  </div>
+}
+
+pub view PourButton() {
+  <PourSurface class="lever">
+    <button class="plain pour" aria-pressed={game.is_held} on.keydown.enter={hold_key(event)}>
+      <small>"Hold to "</small>
+      "pour"
+    </button>
+  </PourSurface>
+}

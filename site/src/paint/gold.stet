@@ -1,0 +1,77 @@
+// The heaps. There can be a thousand stacks of coins, so each is copied from a sheet of ready-made
+// ones.
+import browser
+import ../rules/grid { Point }
+import ./brush { Color, Pen, at, noise, oval }
+
+const coins_per_layer = 14.0
+const layer_height = 3.0
+const most_layers = 44
+const shades = [1.06, 1.0, 0.93]
+
+// Each stack has a cell of the sheet, and stands this far above the cell's bottom.
+const cell_width = 24.0
+const cell_height = 150.0
+const foot = 8.0
+const sheet_scale = 3.0
+
+// Where a plot's stacks stand, from back to front.
+const stands = [at(1.0, -7.0), at(-9.0, -1.0), at(9.0, 1.0), at(-1.0, 7.0)]
+
+pub type Stacks { sheet: HTMLCanvasElement }
+
+pub fn Stacks.new() -> Stacks {
+  sheet = document.create_element("canvas")
+  sheet.width = sheet_scale * cell_width * F64(most_layers)
+  sheet.height = sheet_scale * cell_height * F64(shades.size)
+  pen = sheet.get_context("2d") else panic("a new canvas has a 2D context")
+  pen.scale(sheet_scale, sheet_scale)
+  for row, light in shades {
+    for column in 0..most_layers {
+      base = at((F64(column) + 0.5) * cell_width, F64(row + 1) * cell_height - foot)
+      paint_stack(pen, base, column + 1, light)
+    }
+  }
+
+  Stacks { sheet }
+}
+
+fn paint_stack(pen: Pen, base: Point, layers: Int, light: F64) {
+  oval(pen, "rgba(60, 40, 0, 0.3)", base.plus(at(1.0, 1.0)), 10.5, 6.5)
+  var top = base
+  for layer in 0..layers {
+    top = base.plus(at(2.4 * noise(layer) - 1.2, -layer_height * F64(layer + 1)))
+    oval(pen, Color(176.0, 112.0, 20.0).lit(light).css(), top.plus(at(0.0, 2.6)), 9.0, 5.6)
+    oval(pen, Color(232.0, 168.0, 40.0).lit(light).css(), top.plus(at(0.0, 1.7)), 9.0, 5.6)
+  }
+
+  oval(pen, Color(255.0, 226.0, 118.0).lit(light).css(), top, 9.0, 5.6)
+  oval(pen, Color(248.0, 198.0, 62.0).lit(light).css(), top.plus(at(0.3, 0.2)), 6.4, 3.8)
+}
+
+pub fn Stacks.paint_heap(self, pen: Pen, ground: Point, plot: Int, coins: Int) {
+  for i, stand in stands {
+    // A few coins make only one stack.
+    if coins <= 8 * i { return }
+    seed = 4 * plot + i
+    height = F64(coins) / coins_per_layer + 2.4 * noise(seed) - 0.7
+    column = height.to_int_clamped(low: 1, high: most_layers) - 1
+    base = ground.plus(stand).plus(at(6.0 * noise(-seed) - 3.0, 0.0))
+    @copy_stack(pen, base, column, seed % shades.size)
+  }
+}
+
+fn Stacks.copy_stack(self, pen: Pen, base: Point, column: Int, row: Int) {
+  tall = F64(column + 1) * layer_height + 2.0 * foot
+  from = at(F64(column) * cell_width, F64(row + 1) * cell_height - tall).times(sheet_scale)
+  size = at(cell_width, tall).times(sheet_scale)
+  to = base.plus(at(-cell_width / 2.0, foot - tall))
+  pen.draw_image(@sheet, from.x, from.y, size.x, size.y, to.x, to.y, cell_width, tall)
+}
+
+// A coin in the air, turned by `spin` radians.
+pub fn paint_coin(pen: Pen, place: Point, spin: F64) {
+  face = spin.cos()
+  oval(pen, "#b07014", place.plus(at(0.0, 1.2)), 5.5, 1.0 + 4.0 * face.abs())
+  oval(pen, if face > 0.0 { "#ffe58a" } else { "#f5bd35" }, place, 5.5, 1.0 + 4.0 * face.abs())
+}
