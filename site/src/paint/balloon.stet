@@ -5,11 +5,11 @@ import ../rules/chute
 import ../rules/grid { Point }
 import ../rules/reign { Reign }
 import ../rules/slides { coin_thickness }
-import ./brush { Color, Pen, at, fill, line, noise, oval, placed, polygon, stroke }
+import ./brush { Pen, at, fill, line, noise, oval, placed, polygon, stroke }
 import ./camera
 import ./gold
 
-const spout_meters = 9.0
+const spout_meters = 8.2
 
 // `steps` is how far the chute has flown, which may be between two ticks.
 pub fn paint(pen: Pen, reign: Reign, steps: F64, is_pouring: Bool, seconds: F64) {
@@ -17,7 +17,9 @@ pub fn paint(pen: Pen, reign: Reign, steps: F64, is_pouring: Bool, seconds: F64)
   (spout, mark) = (camera.project(aim, spout_meters), surface_at(reign, aim))
   for dot in 2..16 {
     ahead = surface_at(reign, chute.aim(steps + 17.0 * F64(dot)))
-    oval(pen, Color(255.0, 255.0, 255.0).css(opacity: 1.0 - F64(dot) / 16.0), ahead, 3.0, 2.2)
+    size = 1.1 - F64(dot) / 20.0
+    oval(pen, "#fff", ahead, 4.5 * size, 3.3 * size)
+    stroke(pen, "#7a1f24", 1.4 * size)
   }
 
   paint_mark(pen, spout, mark)

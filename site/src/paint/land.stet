@@ -2,14 +2,15 @@
 import browser
 import ../rules/balance { Pose }
 import ../rules/grid { Point }
-import ../rules/island { Facet, Island }
+import ../rules/island { Facet, Island, Plot }
 import ../rules/shore { Crossing }
-import ./brush { Color, Pen, at, noise, outline, polygon, stroke }
+import ./brush { Color, Pen, noise, outline, polygon, stroke }
 import ./camera { ground_at, meters, project }
 
 const sand = Color(238.0, 216.0, 160.0)
 const meadow = Color(134.0, 186.0, 92.0)
 const upland = Color(66.0, 138.0, 84.0)
+const earth = Color(138.0, 98.0, 66.0)
 const rock = Color(150.0, 152.0, 138.0)
 
 // The water over sunken ground, a shade for each tenth of a meter.
@@ -43,6 +44,7 @@ pub fn colors(island: Island) -> List<Text> {
 pub fn paint(pen: Pen, island: Island, pose: Pose, dry_colors: [Text], seconds: F64) {
   paint_shallows(pen, island, pose)
   paint_ripples(pen, island, pose, seconds)
+  paint_hull(pen, island, pose)
   for i, facet in island.facets { paint_dry_part(pen, island, pose, facet, dry_colors[i]) }
 
   trace_waterline(pen, island, pose)
@@ -75,6 +77,25 @@ fn paint_ripples(pen: Pen, island: Island, pose: Pose, seconds: F64) {
     trace_waterline(pen, island, Pose { ..pose, depth: pose.depth - ebb })
     stroke(pen, Color(255.0, 255.0, 255.0).css(opacity: 0.55 * nearness), 1.6)
   }
+}
+
+// A steep tilt lifts the rim clear of the sea, and bares the island's side.
+fn paint_hull(pen: Pen, island: Island, pose: Pose) {
+  for plot in island.plots {
+    if not plot.is_on_rim() or pose.clearance(plot) <= 0 { continue }
+    for neighbor in plot.neighbors {
+      if island.plots[neighbor].is_on_rim() { paint_cliff(pen, pose, plot, island.plots[neighbor]) }
+    }
+  }
+}
+
+fn paint_cliff(pen: Pen, pose: Pose, dry: Plot, next: Plot) {
+  (from, to) = (project(dry.spot.point(), 0.0), project(next.spot.point(), 0.0))
+  next_top = if pose.clearance(next) > 0 { ground_at(next, pose) } else { to }
+  light = 1.0 + 0.14 * ((to.x - from.x) * (to.y - from.y)).sign()
+  brush.line(pen, "#d9f4f0", 4.0, [from, to])
+  polygon(pen, earth.lit(light).css(), [from, ground_at(dry, pose), next_top, to])
+  stroke(pen, earth.lit(light).css(), 1.0)
 }
 
 fn paint_dry_part(pen: Pen, island: Island, pose: Pose, facet: Facet, color: Str) {

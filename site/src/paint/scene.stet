@@ -57,7 +57,7 @@ fn paint_feature(pen: Pen, reign: Reign, plot: Plot, feature: Feature, seconds: 
       :cottage(number) => {
         facing = reign.island.cottages[number].facing
         cottage.paint(pen, number, facing)
-        feet = at(if facing < 180.0 { -16.0 } else { 16.0 }, 10.0)
+        feet = at(if facing < 180.0 { -13.0 } else { 13.0 }, 5.0)
         village.paint_person(pen, feet, "#39486b", above_sea < 0.4, seconds)
       }
     }
