@@ -4,6 +4,9 @@ import ./game
 import ./paint/balloon
 import ./paint/camera
 import ./paint/scene { Scene }
+import ./rules/grid { Point }
+import ./rules/island { Cottage }
+import ./words
 
 pub view Stage() {
   <div class="stage">
@@ -13,7 +16,26 @@ pub view Stage() {
       aria-label="{game.isle.title}, afloat on the sea"
       on.mount={await animate(element)}
     ></canvas>
+    <ul aria-label="Each door’s height above the sea">
+      for cottage in game.reign.island.cottages key cottage.owner { <DoorTag cottage={cottage}/> }
+    </ul>
   </div>
+}
+
+// The tag is out to sea from its cottage, where it hides neither the door nor the gold.
+view DoorTag(cottage: Cottage) {
+  live centimeters = words.centimeters_dry(game.reign.margin(cottage))
+  live door = game.reign.island.point(cottage.door)
+  live place = camera.project(Point.at_bearing(@door.bearing(), 13.4), -0.33 * @door.y + 1.4)
+
+  <li
+    class="door door-{words.danger(@centimeters).name}"
+    style.left="{100.0 * @place.x / camera.width}%"
+    style.top="{100.0 * @place.y / camera.height}%"
+  >
+    "{cottage.owner} "
+    <b>"{@centimeters} cm"</b>
+  </li>
 }
 
 fn animate(canvas: HTMLCanvasElement) {

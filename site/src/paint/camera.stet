@@ -7,7 +7,7 @@ import ../rules/island { Plot, meter }
 pub const width = 1100.0
 pub const height = 800.0
 
-const middle = Point { x: 550.0, y: 405.0 }
+const middle = Point { x: 550.0, y: 414.0 }
 pub const plot_width = 33.0
 pub const plot_depth = 21.5
 pub const meter_height = 16.0

@@ -1,0 +1,63 @@
+// What the page says about a reign.
+import ./rules/grid { Point }
+import ./rules/island { centimeter }
+import ./rules/reign { Reign, deposit_for, ticks_per_second }
+
+const directions = [
+  "north", "north-east", "east", "south-east", "south", "south-west", "west", "north-west",
+]
+
+const taxes = [
+  "hearths", "windows", "beards", "hats", "herring", "rain", "buckets", "stilts", "complaining",
+  "dry socks", "swimming",
+]
+
+// This rounds up, so that a door reads 0 cm only once the sea has reached it.
+pub fn centimeters_dry(margin: Int) -> Int {
+  claim (result == 0) == (margin <= 0)
+
+  max(0, margin).ceil_div(centimeter)
+}
+
+pub type Danger = safe | near | lapping | flooded
+
+pub table danger(centimeters: Int) -> Danger {
+  0       => :flooded
+  1..=40  => :lapping
+  41..=90 => :near
+  else    => :safe
+}
+
+pub fn seconds_left(reign: Reign) -> Int { reign.ticks_left.ceil_div(ticks_per_second) }
+
+pub fn tax(year: Int) -> Text { "A tax on {taxes[(year - 1) % taxes.size]}" }
+
+pub fn direction(point: Point) -> Str {
+  directions[(point.bearing() / 45.0).round().to_int_clamped() % directions.size]
+}
+
+// Such as "the Fisher’s door", or several if the sea reached them together.
+pub fn flooded_doors(reign: Reign) -> Text {
+  flooded = reign.island.cottages.filter(cottage => reign.margin(cottage) <= 0)
+  flooded.map(cottage => "the {cottage.owner}’s door").join(" and ")
+}
+
+pub fn advice(reign: Reign) -> Text {
+  lowest = reign.island.cottages.min_by(cottage => reign.margin(cottage)) else return ""
+  opposite = direction(reign.island.point(lowest.door).times(-1.0))
+  "The {lowest.owner}’s door is lowest. Gold in the {opposite} will lift it."
+}
+
+pub fn news(reign: Reign) -> Text {
+  match reign.phase {
+    :waiting => "Hold Space, or press anywhere, to pour. Keep every doorstep dry."
+    :collecting => if seconds_left(reign) <= 4 {
+      "Hurry! The duke is reaching for the lever."
+    } else {
+      ""
+    }
+    :overdue => "Too slow! The duke pours the rest himself."
+    :feasting => "Paid! Next year the duke wants {deposit_for(reign.year + 1).with_commas()}."
+    :ended => "The sea is at {flooded_doors(reign)}!"
+  }
+}
