@@ -3,6 +3,7 @@ import browser
 import ./game
 import ./paint/balloon
 import ./paint/camera
+import ./paint/effects { Effects }
 import ./paint/scene { Scene }
 import ./rules/grid { Point }
 import ./rules/island { Cottage }
@@ -41,17 +42,22 @@ view DoorTag(cottage: Cottage) {
 fn animate(canvas: HTMLCanvasElement) {
   pen = canvas.get_context("2d") else return
   scene = Scene(game.reign.island)
+  var effects = Effects()
   var last_frame = await Window.next_frame()
   loop {
     now = await Window.next_frame()
-    _ = game.advance((now - last_frame) / 1000.0)
+    elapsed = (now - last_frame) / 1000.0
     last_frame = now
+    effects.advance(elapsed)
+    for events in game.advance(elapsed) { effects.add(game.reign, events) }
+
     fit(canvas)
     pen.reset()
     pen.scale(F64(canvas.width) / camera.width, F64(canvas.height) / camera.height)
     pen.line_cap = :round
     pen.line_join = :round
     scene.paint(pen, game.reign, now / 1000.0)
+    effects.paint(pen)
     balloon.paint(pen, game.reign, game.chute_steps(), game.is_pouring, now / 1000.0)
   }
 }

@@ -4,17 +4,20 @@ import math { tau }
 import ../rules/chute
 import ../rules/grid { Point }
 import ../rules/reign { Reign }
-import ../rules/slides { coin_thickness }
 import ./brush { Pen, at, fill, line, noise, oval, placed, polygon, stroke }
 import ./camera
 import ./gold
 
 const spout_meters = 8.2
+const least_drop = 44.0
 
 // `steps` is how far the chute has flown, which may be between two ticks.
 pub fn paint(pen: Pen, reign: Reign, steps: F64, is_pouring: Bool, seconds: F64) {
   aim = chute.aim(steps)
-  (spout, mark) = (camera.project(aim, spout_meters), surface_at(reign, aim))
+  mark = surface_at(reign, aim)
+
+  // The balloon climbs to clear a tall heap.
+  spout = at(mark.x, min(camera.project(aim, spout_meters).y, mark.y - least_drop))
   for dot in 2..16 {
     ahead = surface_at(reign, chute.aim(steps + 17.0 * F64(dot)))
     size = 1.1 - F64(dot) / 20.0
@@ -33,16 +36,15 @@ pub fn paint(pen: Pen, reign: Reign, steps: F64, is_pouring: Bool, seconds: F64)
 // The top of whatever is at a point, be it gold, ground or sea. It's blended from the nearby plots,
 // so that the mark glides.
 fn surface_at(reign: Reign, point: Point) -> Point {
-  var total = 0.0, weights = 0.0
+  var lift = 0.0, weights = 0.0
   for i, plot in reign.island.plots {
     weight = 1.3 - plot.spot.point().distance_to(point)
     if weight <= 0.0 { continue }
-    top = reign.pose.clearance(plot) + reign.hoard.heaps[i] * coin_thickness
-    total += weight * camera.meters(max(0, top))
+    lift += weight * (gold.top_of(reign, i).y - camera.project(plot.spot.point(), 0.0).y)
     weights += weight
   }
 
-  camera.project(point, total / weights)
+  camera.project(point, 0.0).plus(at(0.0, lift / weights))
 }
 
 fn paint_mark(pen: Pen, spout: Point, mark: Point) {

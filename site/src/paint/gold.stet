@@ -2,7 +2,9 @@
 // ones.
 import browser
 import ../rules/grid { Point }
+import ../rules/reign { Reign }
 import ./brush { Color, Pen, at, noise, oval }
+import ./camera
 
 const coins_per_layer = 14.0
 const layer_height = 3.0
@@ -74,4 +76,20 @@ pub fn paint_coin(pen: Pen, place: Point, spin: F64) {
   face = spin.cos()
   oval(pen, "#b07014", place.plus(at(0.0, 1.2)), 5.5, 1.0 + 4.0 * face.abs())
   oval(pen, if face > 0.0 { "#ffe58a" } else { "#f5bd35" }, place, 5.5, 1.0 + 4.0 * face.abs())
+}
+
+// Where the top of a plot's heap is in the picture, or the sea if that covers the plot.
+pub fn top_of(reign: Reign, plot: Size) -> Point {
+  above_sea = camera.meters(max(0, reign.pose.clearance(reign.island.plots[plot])))
+  height = F64(reign.hoard.heaps[plot]) / coins_per_layer * layer_height
+  camera.project(reign.island.point(plot), above_sea).plus(at(0.0, -height))
+}
+
+// Each heap catches the sun now and then.
+pub fn paint_glint(pen: Pen, reign: Reign, plot: Size, seconds: F64) {
+  size = 9.0 - 30.0 * ((seconds + 16.0 * noise(plot)).floor_mod(16.0) - 0.3).abs()
+  if size <= 0.0 { return }
+  top = top_of(reign, plot)
+  oval(pen, "#fffdf0", top, size, 0.14 * size)
+  oval(pen, "#fffdf0", top, 0.14 * size, size)
 }

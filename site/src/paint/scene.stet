@@ -2,7 +2,9 @@
 import ../rules/grid { Spot }
 import ../rules/island { Island, Plot, centimeter }
 import ../rules/reign { Reign }
-import ./brush { Pen, at, noise, placed }
+import ../words
+import ./effects
+import ./brush { Color, Pen, at, noise, placed }
 import ./camera
 import ./cottage
 import ./gold { Stacks }
@@ -42,24 +44,38 @@ pub fn Scene.paint(self, pen: Pen, reign: Reign, seconds: F64) {
   for i, plot in reign.island.plots {
     if @features[i] is some(feature) { paint_feature(pen, reign, plot, feature, seconds) }
     coins = reign.hoard.heaps[i]
-    if coins > 0 {
-      @stacks.paint_heap(pen, camera.ground_at(plot, reign.pose), i, coins)
-    }
+    if coins == 0 { continue }
+    @stacks.paint_heap(pen, camera.ground_at(plot, reign.pose), i, coins)
+    gold.paint_glint(pen, reign, i, seconds)
   }
 }
 
 fn paint_feature(pen: Pen, reign: Reign, plot: Plot, feature: Feature, seconds: F64) {
-  above_sea = camera.meters(reign.pose.clearance(plot))
   placed(pen, camera.ground_at(plot, reign.pose), camera.lean(reign.pose), () => {
     match feature {
       :keep => village.paint_keep(pen, reign.phase is :overdue | :feasting, seconds)
       :tree(size) => village.paint_tree(pen, size)
-      :cottage(number) => {
-        facing = reign.island.cottages[number].facing
-        cottage.paint(pen, number, facing)
-        feet = at(if facing < 180.0 { -13.0 } else { 13.0 }, 5.0)
-        village.paint_person(pen, feet, "#39486b", above_sea < 0.4, seconds)
-      }
+      :cottage(number) => paint_household(pen, reign, number, seconds)
     }
   })
+}
+
+fn paint_household(pen: Pen, reign: Reign, number: Int, seconds: F64) {
+  home = reign.island.cottages[number]
+  danger = words.danger(words.centimeters_dry(reign.margin(home)))
+  if danger == :flooded {
+    for ring in [0.0, 0.33, 0.66] {
+      effects.paint_ring(
+        pen,
+        Color(255.0, 236.0, 226.0),
+        at(0.0, 0.0),
+        90.0,
+        (0.7 * seconds + ring).floor_mod(1.0),
+      )
+    }
+  }
+
+  cottage.paint(pen, number, home.facing)
+  feet = at(if home.facing < 180.0 { -13.0 } else { 13.0 }, 5.0)
+  village.paint_person(pen, feet, "#39486b", danger is :lapping | :flooded, seconds)
 }
