@@ -1,11 +1,12 @@
 import ./controls { PourButton, PourSurface }
+import ./ending { Ending }
 import ./game
 import ./panels { Accounts, Demand, Level, News }
 import ./stage { Stage }
 
 view Page() {
   <main class="light" on.keydown={controls.press_key(event)} on.keyup={controls.release_key(event)}>
-    <Play/>
+    if game.shows_map { <Ending/> } else { <Play/> }
   </main>
 }
 

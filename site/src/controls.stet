@@ -10,7 +10,7 @@ task let_go_on_leaving {
 }
 
 pub fn press_key(event: KeyEvent) {
-  if event.key == " " { hold_key(event) }
+  if event.key == " " and not game.shows_map { hold_key(event) }
 }
 
 pub fn release_key(event: KeyEvent) { game.let_go(:key(event.key)) }

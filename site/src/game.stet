@@ -10,6 +10,7 @@ pub type Grip = key(Text) | pointer(Int)
 
 pub var isle = Isle.holm
 pub var reign = Reign(Isle.holm.island())
+pub var shows_map = false
 var grips: List<Grip> = []
 
 // A press still pours if it's over before the next tick.
@@ -21,6 +22,21 @@ var spare_ticks = 0.0
 pub live is_held = not @grips.is_empty()
 pub live is_pouring = @reign.flow(@is_held) > 0
 
+// The flood stays on the screen for a moment, so that the player sees where it happened.
+task unroll_map {
+  run while @reign.phase == :ended
+
+  await sleep(3s)
+  @shows_map = true
+}
+
+pub fn start(chosen: Isle) {
+  @isle = chosen
+  @reign = Reign(chosen.island())
+  @shows_map = false
+  let_go_of_all()
+}
+
 pub fn hold(take grip: Grip) {
   @grips.push_unique(grip)
   @was_pressed = true
@@ -28,7 +44,10 @@ pub fn hold(take grip: Grip) {
 
 pub fn let_go(grip: Grip) { @grips.retain(other => other != grip) }
 
-pub fn let_go_of_all() { @grips.clear() }
+pub fn let_go_of_all() {
+  @grips.clear()
+  @was_pressed = false
+}
 
 // Moves the game on, and returns what happened in each tick.
 pub fn advance(seconds: F64) -> List<Events> {

@@ -10,20 +10,14 @@ pub view Demand() {
   live deposit = deposit_for(game.reign.year)
   live is_paid = game.reign.phase == :feasting
   live owed = if @is_paid { 0 } else { game.reign.owed() }
-  live seconds = words.seconds_left(game.reign)
+  live is_timed = game.reign.phase is :waiting | :collecting
 
   <section class="scroll demand" aria-label="This year">
     <h2>"Year {game.reign.year} " <small>{words.tax(game.reign.year)}</small></h2>
     <p id="owed"><b>{@owed.with_commas()}</b> " still owed of {@deposit.with_commas()}"</p>
     <Bar class="paid" part={@deposit - @owed} whole={@deposit}/>
-    <p id="time">
-      if @is_paid {
-        "The duke is feasting"
-      } else {
-        "{@seconds.with_noun("second", "seconds")} left"
-      }
-    </p>
-    <Bar class="time" part={if @is_paid { 0 } else { game.reign.ticks_left }} whole={year_ticks}/>
+    <p id="time">{words.time_left(game.reign)}</p>
+    <Bar class="time" part={if @is_timed { game.reign.ticks_left } else { 0 }} whole={year_ticks}/>
   </section>
 }
 

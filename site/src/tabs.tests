@@ -1,5 +1,5 @@
 // Helpers for the page tests.
-import test_tabs { BrowserTab, css, open_blank_tab, wait }
+import test_tabs { BrowserTab, becomes_true, css, open_blank_tab, wait }
 
 // Opens the game at four frames a second, which is as slow as it can go and still keep time.
 pub fn open_game() -> BrowserTab {
@@ -20,3 +20,10 @@ pub fn pour_for(tab: BrowserTab, time: Duration) {
 pub fn accounts(tab: BrowserTab) -> List<Text> { tab.texts(css(".accounts dd")) }
 
 pub fn text_of(tab: BrowserTab, selector: Str) -> Text { tab.texts(css(selector)).join("|") }
+
+// Holds the chute open until the final map shows.
+pub fn flood(tab: BrowserTab) {
+  tab.key_down("space")
+  expect becomes_true(60s, () => tab.is_visible(css("#map")))
+  tab.key_up("space")
+}

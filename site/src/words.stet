@@ -28,7 +28,16 @@ pub table danger(centimeters: Int) -> Danger {
   else    => :safe
 }
 
-pub fn seconds_left(reign: Reign) -> Int { reign.ticks_left.ceil_div(ticks_per_second) }
+fn seconds_left(reign: Reign) -> Int { reign.ticks_left.ceil_div(ticks_per_second) }
+
+pub fn time_left(reign: Reign) -> Text {
+  match reign.phase {
+    :waiting | :collecting => "{seconds_left(reign).with_noun("second", "seconds")} left"
+    :overdue => "Overdue"
+    :feasting => "The duke is feasting"
+    :ended => "The reign is over"
+  }
+}
 
 pub fn tax(year: Int) -> Text { "A tax on {taxes[(year - 1) % taxes.size]}" }
 
@@ -45,7 +54,8 @@ pub fn flooded_doors(reign: Reign) -> Text {
 pub fn advice(reign: Reign) -> Text {
   lowest = reign.island.cottages.min_by(cottage => reign.margin(cottage)) else return ""
   opposite = direction(reign.island.point(lowest.door).times(-1.0))
-  "The {lowest.owner}’s door is lowest. Gold in the {opposite} will lift it."
+  lift = if reign.phase == :ended { "would have lifted" } else { "will lift" }
+  "The {lowest.owner}’s door is lowest. Gold in the {opposite} {lift} it."
 }
 
 pub fn news(reign: Reign) -> Text {
@@ -60,4 +70,13 @@ pub fn news(reign: Reign) -> Text {
     :feasting => "Paid! Next year the duke wants {deposit_for(reign.year + 1).with_commas()}."
     :ended => "The sea is at {flooded_doors(reign)}!"
   }
+}
+
+pub table epithet(fortune: Int) -> Str {
+  0..=7_499       => "Duke Osric the Damp"
+  7_500..=13_499  => "Duke Osric the Lopsided"
+  13_500..=21_999 => "Duke Osric the Solvent"
+  22_000..=29_999 => "Duke Osric the Buoyant"
+  30_000..=34_999 => "Duke Osric the Level-Headed"
+  else            => "Duke Osric the Nearly Unsinkable"
 }

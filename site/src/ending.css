@@ -1,0 +1,36 @@
+.ending {
+  display: flex;
+  flex-wrap: wrap;
+  align-content: center;
+  align-items: flex-start;
+  justify-content: center;
+  gap: 1.2rem;
+  min-height: 100dvh;
+  padding: 1rem;
+  animation: arrive 600ms ease-out;
+}
+
+canvas {
+  width: min(100%, max(100dvh - 2rem, 22rem), 60rem);
+  height: auto;
+  border-radius: 0.3rem;
+  box-shadow: 0 0.5rem 1.5rem #04203c88;
+}
+
+section {
+  display: grid;
+  grid-template-columns: minmax(0, 1fr);
+  gap: 0.7rem;
+  width: min(100%, 27rem);
+  padding: 1.1rem 1.3rem;
+  --fortune: #94600f;
+}
+
+h1 {
+  font-size: 1.8rem;
+  outline: none;
+}
+
+@media (orientation: landscape) and (min-width: 52rem) {
+  canvas { max-width: calc(100% - 28.5rem); }
+}

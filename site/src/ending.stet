@@ -1,0 +1,50 @@
+// The screen that follows a flood.
+import browser
+import icons { Icon }
+import ./game
+import ./paint/chart
+import ./paint/sheet
+import ./panels { Accounts }
+import ./words
+
+// The map has twice as many pixels as it needs, so that it's sharp on any screen and when saved.
+const map_scale = 2.0
+
+pub view Ending() {
+  live fortune = game.reign.hoard.fortune()
+  live doors = words.flooded_doors(game.reign)
+
+  <div class="ending">
+    <canvas
+      id="map"
+      width={map_scale * sheet.size}
+      height={map_scale * sheet.size}
+      role="img"
+      aria-label="A map of the gold on {game.isle.title}, with the waterline at {@doors}"
+      on.mount={paint_map(element)}
+    ></canvas>
+    <section class="scroll">
+      // The heading takes the focus, so that a late press of Space doesn't start another reign.
+      <h1 tabindex="-1" autofocus>{words.epithet(@fortune)}</h1>
+      <p id="fate">"In year {game.reign.year} the sea reached {@doors}, and his reign was over."</p>
+      <Accounts hoard={game.reign.hoard}/>
+      <div class="row">
+        <button class="primary" on.click={game.start(game.isle)}>"Reign again"</button>
+        <button on.click={await save_map()}><Icon name={icons.download}/>"Save the map"</button>
+      </div>
+    </section>
+  </div>
+}
+
+fn paint_map(canvas: HTMLCanvasElement) {
+  pen = canvas.get_context("2d") else return
+  pen.scale(map_scale, map_scale)
+  pen.line_cap = :round
+  chart.paint(pen, game.isle.title, game.reign)
+}
+
+fn save_map() {
+  name = "{game.isle.title}, {game.reign.hoard.fortune()} coins.png"
+  picture = await document.element("canvas#map").blob("image/png") else return
+  Files.download(File([picture], name, type: "image/png"))
+}

@@ -1,0 +1,29 @@
+import test_tabs { css, wait }
+import ./tabs { accounts, flood, open_game, text_of }
+
+with test_tabs
+
+test "a flood brings up the final map, which can be saved, and then a new reign starts clean" {
+  set_time_limit(120s)
+  tab = open_game()
+  flood(tab)
+  expect text_of(tab, "h1") == "Duke Osric the Damp"
+  expect text_of(tab, "#fate")
+    == "In year 4 the sea reached the Fisher’s door, and his reign was over."
+  expect accounts(tab) == ["7,000", "0", "7,000"]
+
+  // A player who's still tapping doesn't skip the map, or pour into the next reign.
+  tab.press("space")
+  tab.click("Save the map")
+
+  // The browser encodes the picture in real time, which `wait` doesn't spend but a screenshot does.
+  while tab.downloads().is_empty() { tab.screenshot("final-map") }
+
+  expect tab.downloads()[0].name == "Tuppence Holm, 7000 coins.png"
+  expect tab.downloads()[0].body[1..4] == "PNG".bytes
+
+  tab.click("Reign again")
+  wait(4s)
+  expect accounts(tab) == ["0", "0", "0"] and text_of(tab, "#pose") == "Sunk 0 cm, level"
+  expect text_of(tab, "#owed") == "1,000 still owed of 1,000"
+}
