@@ -2,7 +2,7 @@
 import browser
 import ../rules/balance { Pose }
 import ../rules/grid { Point }
-import ../rules/island { Facet, Island, Plot }
+import ../rules/island { Facet, Island }
 import ../rules/shore { Crossing }
 import ./brush { Color, Pen, noise, outline, polygon, stroke }
 import ./camera { ground_at, meters, project }
@@ -18,7 +18,7 @@ const shallows = List.filled_by(24, tenths => {
   depth = F64(tenths) / 23.0
   Color(132.0, 226.0, 210.0)
     .mix(Color(44.0, 164.0, 184.0), depth * 2.2)
-    .css(opacity: 0.86 * (1.0 - depth).powi(3) + 0.06)
+    .css(opacity: 0.9 * (1.0 - depth).pow(2.4))
 })
 
 // The color of each facet while it's dry, with the sun in the west.
@@ -37,18 +37,19 @@ pub fn colors(island: Island) -> List<Text> {
 
     grain = noise(facet.a + 7 * facet.b) - 0.5
     cover = sand.mix(meadow, (height - 0.95 + 0.3 * grain) * 3.5).mix(upland, (height - 1.7) / 2.4)
-    cover.mix(rock, height - 5.2).lit(1.0 + 0.3 * sunward + 0.045 * grain).css()
+    light = 1.0 + 0.3 * sunward.clamp(-0.6, 0.4) + 0.045 * grain
+    cover.mix(rock, height - 5.2).mix(earth, -0.6 - 1.2 * height).lit(light).css()
   })
 }
 
 pub fn paint(pen: Pen, island: Island, pose: Pose, dry_colors: [Text], seconds: F64) {
   paint_shallows(pen, island, pose)
   paint_ripples(pen, island, pose, seconds)
-  paint_hull(pen, island, pose)
-  for i, facet in island.facets { paint_dry_part(pen, island, pose, facet, dry_colors[i]) }
 
+  // The land covers the inner half of the foam, so the foam's edge is the waterline.
   trace_waterline(pen, island, pose)
-  stroke(pen, "#fff", 3.0)
+  stroke(pen, "#fff", 7.0)
+  for i, facet in island.facets { paint_dry_part(pen, island, pose, facet, dry_colors[i]) }
 }
 
 fn paint_shallows(pen: Pen, island: Island, pose: Pose) {
@@ -57,11 +58,14 @@ fn paint_shallows(pen: Pen, island: Island, pose: Pose) {
   depths = island.plots.map(plot => -meters(pose.clearance(plot)))
   for facet in island.facets {
     corners = [facet.a, facet.b, facet.c]
-    if corners.all(corner => depths[corner] < 0.0) { continue }
+    if corners.all(corner => depths[corner] < 0.0) or corners.all(corner => depths[corner] > 2.3) {
+      continue
+    }
+
     tenths = corners.sum(corner => depths[corner]) * 10.0 / 3.0
 
     // Water makes things look shallower than they are.
-    seen = corners.map(corner => project(island.point(corner), -0.5 * depths[corner]))
+    seen = corners.map(corner => project(island.point(corner), -0.5 * min(depths[corner], 3.0)))
     polygon(pen, shallows[tenths.to_int_clamped(low: 0, high: shallows.size - 1)], seen)
   }
 
@@ -77,25 +81,6 @@ fn paint_ripples(pen: Pen, island: Island, pose: Pose, seconds: F64) {
     trace_waterline(pen, island, Pose { ..pose, depth: pose.depth - ebb })
     stroke(pen, Color(255.0, 255.0, 255.0).css(opacity: 0.55 * nearness), 1.6)
   }
-}
-
-// A steep tilt lifts the rim clear of the sea, and bares the island's side.
-fn paint_hull(pen: Pen, island: Island, pose: Pose) {
-  for plot in island.plots {
-    if not plot.is_on_rim() or pose.clearance(plot) <= 0 { continue }
-    for neighbor in plot.neighbors {
-      if island.plots[neighbor].is_on_rim() { paint_cliff(pen, pose, plot, island.plots[neighbor]) }
-    }
-  }
-}
-
-fn paint_cliff(pen: Pen, pose: Pose, dry: Plot, next: Plot) {
-  (from, to) = (project(dry.spot.point(), 0.0), project(next.spot.point(), 0.0))
-  next_top = if pose.clearance(next) > 0 { ground_at(next, pose) } else { to }
-  light = 1.0 + 0.14 * ((to.x - from.x) * (to.y - from.y)).sign()
-  brush.line(pen, "#d9f4f0", 4.0, [from, to])
-  polygon(pen, earth.lit(light).css(), [from, ground_at(dry, pose), next_top, to])
-  stroke(pen, earth.lit(light).css(), 1.0)
 }
 
 fn paint_dry_part(pen: Pen, island: Island, pose: Pose, facet: Facet, color: Str) {

@@ -11,7 +11,7 @@ pub table Isle | title: Str       | blurb: Str {
 const radius = 15.0
 const keep_radius = 1.1
 
-// The ground's height in meters at even steps from the middle to the rim, before any hills.
+// The ground's height in meters at even steps from the middle to the edge, before any hills.
 const profile = [3.5, 3.4, 3.1, 2.9, 2.8, 2.7, 2.45, 1.8, 0.9, 0.0, -1.1]
 
 // A hill, or a hollow if its height in meters is negative.
@@ -66,7 +66,7 @@ fn Isle.sites(self) -> List<Site> {
   }
 }
 
-// How far out a point is, from 0 in the middle to 1 on the rim, which wanders in and out.
+// How far out a point is, from 0 in the middle to 1 at the edge, which wanders in and out.
 fn Isle.remoteness(self, point: Point) -> F64 {
   angle = point.bearing().to_radians()
   twist = 2.0 * F64(Int(self))
@@ -78,6 +78,10 @@ fn Isle.ground(self, point: Point) -> Int {
   along = @remoteness(point) * F64(profile.size - 1)
   step = along.to_int_clamped(low: 0, high: profile.size - 2)
   var height = profile[step] + (profile[step + 1] - profile[step]) * (along - F64(step))
+
+  // Past the beach, the island's side drops away like a hull, so that a tilt doesn't lift its rim
+  // out.
+  height -= 900.0 * max(0.0, @remoteness(point) - 0.94).powi(2)
   for hill in @hills() {
     away = point.distance_to(Point.at_bearing(hill.bearing, hill.distance)) / hill.width
     height += hill.height * (-away * away).exp()
@@ -87,7 +91,7 @@ fn Isle.ground(self, point: Point) -> Int {
 }
 
 pub fn Isle.island(self) -> Island {
-  spots = spots_within(17).filter(spot => @remoteness(spot.point()) <= 1.0)
+  spots = spots_within(19).filter(spot => @remoteness(spot.point()) <= 1.12)
   var island = Island(spots, spot => @ground(spot.point()))
   island.build_on(Point { x: 0.0, y: 0.0 }, keep_radius)
   for site in @sites() {

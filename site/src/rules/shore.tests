@@ -34,6 +34,7 @@ test "a reign ends with the open sea's waterline at a door" {
   reign = play_out(isle, each(Player.idle, Player.greedy, Player.tapping, Player.careful))
   flooded = reign.island.cottages.filter(cottage => reign.margin(cottage) <= 0)[0]
   expect open_sea(reign.island, reign.pose).has(flooded.door)
+  expect reign.island.plots.all(plot => not plot.is_on_rim() or reign.pose.clearance(plot) < 0)
 
   // A twentieth of a plot is a pixel or two.
   door = reign.island.point(flooded.door)
