@@ -40,8 +40,7 @@ view DoorTag(cottage: Cottage) {
 }
 
 fn animate(canvas: HTMLCanvasElement) {
-  pen = canvas.get_context("2d") else return
-  scene = Scene(game.reign.island)
+  var scene = Scene(game.reign.island)
   var effects = Effects()
   var last_frame = await Window.next_frame()
   loop {
@@ -51,21 +50,14 @@ fn animate(canvas: HTMLCanvasElement) {
     effects.advance(elapsed)
     for events in game.advance(elapsed) { effects.add(game.reign, events) }
 
-    fit(canvas)
-    pen.reset()
-    pen.scale(F64(canvas.width) / camera.width, F64(canvas.height) / camera.height)
-    pen.line_cap = :round
-    pen.line_join = :round
+    pen = camera.clear(canvas, pixels_across(canvas))
     scene.paint(pen, game.reign, now / 1000.0)
     effects.paint(pen)
     balloon.paint(pen, game.reign, game.chute_steps(), game.is_pouring, now / 1000.0)
   }
 }
 
-// Gives the canvas a pixel for each of the screen's, up to twice the usual density.
-fn fit(canvas: HTMLCanvasElement) {
-  width = (F64(canvas.client_width) * min(window.device_pixel_ratio, 2.0)).round()
-  if F64(canvas.width) == width { return }
-  canvas.width = width
-  canvas.height = (width * camera.height / camera.width).round()
+// The canvas has a pixel for each of the screen's, up to twice the usual density.
+fn pixels_across(canvas: HTMLCanvasElement) -> Int {
+  (F64(canvas.client_width) * min(window.device_pixel_ratio, 2.0)).to_int_clamped(low: 1)
 }

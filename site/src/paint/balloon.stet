@@ -13,6 +13,9 @@ const least_drop = 44.0
 
 // `steps` is how far the chute has flown, which may be between two ticks.
 pub fn paint(pen: Pen, reign: Reign, steps: F64, is_pouring: Bool, seconds: F64) {
+  // The tax collector makes off at the first wet door, so the balloon can't hide it.
+  if reign.phase == :ended { return }
+
   aim = chute.aim(steps)
   mark = surface_at(reign, aim)
 

@@ -1,5 +1,6 @@
 // The scene is seen from the south and above. Its units are pixels of a picture of a fixed size,
 // which the canvas scales.
+import browser
 import ../rules/balance { Pose }
 import ../rules/grid { Point }
 import ../rules/island { Plot, meter }
@@ -11,6 +12,22 @@ const middle = Point { x: 550.0, y: 414.0 }
 pub const plot_width = 33.0
 pub const plot_depth = 21.5
 pub const meter_height = 16.0
+
+// Wipes a canvas and makes it `pixels` wide, and returns a pen that works in the picture's units.
+pub fn clear(canvas: HTMLCanvasElement, pixels: Int) -> CanvasRenderingContext2D {
+  rows = (F64(pixels) * height / width).ceil().to_int_clamped()
+  if canvas.width != pixels or canvas.height != rows {
+    canvas.width = pixels
+    canvas.height = rows
+  }
+
+  pen = canvas.get_context("2d") else panic("this canvas is only ever used in 2D")
+  pen.set_transform(F64(canvas.width) / width, 0, 0, F64(canvas.height) / height, 0, 0)
+  pen.clear_rect(0, 0, width, height)
+  pen.line_cap = :round
+  pen.line_join = :round
+  pen
+}
 
 pub fn meters(micrometers: Int) -> F64 { F64(micrometers) / F64(meter) }
 

@@ -22,7 +22,7 @@ const shallows = List.filled_by(24, tenths => {
 })
 
 // The color of each facet while it's dry, with the sun in the west.
-pub fn colors(island: Island) -> List<Text> {
+fn dry_colors(island: Island) -> List<Text> {
   island.facets.map(facet => {
     corners = [facet.a, facet.b, facet.c]
     middle =
@@ -42,14 +42,31 @@ pub fn colors(island: Island) -> List<Text> {
   })
 }
 
-pub fn paint(pen: Pen, island: Island, pose: Pose, dry_colors: [Text], seconds: F64) {
-  paint_shallows(pen, island, pose)
+// The land has nearly two thousand facets, so it's kept on a canvas of its own, which is painted
+// again only when the island has moved.
+pub type Land { colors: List<Text>, layer: HTMLCanvasElement, painted_at: Pose? = none }
+
+pub fn Land.new(island: Island) -> Land {
+  Land { colors: dry_colors(island), layer: document.create_element("canvas") }
+}
+
+pub fn Land.paint(edit self, pen: Pen, island: Island, pose: Pose, seconds: F64) {
+  if @painted_at != pose or @layer.width != pen.canvas.width {
+    @paint_layer(camera.clear(@layer, pen.canvas.width), island, pose)
+    @painted_at = pose
+  }
+
   paint_ripples(pen, island, pose, seconds)
+  pen.draw_image(@layer, 0, 0, camera.width, camera.height)
+}
+
+fn Land.paint_layer(self, pen: Pen, island: Island, pose: Pose) {
+  paint_shallows(pen, island, pose)
 
   // The land covers the inner half of the foam, so the foam's edge is the waterline.
   trace_waterline(pen, island, pose)
   stroke(pen, "#fff", 7.0)
-  for i, facet in island.facets { paint_dry_part(pen, island, pose, facet, dry_colors[i]) }
+  for i, facet in island.facets { paint_dry_part(pen, island, pose, facet, @colors[i]) }
 }
 
 fn paint_shallows(pen: Pen, island: Island, pose: Pose) {
@@ -79,7 +96,7 @@ fn paint_ripples(pen: Pen, island: Island, pose: Pose, seconds: F64) {
     nearness = (seconds / 5.0 + ripple).floor_mod(1.0)
     ebb = ((1.0 - nearness) * 650_000.0).to_int_clamped()
     trace_waterline(pen, island, Pose { ..pose, depth: pose.depth - ebb })
-    stroke(pen, Color(255.0, 255.0, 255.0).css(opacity: 0.55 * nearness), 1.6)
+    stroke(pen, Color(255.0, 255.0, 255.0).css(opacity: 0.9 * nearness), 1.6)
   }
 }
 

@@ -8,18 +8,18 @@ import ./brush { Color, Pen, at, noise, placed }
 import ./camera
 import ./cottage
 import ./gold { Stacks }
-import ./land
+import ./land { Land }
 import ./sea
 import ./village
 
 type Feature = keep | cottage(Int) | tree(F64)
 
-// What can be worked out once for an island: a color for each facet, and what stands on each plot.
-pub type Scene { colors: List<Text>, features: List<Feature?>, stacks: Stacks }
+// What's kept from frame to frame for one island. `features` has what stands on each plot.
+pub type Scene { land: Land, features: List<Feature?>, stacks: Stacks }
 
 pub fn Scene.new(island: Island) -> Scene {
   features = List.filled_by(island.plots.size, plot => feature_on(island, plot))
-  Scene { colors: land.colors(island), features, stacks: Stacks() }
+  Scene { land: Land(island), features, stacks: Stacks() }
 }
 
 fn feature_on(island: Island, number: Int) -> Feature? {
@@ -36,8 +36,8 @@ fn feature_on(island: Island, number: Int) -> Feature? {
   if is_clear and is_wooded { :tree(0.7 + 0.4 * noise(-number)) } else { none }
 }
 
-pub fn Scene.paint(self, pen: Pen, reign: Reign, seconds: F64) {
-  land.paint(pen, reign.island, reign.pose, @colors, seconds)
+pub fn Scene.paint(edit self, pen: Pen, reign: Reign, seconds: F64) {
+  @land.paint(pen, reign.island, reign.pose, seconds)
   sea.paint_behind(pen, seconds)
 
   // The plots run from north to south, so nearer things are painted over farther ones.
@@ -54,7 +54,11 @@ fn paint_feature(pen: Pen, reign: Reign, plot: Plot, feature: Feature, seconds: 
   placed(pen, camera.ground_at(plot, reign.pose), camera.lean(reign.pose), () => {
     match feature {
       :keep => village.paint_keep(pen, reign.phase is :overdue | :feasting, seconds)
-      :tree(size) => village.paint_tree(pen, size)
+      :tree(size) => village.paint_tree(
+        pen,
+        size,
+        camera.meters(-reign.pose.clearance(plot)) * camera.meter_height,
+      )
       :cottage(number) => paint_household(pen, reign, number, seconds)
     }
   })

@@ -79,7 +79,15 @@ fn paint_pennant(pen: Pen, foot: Point, seconds: F64) {
   fill(pen, "#b8322f")
 }
 
-pub fn paint_tree(pen: Pen, size: F64) {
+// Only the part above `water_height` shows.
+pub fn paint_tree(pen: Pen, size: F64, water_height: F64) {
+  if water_height > 0.0 {
+    oval(pen, "#ffffff70", at(0.0, -water_height), 8.0, 3.0)
+    pen.begin_path()
+    pen.rect(-20, -water_height, 40, -60)
+    pen.clip()
+  }
+
   pen.scale(size, size)
   oval(pen, shadow, at(6.0, 1.0), 15.0, 7.0)
   line(pen, timber, 4.0, [at(0.0, 0.0), at(0.0, -10.0)])

@@ -53,11 +53,16 @@ pub fn Island.point(self, plot: Size) -> Point { @plots[plot].spot.point() }
 
 // The nearest plot to `point` on which coins can lie.
 pub fn Island.open_plot_near(self, point: Point) -> Size {
-  nearest = @plots.find_min_by(plot => {
-    (plot.is_built_on, plot.spot.point().distance_to(point).sort_key())
-  })
+  var nearest: Size? = none, shortest = F64.infinity()
+  for i, plot in @plots {
+    distance = plot.spot.point().distance_to(point)
+    if distance < shortest and not plot.is_built_on {
+      nearest = i
+      shortest = distance
+    }
+  }
 
-  nearest else panic("an island has at least one plot")
+  nearest else panic("an island has some open ground")
 }
 
 pub fn Island.build_on(edit self, middle: Point, radius: F64) {
