@@ -98,3 +98,17 @@ main.light {
 @media (max-height: 34rem) {
   .play > :not(.sea) { zoom: 0.68; }
 }
+
+.ledger {
+  border: 0;
+  background: none;
+
+  & :is(th, td) {
+    height: auto;
+    padding: 0.15rem 0.3rem;
+    border-color: #43291422;
+    background: none;
+    color: var(--ink);
+    font-size: 0.9rem;
+  }
+}

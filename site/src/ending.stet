@@ -1,10 +1,12 @@
 // The screen that follows a flood.
 import browser
 import icons { Icon }
+import extra/data_table
 import ./game
 import ./paint/chart
 import ./paint/sheet
 import ./panels { Accounts }
+import ./rules/ledger
 import ./words
 
 // The map has twice as many pixels as it needs, so that it's sharp on any screen and when saved.
@@ -32,8 +34,30 @@ pub view Ending() {
         <button class="primary" on.click={game.start(game.isle)}>"Reign again"</button>
         <button on.click={await save_map()}><Icon name={icons.download}/>"Save the map"</button>
       </div>
+      <Ledger/>
     </section>
   </div>
+}
+
+view Ledger() {
+  live columns = [
+    ("year", "Year"), ("poured", "Poured"), ("lost", "Lost"), ("fortune", "Fortune"),
+    ("centimeters_sunk", "Sunk"),
+  ].map(((field, label)) => data_table.column(field, label, sortable: false, numeric: true))
+  live entries = ledger.entries(game.reign.reckonings)
+  live table = data_table.table(@entries, entry => "{entry.year}", @columns)
+
+  <data_table.Table table={@table} label="The ledger" cards={false} class="ledger">
+    view cell(entry, field) {
+      match field {
+        "year" => "{entry.year}"
+        "poured" => "{entry.poured.with_commas()}"
+        "lost" => "{entry.lost.with_commas()}"
+        "fortune" => "{entry.fortune.with_commas()}"
+        else => "{entry.centimeters_sunk} cm"
+      }
+    }
+  </data_table.Table>
 }
 
 fn paint_map(canvas: HTMLCanvasElement) {

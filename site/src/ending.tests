@@ -12,6 +12,14 @@ test "a flood brings up the final map, which can be saved, and then a new reign 
     == "In year 4 the sea reached the Fisher’s door, and his reign was over."
   expect accounts(tab) == ["7,000", "0", "7,000"]
 
+  // A thousand coins sink it 5 cm, but it's still settling at the end of each year.
+  expect tab.texts(css("tbody tr")) == [
+    "1 1,000 0 1,000 4 cm",
+    "2 1,500 0 2,500 12 cm",
+    "3 2,000 0 4,500 22 cm",
+    "4 2,500 0 7,000 32 cm",
+  ]
+
   // A player who's still tapping doesn't skip the map, or pour into the next reign.
   tab.press("space")
   tab.click("Save the map")

@@ -1,0 +1,10 @@
+import ./balance { Pose }
+
+test "each entry has only its own year's pouring and losses" {
+  first = Reckoning { year: 1, fortune: 1000, lost: 30, pose: Pose { depth: 50_000 } }
+  second = Reckoning { year: 2, fortune: 2500, lost: 100, pose: Pose { depth: 125_000 } }
+  expect entries([first, second]) == [
+    Entry { year: 1, poured: 1030, lost: 30, fortune: 1000, centimeters_sunk: 5 },
+    Entry { year: 2, poured: 1570, lost: 70, fortune: 2500, centimeters_sunk: 12 },
+  ]
+}
