@@ -12,7 +12,7 @@ view Page() {
 
 view Play() {
   <div class="play">
-    <PourSurface class="sea"><Stage/></PourSurface>
+    <PourSurface class="sea"><Stage key={game.isle}/></PourSurface>
     <h1>"The Sinking Treasury"</h1>
     <Demand/>
     <News/>

@@ -31,6 +31,11 @@ h1 {
   outline: none;
 }
 
+#record {
+  color: var(--crimson);
+  font-weight: 700;
+}
+
 @media (orientation: landscape) and (min-width: 52rem) {
   canvas { max-width: calc(100% - 28.5rem); }
 }

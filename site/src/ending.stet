@@ -3,6 +3,7 @@ import browser
 import icons { Icon }
 import extra/data_table
 import ./game
+import ./isle_picker { IslePicker }
 import ./paint/chart
 import ./paint/sheet
 import ./panels { Accounts }
@@ -30,10 +31,12 @@ pub view Ending() {
       <h1 tabindex="-1" autofocus>{words.epithet(@fortune)}</h1>
       <p id="fate">"In year {game.reign.year} the sea reached {@doors}, and his reign was over."</p>
       <Accounts hoard={game.reign.hoard}/>
+      if game.is_best_yet { <p id="record">"Your best yet on {game.isle.title}!"</p> }
       <div class="row">
         <button class="primary" on.click={game.start(game.isle)}>"Reign again"</button>
         <button on.click={await save_map()}><Icon name={icons.download}/>"Save the map"</button>
       </div>
+      <IslePicker/>
       <Ledger/>
     </section>
   </div>

@@ -1,6 +1,7 @@
 // The game's state, and the clock that drives it.
 import ./rules/isles { Isle }
 import ./rules/reign { Events, Reign, ticks_per_second }
+import ./saved
 
 // After a longer gap between frames, the game slows down and doesn't jump.
 const longest_frame_seconds = 0.25
@@ -11,6 +12,7 @@ pub type Grip = key(Text) | pointer(Int)
 pub var isle = Isle.holm
 pub var reign = Reign(Isle.holm.island())
 pub var shows_map = false
+pub var is_best_yet = false
 var grips: List<Grip> = []
 
 // A press still pours if it's over before the next tick.
@@ -23,9 +25,11 @@ pub live is_held = not @grips.is_empty()
 pub live is_pouring = @reign.flow(@is_held) > 0
 
 // The flood stays on the screen for a moment, so that the player sees where it happened.
-task unroll_map {
+task finish_reign {
   run while @reign.phase == :ended
 
+  @is_best_yet = @reign.hoard.fortune() > saved.best_fortune(@isle)
+  saved.record(@isle, @reign.hoard.fortune())
   await sleep(3s)
   @shows_map = true
 }

@@ -4,7 +4,7 @@ import ./island { Island, meter }
 
 pub table Isle | title: Str       | blurb: Str {
   holm         | "Tuppence Holm"  | "A gentle meadow"
-  ridge        | "Farthing Ridge" | "Gold runs off its spine"
+  ridge        | "Farthing Ridge" | "Steep and slippery"
   cove         | "Miser’s Cove"   | "Mind the bay"
 }
 

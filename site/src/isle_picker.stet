@@ -1,0 +1,23 @@
+import ./game
+import ./rules/isles { Isle }
+import ./saved
+
+pub view IslePicker() {
+  <fieldset>
+    <legend>"Begin a new reign on"</legend>
+    for isle in Isle.all {
+      best = saved.best_fortune(isle)
+      <button
+        class="plain"
+        id="isle-{isle.name}"
+        aria-current={isle == game.isle}
+        on.click={game.start(isle)}
+      >
+        <b>{isle.title}</b>
+        <small>
+          if best > 0 { "Best: {best.with_commas()}" } else { {isle.blurb} }
+        </small>
+      </button>
+    }
+  </fieldset>
+}
