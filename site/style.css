@@ -59,6 +59,7 @@ main.light {
   & > * { position: relative; pointer-events: none; }
   & > .sea { position: absolute; inset: 0; pointer-events: auto; }
   & > h1 { grid-area: title; align-self: center; font-size: 1.55rem; white-space: nowrap; }
+  & > .tools { grid-area: tools; pointer-events: auto; }
   & > .demand { grid-area: demand; }
   & > .news { grid-area: news; }
   & > .accounts { grid-area: accounts; }

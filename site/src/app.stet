@@ -1,19 +1,27 @@
 import ./controls { PourButton, PourSurface }
 import ./ending { Ending }
 import ./game
+import ./menu { Menu, Toolbar }
 import ./panels { Accounts, Demand, Level, News }
 import ./stage { Stage }
 
 view Page() {
-  <main class="light" on.keydown={controls.press_key(event)} on.keyup={controls.release_key(event)}>
+  <main class="light" on.keydown={press_key(event)} on.keyup={controls.release_key(event)}>
     if game.shows_map { <Ending/> } else { <Play/> }
+    if game.is_paused { <Menu/> }
   </main>
+}
+
+fn press_key(event: KeyEvent) {
+  controls.press_key(event)
+  menu.press_key(event)
 }
 
 view Play() {
   <div class="play">
     <PourSurface class="sea"><Stage key={game.isle}/></PourSurface>
     <h1>"The Sinking Treasury"</h1>
+    <Toolbar/>
     <Demand/>
     <News/>
     <Accounts hoard={game.reign.hoard}/>

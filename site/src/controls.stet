@@ -1,11 +1,11 @@
 // The ways to hold the chute open: Space, the button, or a press anywhere on the scene.
 import ./game
 
-// A key that's let go in another window is never reported.
-task let_go_on_leaving {
+// A key that's let go in another window is never reported, and the duke shouldn't pour unwatched.
+task stop_on_leaving {
   loop {
-    await Window.wait_for(["blur"])
-    game.let_go_of_all()
+    await Window.wait_for(["blur", "visibilitychange"])
+    if game.reign.phase == :waiting { game.let_go_of_all() } else { game.pause() }
   }
 }
 

@@ -11,6 +11,7 @@ pub type Grip = key(Text) | pointer(Int)
 
 pub var isle = Isle.holm
 pub var reign = Reign(Isle.holm.island())
+pub var is_paused = false
 pub var shows_map = false
 pub var is_best_yet = false
 var grips: List<Grip> = []
@@ -22,7 +23,7 @@ var was_pressed = false
 var spare_ticks = 0.0
 
 pub live is_held = not @grips.is_empty()
-pub live is_pouring = @reign.flow(@is_held) > 0
+pub live is_pouring = not @is_paused and @reign.flow(@is_held) > 0
 
 // The flood stays on the screen for a moment, so that the player sees where it happened.
 task finish_reign {
@@ -38,8 +39,16 @@ pub fn start(chosen: Isle) {
   @isle = chosen
   @reign = Reign(chosen.island())
   @shows_map = false
+  @is_paused = false
   let_go_of_all()
 }
+
+pub fn pause() {
+  @is_paused = @reign.phase != :ended
+  let_go_of_all()
+}
+
+pub fn resume() { @is_paused = false }
 
 pub fn hold(take grip: Grip) {
   @grips.push_unique(grip)
@@ -55,6 +64,8 @@ pub fn let_go_of_all() {
 
 // Moves the game on, and returns what happened in each tick.
 pub fn advance(seconds: F64) -> List<Events> {
+  if @is_paused { return [] }
+
   var happened = List<Events>()
   @spare_ticks += min(seconds, longest_frame_seconds) * F64(ticks_per_second)
   while @spare_ticks >= 1.0 {

@@ -1,0 +1,60 @@
+// The toolbar, its shortcuts, and the dialog that pauses the game and explains it.
+import icons { Icon }
+import widgets/dialog
+import widgets/shortcuts { Command }
+import ./game
+import ./isle_picker { IslePicker }
+
+type Action = pause
+
+live commands = [Command { id: Action.pause, label: "Pause or carry on", keys: "p" }]
+var listener = shortcuts.Listener()
+
+pub fn press_key(event: KeyEvent) {
+  if event.repeat { return }
+  chosen = @listener.press(event, @commands) else return
+  match chosen {
+    :pause => if game.is_paused { game.resume() } else { game.pause() }
+  }
+}
+
+pub view Toolbar() {
+  <div class="tools">
+    <button disabled={game.reign.phase == :ended} on.click={game.pause()}>
+      if game.reign.phase == :waiting {
+        <Icon name={icons.map}/>"Rules & isles"
+      } else {
+        <Icon name={icons.pause}/>"Pause"
+      }
+    </button>
+  </div>
+}
+
+pub view Menu() {
+  <dialog.Dialog
+    class="scroll"
+    aria-label="Paused"
+    on.close={game.resume()}
+    on.keydown={press_key(event)}
+  >
+    <div class="stack">
+      // The heading takes the focus, so that letting go of Space doesn't press a button.
+      <h2 tabindex="-1" autofocus>"The Sinking Treasury"</h2>
+      <p>
+        "Duke Osric keeps his gold on an island that floats. Pile up all that you can before the sea reaches a cottage door."
+      </p>
+      <ul>
+        <li><b>"Hold Space, or press anywhere,"</b> " to pour coins where the chute points."</li>
+        <li>
+          <b>"Gold sinks its own side"</b>
+          " and lifts the other. The farther out it lies, the more it tilts the island."
+        </li>
+        <li><b>"Heaps slide downhill."</b> " Coins that reach the sea must be paid again."</li>
+        <li><b>"Each year he wants more."</b> " Dawdle, and he dumps the rest in one heap."</li>
+      </ul>
+      <button class="primary" on.click={game.resume()}>"Carry on"</button>
+      <IslePicker/>
+      <shortcuts.Sheet class="wide-only" commands={@commands}/>
+    </div>
+  </dialog.Dialog>
+}
