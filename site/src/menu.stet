@@ -2,12 +2,19 @@
 import icons { Icon }
 import widgets/dialog
 import widgets/shortcuts { Command }
+import widgets/tooltips
 import ./game
 import ./isle_picker { IslePicker }
+import ./saved
+import ./sound { MuteButton }
 
-type Action = pause
+type Action = pause | mute
 
-live commands = [Command { id: Action.pause, label: "Pause or carry on", keys: "p" }]
+live commands = [
+  Command { id: Action.pause, label: "Pause or carry on", keys: "p" },
+  Command { id: Action.mute, label: "Mute or unmute", keys: "m" },
+]
+
 var listener = shortcuts.Listener()
 
 pub fn press_key(event: KeyEvent) {
@@ -15,6 +22,7 @@ pub fn press_key(event: KeyEvent) {
   chosen = @listener.press(event, @commands) else return
   match chosen {
     :pause => if game.is_paused { game.resume() } else { game.pause() }
+    :mute => saved.toggle_sound()
   }
 }
 
@@ -27,6 +35,8 @@ pub view Toolbar() {
         <Icon name={icons.pause}/>"Pause"
       }
     </button>
+    <MuteButton class="mute"/>
+    <tooltips.Tooltips/>
   </div>
 }
 

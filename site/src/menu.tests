@@ -45,3 +45,12 @@ test "a reign can be given up for a new one on the same isle" {
   wait(1s)
   expect accounts(tab) == ["0", "0", "0"] and text_of(tab, "#time") == "15 seconds left"
 }
+
+test "muting is remembered" {
+  tab = open_game()
+  tab.click("Mute")
+  tab.reload()
+  expect tab.is_visible("Unmute")
+  tab.press("m")
+  expect tab.is_visible("Mute")
+}

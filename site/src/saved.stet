@@ -14,3 +14,8 @@ pub fn best_fortune(isle: Isle) -> Int { @records.value.fortunes.get(isle.name) 
 pub fn record(isle: Isle, fortune: Int) {
   @records.change(it => it.fortunes[isle.name] = max(fortune, it.fortunes.get(isle.name) else 0))
 }
+
+live muted = storage.slot("muted", false)
+pub live is_muted = @muted.value
+
+pub fn toggle_sound() { @muted.set(not @is_muted) }
