@@ -24,8 +24,8 @@ pub fn paint(pen: Pen, reign: Reign, steps: F64, is_pouring: Bool, seconds: F64)
   for dot in 2..16 {
     ahead = surface_at(reign, chute.aim(steps + 17.0 * F64(dot)))
     size = 1.1 - F64(dot) / 20.0
-    oval(pen, "#fff", ahead, 4.5 * size, 3.3 * size)
-    stroke(pen, "#7a1f24", 1.4 * size)
+    oval(pen, "#a32c2c", ahead, 5.0 * size, 3.8 * size)
+    stroke(pen, "#fff", 1.4 * size)
   }
 
   paint_mark(pen, spout, mark)
@@ -53,7 +53,7 @@ fn surface_at(reign: Reign, point: Point) -> Point {
 fn paint_mark(pen: Pen, spout: Point, mark: Point) {
   beam = [spout, mark.plus(at(-17.0, 0.0)), mark.plus(at(17.0, 0.0))]
   polygon(pen, "rgba(255, 250, 210, 0.22)", beam)
-  oval(pen, "rgba(60, 20, 20, 0.25)", mark, 17.0, 11.0)
+  oval(pen, "rgba(163, 44, 44, 0.55)", mark, 17.0, 11.0)
   stroke(pen, "#7a1f24", 5.0)
   stroke(pen, "#fff", 2.5)
 }

@@ -9,13 +9,13 @@ import ./camera
 const coins_per_layer = 14.0
 const layer_height = 3.0
 const most_layers = 44
-const shades = [1.06, 1.0, 0.93]
+const shades = [0.82, 0.88, 0.94, 1.0, 1.07]
 
 // Each stack has a cell of the sheet, and stands this far above the cell's bottom.
 const cell_width = 24.0
 const cell_height = 150.0
 const foot = 8.0
-const sheet_scale = 3.0
+const sheet_scale = 2.5
 
 // Where a plot's stacks stand, from back to front.
 const stands = [at(1.0, -7.0), at(-9.0, -1.0), at(9.0, 1.0), at(-1.0, 7.0)]
@@ -43,15 +43,25 @@ fn paint_stack(pen: Pen, base: Point, layers: Int, light: F64) {
   var top = base
   for layer in 0..layers {
     top = base.plus(at(2.4 * noise(layer) - 1.2, -layer_height * F64(layer + 1)))
-    oval(pen, Color(176.0, 112.0, 20.0).lit(light).css(), top.plus(at(0.0, 2.6)), 9.0, 5.6)
-    oval(pen, Color(232.0, 168.0, 40.0).lit(light).css(), top.plus(at(0.0, 1.7)), 9.0, 5.6)
+    oval(pen, shaded(Color(176.0, 112.0, 20.0), light), top.plus(at(0.0, 2.6)), 9.0, 5.6)
+    oval(pen, shaded(Color(232.0, 168.0, 40.0), light), top.plus(at(0.0, 1.7)), 9.0, 5.6)
   }
 
-  oval(pen, Color(255.0, 226.0, 118.0).lit(light).css(), top, 9.0, 5.6)
-  oval(pen, Color(248.0, 198.0, 62.0).lit(light).css(), top.plus(at(0.3, 0.2)), 6.4, 3.8)
+  oval(pen, shaded(Color(255.0, 226.0, 118.0), light), top, 9.0, 5.6)
+  oval(pen, shaded(Color(248.0, 198.0, 62.0), light), top.plus(at(0.3, 0.2)), 6.4, 3.8)
 }
 
-pub fn Stacks.paint_heap(self, pen: Pen, ground: Point, plot: Int, coins: Int) {
+// Gold turns toward orange in the shade, where plain darkening would turn it olive.
+fn shaded(color: Color, light: F64) -> Text {
+  Color { ..color.lit(light), red: color.red * light.sqrt() }.css()
+}
+
+pub fn Stacks.paint_heap(self, pen: Pen, ground: Point, plot: Int, heaps: [Int]) {
+  coins = heaps[plot]
+
+  // A heap is brighter where it's tall, and where it slopes toward the sun in the west.
+  sunward = (heaps.get(plot + 1) else 0) - (heaps.get(plot - 1) else 0)
+  brightness = 2.0 + F64(coins) / 200.0 + F64(sunward) / 90.0
   for i, stand in stands {
     // A few coins make only one stack.
     if coins <= 8 * i { return }
@@ -59,7 +69,8 @@ pub fn Stacks.paint_heap(self, pen: Pen, ground: Point, plot: Int, coins: Int) {
     height = F64(coins) / coins_per_layer + 2.4 * noise(seed) - 0.7
     column = height.to_int_clamped(low: 1, high: most_layers) - 1
     base = ground.plus(stand).plus(at(6.0 * noise(-seed) - 3.0, 0.0))
-    @copy_stack(pen, base, column, seed % shades.size)
+    row = (brightness + noise(seed + 1)).to_int_clamped(low: 0, high: shades.size - 1)
+    @copy_stack(pen, base, column, row)
   }
 }
 

@@ -37,7 +37,7 @@ fn dry_colors(island: Island) -> List<Text> {
 
     grain = noise(facet.a + 7 * facet.b) - 0.5
     cover = sand.mix(meadow, (height - 0.95 + 0.3 * grain) * 3.5).mix(upland, (height - 1.7) / 2.4)
-    light = 1.0 + 0.3 * sunward.clamp(-0.6, 0.4) + 0.045 * grain
+    light = 1.0 + 0.42 * sunward.clamp(-0.6, if height < 1.5 { 0.15 } else { 0.6 }) + 0.045 * grain
     cover.mix(rock, height - 5.2).mix(earth, -0.6 - 1.2 * height).lit(light).css()
   })
 }

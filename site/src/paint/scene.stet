@@ -43,9 +43,8 @@ pub fn Scene.paint(edit self, pen: Pen, reign: Reign, seconds: F64) {
   // The plots run from north to south, so nearer things are painted over farther ones.
   for i, plot in reign.island.plots {
     if @features[i] is some(feature) { paint_feature(pen, reign, plot, feature, seconds) }
-    coins = reign.hoard.heaps[i]
-    if coins == 0 { continue }
-    @stacks.paint_heap(pen, camera.ground_at(plot, reign.pose), i, coins)
+    if reign.hoard.heaps[i] == 0 { continue }
+    @stacks.paint_heap(pen, camera.ground_at(plot, reign.pose), i, reign.hoard.heaps)
     gold.paint_glint(pen, reign, i, seconds)
   }
 }
