@@ -50,7 +50,7 @@ main.light {
     "demand news  accounts" auto
     ".      .     ." 1fr
     "level  level lever" auto
-    / 16rem 1fr 11.5rem;
+    / auto 1fr auto;
   align-items: start;
   gap: 0.5rem 1rem;
   height: 100dvh;
@@ -59,10 +59,10 @@ main.light {
   & > * { position: relative; pointer-events: none; }
   & > .sea { position: absolute; inset: 0; pointer-events: auto; }
   & > h1 { grid-area: title; align-self: center; font-size: 1.55rem; white-space: nowrap; }
-  & > .tools { grid-area: tools; pointer-events: auto; }
-  & > .demand { grid-area: demand; }
+  & > .tools { grid-area: tools; justify-self: end; pointer-events: auto; }
+  & > .demand { grid-area: demand; width: 16rem; max-width: 100%; }
   & > .news { grid-area: news; }
-  & > .accounts { grid-area: accounts; }
+  & > .accounts { grid-area: accounts; width: 12rem; max-width: 100%; }
   & > .level { grid-area: level; align-self: end; max-width: 21rem; }
   & > .lever { grid-area: lever; place-self: end; margin-bottom: 0.5rem; pointer-events: auto; }
 }
@@ -73,31 +73,44 @@ main.light {
     grid-template:
       "title  tools" auto
       "demand accounts" auto
-      "news   news" 1fr
+      ".      ." 1fr
+      "news   lever" auto
       "level  lever" auto
-      / minmax(0, 18rem) minmax(7.5rem, 1fr);
+      / minmax(0, 1fr) min(12rem, 33vw);
     gap: 0.7rem;
     padding: 0.7rem 0.8rem 1rem;
 
-    & > .accounts { justify-self: end; }
     & > .news { align-self: end; }
   }
 }
 
 @media (max-width: 34rem) {
   .play {
-    & > h1 { font-size: 1.25rem; }
+    & > h1 { max-width: calc(100vw - 13.5rem); font-size: 1.15rem; line-height: 1; white-space: normal; }
     & .demand small { display: block; margin: 0; }
     & .accounts .fortune { flex-direction: column; align-items: end; gap: 0; }
     & .accounts div:not(.fortune) > * { font-size: 0.85rem; white-space: nowrap; }
     & > .level { gap: 0.5rem; font-size: 0.85rem; }
+    & .news p { padding-inline: 0.7rem; font-size: 0.95rem; }
     & > .level svg { width: 3rem; }
   }
 }
 
-/* A phone on its side has no corners to spare, so the panels shrink. */
-@media (max-height: 34rem) {
+/* The panels shrink and grow with the corners that they have to fit in. */
+@media (orientation: landscape) and (max-width: 70rem) {
+  .play > :not(.sea) { zoom: 0.82; }
+}
+
+@media (orientation: landscape) and (max-width: 56rem) {
+  .play { padding: 0.6rem; }
   .play > :not(.sea) { zoom: 0.68; }
+  .play > .demand { width: 15rem; }
+  .play > .level { max-width: 17rem; }
+  .play .news p { font-size: 1rem; }
+}
+
+@media (min-width: 100rem) and (min-height: 56rem) {
+  .play > :not(.sea) { zoom: 1.25; }
 }
 
 .ledger {

@@ -1,4 +1,5 @@
 import test_tabs { BrowserTab, css, open_tab, role, wait }
+import ./tabs { open_game }
 
 with test_tabs
 
@@ -27,4 +28,22 @@ test "an interrupted touch shuts the chute" {
   expect is_held(tab)
   tab.cancel_touch()
   expect not is_held(tab)
+}
+
+test "no panel covers a door's tag, on a phone, a tablet or a desktop" {
+  set_time_limit(120s)
+  tab = open_game()
+  tab.click("Rules & isles")
+  tab.click(css(each("#isle-holm", "#isle-ridge", "#isle-cove")))
+  for (width, height) in [
+    (375, 667), (667, 375), (768, 1024), (1024, 768), (1280, 800), (1920, 1080),
+  ] {
+    tab.resize(width, height)
+    expect not tab.overflows_horizontally(css("html"))
+    panels = tab.bounding_boxes(css(".demand, .accounts, .level, .lever, .news p"))
+    for tag in tab.bounding_boxes(css(".door")) {
+      expect tag.x >= 0.0 and tag.x + tag.width <= F64(width)
+      expect not panels.any(panel => panel.overlaps(tag))
+    }
+  }
 }

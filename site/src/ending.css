@@ -31,6 +31,12 @@ h1 {
   outline: none;
 }
 
+button:not(.primary) {
+  background: #43291418;
+
+  &:hover { background: #ffe9a8; }
+}
+
 #record {
   color: var(--crimson);
   font-weight: 700;

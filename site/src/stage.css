@@ -16,7 +16,12 @@ canvas {
 
 /* On an upright screen, the empty sea at each side is cropped. */
 @media (orientation: portrait) {
-  .stage { top: 48%; width: 108vw; }
+  .stage { width: 108vw; }
+}
+
+/* On a phone that's on its side, the island moves down to leave room for the news. */
+@media (orientation: landscape) and (max-height: 34rem) {
+  .stage { top: 54%; width: min(100vw, 130dvh); }
 }
 
 ul {

@@ -23,11 +23,9 @@ pub view Stage() {
   </div>
 }
 
-// The tag is out to sea from its cottage, where it hides neither the door nor the gold.
 view DoorTag(cottage: Cottage) {
   live centimeters = words.centimeters_dry(game.reign.margin(cottage))
-  live door = game.reign.island.point(cottage.door)
-  live place = camera.project(Point.at_bearing(@door.bearing(), 13.4), -0.33 * @door.y + 1.4)
+  live place = tag_place(game.reign.island.point(cottage.door))
 
   <li
     class="door door-{words.danger(@centimeters).name}"
@@ -37,6 +35,14 @@ view DoorTag(cottage: Cottage) {
     "{cottage.owner} "
     <b>"{@centimeters} cm"</b>
   </li>
+}
+
+// A tag goes where it hides neither the door nor the gold: above a far cottage, and out to sea from
+// the others.
+fn tag_place(door: Point) -> Point {
+  if door.y < -4.0 { return camera.project(door.times(0.95), 9.3) }
+
+  camera.project(Point.at_bearing(door.bearing(), 12.9), 1.0 - 0.3 * door.y)
 }
 
 fn animate(canvas: HTMLCanvasElement) {

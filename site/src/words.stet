@@ -60,7 +60,7 @@ pub fn advice(reign: Reign) -> Text {
 
 pub fn news(reign: Reign) -> Text {
   match reign.phase {
-    :waiting => "Hold Space, or press anywhere, to pour. Keep every doorstep dry."
+    :waiting => "Hold Space or press anywhere to pour. Keep every door dry."
     :collecting => if seconds_left(reign) <= 4 {
       "Hurry! The duke is reaching for the lever."
     } else {
