@@ -47,3 +47,19 @@ test "no panel covers a door's tag, on a phone, a tablet or a desktop" {
     }
   }
 }
+
+test "Enter holds the button down while it has the focus" {
+  tab = open_game()
+  tab.focus("Hold to pour")
+  tab.key_down("enter")
+  expect is_held(tab)
+  tab.key_up("enter")
+  expect not is_held(tab)
+}
+
+test "nothing breaks under random presses" {
+  set_time_limit(240s)
+  tab = open_game()
+  tab.run_random_steps(30)
+  expect tab.title() == "The Sinking Treasury"
+}

@@ -48,3 +48,11 @@ test "every reign ends, and counterweighting beats every thoughtless way to play
     expect play_out(isle, player).hoard.fortune() * 5 / 4 < careful
   }
 }
+
+test "coins land on the plot under the chute" (ticks: u8) {
+  var reign = Reign(Isle.holm.island())
+  run(edit reign, ticks, false)
+  reign.tick(true)
+  expect reign.hoard.heaps.find(10) is some(plot)
+    and reign.island.point(plot).distance_to(chute.aim(F64(reign.chute_steps))) < 0.6
+}
