@@ -14,7 +14,7 @@ pub view Demand() {
 
   <section class="scroll demand" aria-label="This year">
     <h2>"Year {game.reign.year} " <small>{words.tax(game.reign.year)}</small></h2>
-    <p id="owed"><b>{@owed.with_commas()}</b> " still owed of {@deposit.with_commas()}"</p>
+    <p id="owed"><b>{@owed.with_commas()}</b> " {words.still_owed(@owed, @deposit)}"</p>
     <Bar class="paid" part={@deposit - @owed} whole={@deposit}/>
     <p id="time">{words.time_left(game.reign)}</p>
     <Bar class="time" part={if @is_timed { game.reign.ticks_left } else { 0 }} whole={year_ticks}/>

@@ -39,6 +39,11 @@ pub fn time_left(reign: Reign) -> Text {
   }
 }
 
+// Old coins that have been lost can make the debt larger than the year's own deposit.
+pub fn still_owed(owed: Int, deposit: Int) -> Text {
+  if owed > deposit { "owed, with losses" } else { "still owed of {deposit.with_commas()}" }
+}
+
 pub fn tax(year: Int) -> Text { "A tax on {taxes[(year - 1) % taxes.size]}" }
 
 pub fn direction(point: Point) -> Str {

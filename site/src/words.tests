@@ -2,3 +2,5 @@ expect [-5, 0, 1, 10_000, 10_001].map(centimeters_dry) == [0, 0, 1, 1, 2]
 expect direction(Point { x: -0.1, y: -5.0 }) == "north"
 expect direction(Point { x: -4.0, y: 5.0 }) == "south-west"
 expect tax(1) == "A tax on hearths" and tax(12) == tax(1)
+expect still_owed(1500, 1500) == "still owed of 1,500"
+expect still_owed(1501, 1500) == "owed, with losses"
