@@ -15,8 +15,14 @@ const sluggishness = 20
 // higher by `east` for each column and by `south` for each row.
 pub data Pose { depth: Int = 0, east: Int = 0, south: Int = 0 }
 
+spec fn sea_level(pose: Pose, at: Spot) -> Int {
+  pose.depth + pose.east * at.column + pose.south * at.row
+}
+
 // How far a plot is above the sea. It's wet when this is zero or less.
 pub fn Pose.clearance(self, plot: Plot) -> Int {
+  claim result == plot.ground - sea_level(self, plot.spot)
+
   plot.ground - (@depth + @east * plot.spot.column + @south * plot.spot.row)
 }
 
@@ -31,16 +37,14 @@ pub fn resting_pose(plots: [Plot], heaps: [Int]) -> Pose {
   require heaps.size == plots.size
   claim result.depth == sink_per_coin * heaps.sum()
   claim every at: Spot {
-    result.depth + result.east * at.column + result.south * at.row
-      == range_list(0, heaps.size).sum(i => heaps[i] * rise(plots[i].spot, at))
+    sea_level(result, at) == range_list(0, heaps.size).sum(i => heaps[i] * rise(plots[i].spot, at))
   }
 
   var pose = Pose {}
   for done, heap in heaps {
     invariant pose.depth == sink_per_coin * heaps[..done].sum()
     invariant every at: Spot {
-      pose.depth + pose.east * at.column + pose.south * at.row
-        == range_list(0, done).sum(i => heaps[i] * rise(plots[i].spot, at))
+      sea_level(pose, at) == range_list(0, done).sum(i => heaps[i] * rise(plots[i].spot, at))
     }
 
     spot = plots[done].spot

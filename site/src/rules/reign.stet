@@ -48,6 +48,7 @@ pub type Reign {
   pub readonly chute_steps: Int = 0,
   pub readonly reckonings: List<Reckoning> = [],
 }
+  claim @year >= 1
   // The reign is over exactly when the sea has reached a door.
   claim (@phase == :ended) == has_wet_door(@island, @pose)
   // No coin that's under the sea is counted in the fortune.
@@ -82,6 +83,10 @@ pub fn Reign.tick(edit self, is_held: Bool) -> ignorable Events {
   // Nobody but the player pours, until a deposit is overdue.
   claim @hoard.poured == old @hoard.poured + result.poured
   claim if not is_held and old @phase != :overdue { result.poured == 0 }
+  claim if is_held and old @phase is :waiting | :collecting { result.poured > 0 }
+
+  // Nothing is lost but what the sea is seen to take.
+  claim @hoard.lost == old @hoard.lost + result.losses.sum(loss => loss.coins)
 
   if @phase == :ended { return Events {} }
   if @phase == :waiting and is_held { @phase = :collecting }

@@ -58,6 +58,7 @@ pub fn slide(plots: [Plot], pose: Pose, edit hoard: Hoard) -> List<Slip> {
 pub fn wash(plots: [Plot], pose: Pose, edit hoard: Hoard) -> List<Loss> {
   require hoard.heaps.size == plots.size
   claim hoard.poured == old hoard.poured and hoard.heaps.size == plots.size
+  claim hoard.lost == old hoard.lost + result.sum(loss => loss.coins)
   claim every i in 0..plots.size {
     is_safe = pose.clearance(plots[i]) > 0 and not plots[i].is_on_rim()
     hoard.heaps[i] == (if is_safe { (old hoard.heaps)[i] } else { 0 })
