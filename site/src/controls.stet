@@ -10,7 +10,14 @@ task stop_on_leaving {
 }
 
 pub fn press_key(event: KeyEvent) {
-  if event.key == " " and not game.shows_map { hold_key(event) }
+  if event.key != " " { return }
+
+  if not game.shows_map {
+    hold_key(event)
+  } else if event.repeat {
+    // A key that's still down from the flood would scroll the map away.
+    event.prevent_default()
+  }
 }
 
 pub fn release_key(event: KeyEvent) { game.let_go(:key(event.key)) }
