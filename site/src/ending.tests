@@ -35,3 +35,19 @@ test "a flood brings up the final map, which can be saved, and then a new reign 
   expect accounts(tab) == ["0", "0", "0"] and text_of(tab, "#pose") == "Sunk 0 cm, level"
   expect text_of(tab, "#owed") == "1,000 still owed of 1,000"
 }
+
+test "lost coins are in the ledger, and not in the fortune or the record" {
+  set_time_limit(120s)
+  tab = open_game()
+  tab.click("Rules & isles")
+  tab.click(css("#isle-cove"))
+  flood(tab)
+
+  totals = accounts(tab).map(number)
+  expect totals[1] > 0 and totals[0] + totals[1] == totals[2]
+  expect tab.texts(css("tbody tr > :nth-child(2)")).sum(number) == totals[2]
+  expect tab.texts(css("tbody tr > :nth-child(3)")).sum(number) == totals[1]
+  expect text_of(tab, "#isle-cove small") == "Best: {totals[0].with_commas()}"
+}
+
+fn number(text: Text) -> Int { text.replace(",", "").to_int() else panic("not a number") }

@@ -19,11 +19,19 @@ fn is_gold(color: TestColor) -> Bool { color.r > color.g and color.r > color.b +
 fn is_foam(color: TestColor) -> Bool { color.a == 255 and min(color.r, color.b) > 220 }
 fn is_water(color: TestColor) -> Bool { color.b > color.r + 15 }
 
+// Half a second in, the chute is 6.4 plots east and 1.9 south, over ground that's 2.6 m high.
+const early_aim = (550.0 + 6.4 * 33.0, 414.0 + 1.9 * 21.5 - 2.6 * 16.0)
+
+test "the red mark shows where the chute points" {
+  tab = open_game()
+  wait(250ms)
+  mark = scene_at(tab, early_aim.0, early_aim.1)
+  expect mark.r > mark.g + 20
+}
+
 test "gold is drawn where the chute was pointing" {
   tab = open_game()
-
-  // Half a second in, the chute is 6.4 plots east and 1.9 south, over ground that's 2.6 m high.
-  (x, y) = (550.0 + 6.4 * 33.0, 414.0 + 1.9 * 21.5 - 2.6 * 16.0)
+  (x, y) = early_aim
   expect is_grass(scene_at(tab, x + 10.0, y))
   pour_for(tab, 1s)
   wait(2s)
@@ -39,6 +47,7 @@ test "the cottage floods when the drawn waterline reaches its door, and the map 
   tab.key_down("space")
   expect becomes_true(40s, () => tab.is_visible(css(".door-lapping")))
   expect is_grass(scene_at(tab, 632.0, 659.0)) and not tab.is_visible(css(".door-flooded"))
+  expect is_water(scene_at(tab, 632.0, 684.0))
 
   expect becomes_true(20s, () => tab.is_visible(css(".door-flooded")))
   expect text_of(tab, ".door-flooded") == "Fisher 0 cm"

@@ -2,6 +2,7 @@
 import test_tabs { BrowserTab, becomes_true, css, open_blank_tab, wait }
 
 // Opens the game at four frames a second, which is as slow as it can go and still keep time.
+// It returns a quarter of a second into the game.
 pub fn open_game() -> BrowserTab {
   tab = open_blank_tab()
   tab.set_frame_rate(4)
