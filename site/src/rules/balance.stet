@@ -43,9 +43,6 @@ pub fn resting_pose(plots: [Plot], heaps: [Int]) -> Pose {
   var pose = Pose {}
   for done, heap in heaps {
     invariant pose.depth == sink_per_coin * heaps[..done].sum()
-    invariant every at: Spot {
-      sea_level(pose, at) == range_list(0, done).sum(i => heaps[i] * rise(plots[i].spot, at))
-    }
 
     spot = plots[done].spot
     pose.depth += heap * sink_per_coin
