@@ -30,12 +30,12 @@ The rules are in site/src/rules. Coins and heights are whole numbers. The proofs
 - Only tested: that equal leverage on opposite sides cancels, that the island tilts as easily in every direction, and that the spirit level reads the right way.
 
 **A cottage floods only when the drawn waterline reaches its door.**
-- Proved: the reign is over exactly when some door is at or below the sea, and a door's height rounds to 0 cm only then. A triangle of ground has a piece of waterline exactly when it has both wet and dry corners. The ends of that piece are at sea level, and never touch a dry corner. Doors stand on those corners.
-- Only tested: gathering the pieces and painting them. Twelve scripted reigns each end with the open sea's line within a twentieth of a plot of the door. For one reign, a test reads the pixels at the door before and after the flood, and on the map.
+- Proved: the reign is over exactly when some door is at or below the sea, and a door's height rounds to 0 cm only then. A triangle of ground has a piece of waterline exactly when it has both wet and dry corners. The ends of that piece are at sea level, and never touch a dry corner.
+- Only tested: laying out the triangles, with each door on a corner, and gathering and painting the pieces. Twelve scripted reigns each end with the open sea's line within a twentieth of a plot of the door. For one reign, a test reads the pixels at the door before and after the flood, and on the map.
 
 **Heaps slide downhill, and each year demands more.**
 - Proved: a heap only ever chooses to slip onto a lower neighbor that isn't built on. Each year's deposit is larger than the last. The ledger's years add up to its last year's totals.
-- Only tested: carrying out the slips, that slides stop, the calendar, and that a scripted player who counterweights beats ones who idle, hold or tap.
+- Only tested: measuring a heap's top, carrying out the slips, that slides stop, the calendar, and that a scripted player who counterweights beats ones who idle, hold or tap.
 
 The controls, pausing, the saved records and the layout at six window sizes are tested. The sounds run during those tests, but nothing checks how they sound.
 
