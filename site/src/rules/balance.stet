@@ -20,8 +20,10 @@ spec fn sea_level(pose: Pose, at: Spot) -> Int {
 }
 
 // How far a plot is above the sea. It's wet when this is zero or less.
+pub spec fn above_sea(pose: Pose, plot: Plot) -> Int { plot.ground - sea_level(pose, plot.spot) }
+
 pub fn Pose.clearance(self, plot: Plot) -> Int {
-  claim result == plot.ground - sea_level(self, plot.spot)
+  claim result == above_sea(self, plot)
 
   plot.ground - (@depth + @east * plot.spot.column + @south * plot.spot.row)
 }

@@ -35,6 +35,11 @@ pub fn Hoard.pour(edit self, plot: Size, coins: Int) {
 pub fn Hoard.shift(edit self, from: Size, to: Size, coins: Int) {
   require from < @heaps.size and to < @heaps.size and 0 <= coins <= @heaps[from]
   claim @poured == old @poured and @lost == old @lost
+  claim @heaps.size == old @heaps.size
+  claim every i in 0..@heaps.size {
+    (gained, given) = (if i == to { coins } else { 0 }, if i == from { coins } else { 0 })
+    @heaps[i] == (old @heaps)[i] + gained - given
+  }
 
   @heaps[from] -= coins
   @heaps[to] += coins
@@ -44,6 +49,8 @@ pub fn Hoard.shift(edit self, from: Size, to: Size, coins: Int) {
 pub fn Hoard.lose(edit self, plot: Size) {
   require plot < @heaps.size
   claim @heaps[plot] == 0 and @lost == old @lost + old @heaps[plot] and @poured == old @poured
+  claim @heaps.size == old @heaps.size
+  claim every i in 0..@heaps.size { i == plot or @heaps[i] == (old @heaps)[i] }
 
   @lost += @heaps[plot]
   @heaps[plot] = 0

@@ -1,5 +1,5 @@
 // One whole game. It moves in ticks, and its only input is whether the button is held.
-import ./balance { Pose, has_settled, resting_pose }
+import ./balance { Pose, above_sea, has_settled, resting_pose }
 import ./chute
 import ./hoard { Hoard }
 import ./island { Cottage, Island }
@@ -50,15 +50,19 @@ pub type Reign {
 }
   claim @year >= 1
   // The reign is over exactly when the sea has reached a door.
-  claim (@phase == :ended) == has_wet_door(@island, @pose)
+  claim (@phase == :ended) == is_flooded(@island, @pose)
   // No coin that's under the sea is counted in the fortune.
   claim @hoard.heaps.size == @island.plots.size
   claim every i in 0..@island.plots.size {
-    @hoard.heaps[i] == 0 or @pose.clearance(@island.plots[i]) > 0
+    @hoard.heaps[i] == 0 or above_sea(@pose, @island.plots[i]) > 0
   }
 
+spec fn is_flooded(island: Island, pose: Pose) -> Bool {
+  any cottage in island.cottages { above_sea(pose, island.plots[cottage.door]) <= 0 }
+}
+
 fn has_wet_door(island: Island, pose: Pose) -> Bool {
-  claim result == any cottage in island.cottages { pose.clearance(island.plots[cottage.door]) <= 0 }
+  claim result == is_flooded(island, pose)
 
   island.cottages.any(cottage => pose.clearance(island.plots[cottage.door]) <= 0)
 }

@@ -1,5 +1,5 @@
 // Heaps slide downhill, and the sea takes whatever reaches it.
-import ./balance { Pose }
+import ./balance { Pose, above_sea }
 import ./hoard { Hoard }
 import ./island { Plot, centimeter }
 
@@ -14,19 +14,85 @@ pub data Loss { plot: Size, coins: Int }
 
 // How far the top of a plot's heap is above the sea. Measuring from the sea lets a tilt start a
 // slide.
+spec fn top(plot: Plot, pose: Pose, coins: Int) -> Int {
+  above_sea(pose, plot) + coins * coin_thickness
+}
+
 fn summit(plots: [Plot], pose: Pose, heaps: [Int], plot: Size) -> Int {
+  claim result == top(plots[plot], pose, heaps[plot])
+
   pose.clearance(plots[plot]) + heaps[plot] * coin_thickness
+}
+
+// A slip takes some of a heap to the lowest of its open neighbors, down a step that's too steep.
+spec fn is_downhill(plots: [Plot], pose: Pose, heaps: [Int], slip: Slip) -> Bool {
+  if heaps.size != plots.size or slip.from >= plots.size or slip.to >= plots.size { return false }
+  high = top(plots[slip.from], pose, heaps[slip.from])
+  low = top(plots[slip.to], pose, heaps[slip.to])
+
+  0 < slip.coins <= heaps[slip.from]
+    and plots[slip.from].neighbors.has(slip.to)
+    and not plots[slip.to].is_built_on
+    and high - low > steepest_step
+    and not has_neighbor_below(plots, pose, heaps, slip.from, low)
+    // It doesn't overshoot, and leave the heap that it joins taller than the one that it left.
+    and low + slip.coins * coin_thickness < high - slip.coins * coin_thickness
+}
+
+spec fn has_neighbor_below(
+  plots: [Plot],
+  pose: Pose,
+  heaps: [Int],
+  from: Int,
+  height: Int,
+) -> Bool {
+  require heaps.size == plots.size and 0 <= from < plots.size
+
+  any to in plots[from].neighbors {
+    to < plots.size and not plots[to].is_built_on and top(plots[to], pose, heaps[to]) < height
+  }
+}
+
+spec fn is_too_steep(plots: [Plot], pose: Pose, heaps: [Int], from: Int) -> Bool {
+  require heaps.size == plots.size and 0 <= from < plots.size
+
+  brink = top(plots[from], pose, heaps[from]) - steepest_step
+  heaps[from] > 0 and has_neighbor_below(plots, pose, heaps, from, brink)
+}
+
+spec fn is_below_a_heap(plots: [Plot], pose: Pose, heaps: [Int], to: Size) -> Bool {
+  require heaps.size == plots.size and to < plots.size
+
+  any from in 0..plots.size {
+    heaps[from] > 0
+      and plots[from].neighbors.has(to)
+      and top(plots[from], pose, heaps[from]) > top(plots[to], pose, heaps[to])
+  }
+}
+
+// Every slip goes downhill, and each heap that's too steep has just one.
+pub spec fn are_slips_of(plots: [Plot], pose: Pose, heaps: [Int], slips: [Slip]) -> Bool {
+  heaps.size == plots.size
+    and every slip in slips { is_downhill(plots, pose, heaps, slip) }
+    and every from in 0..plots.size {
+      slips.count(slip => slip.from == from)
+        == (if is_too_steep(plots, pose, heaps, from) { 1 } else { 0 })
+    }
+}
+
+// The coins that these slips bring to a plot, less those that they take from it.
+pub spec fn net_gain(slips: [Slip], plot: Int) -> Int {
+  slips.sum(
+    slip => (if slip.to == plot { slip.coins } else { 0 })
+      - (if slip.from == plot { slip.coins } else { 0 })
+  )
 }
 
 // The coins that are about to slip off one heap, if it's too steep.
 fn slip_from(plots: [Plot], pose: Pose, heaps: [Int], from: Size) -> Slip? {
-  claim if result is some(slip) {
-    slip.from == from
-      and 0 < slip.coins <= heaps[from]
-      and plots[from].neighbors.has(slip.to)
-      and not plots[slip.to].is_built_on
-      and summit(plots, pose, heaps, slip.to) < summit(plots, pose, heaps, from)
-  }
+  require heaps.size == plots.size and from < plots.size
+  claim (result is not none) == is_too_steep(plots, pose, heaps, from)
+  claim if result is some(slip) { slip.from == from and is_downhill(plots, pose, heaps, slip) }
 
   if heaps[from] <= 0 { return none }
   open = plots[from].neighbors.filter(plot => not plots[plot].is_built_on)
@@ -42,10 +108,28 @@ fn slip_from(plots: [Plot], pose: Pose, heaps: [Int], from: Size) -> Slip? {
 // Lets every heap slide for one tick. All the slips are chosen before any is made, so that no
 // direction is favored by the order of the plots.
 pub fn slide(plots: [Plot], pose: Pose, edit hoard: Hoard) -> List<Slip> {
+  require hoard.heaps.size == plots.size
   claim hoard.poured == old hoard.poured and hoard.lost == old hoard.lost
+  claim are_slips_of(plots, pose, old hoard.heaps, result)
+
+  // Those slips are made, and no other coin moves.
+  claim hoard.heaps.size == plots.size
+  claim every i in 0..plots.size { hoard.heaps[i] == (old hoard.heaps)[i] + net_gain(result, i) }
+
+  // Gold never climbs, jumps or buries a building. A heap grows only beside a higher one.
+  claim every i in 0..plots.size {
+    if hoard.heaps[i] > (old hoard.heaps)[i] {
+      not plots[i].is_built_on and is_below_a_heap(plots, pose, old hoard.heaps, i)
+    }
+  }
 
   var slips = List<Slip>()
   for from in 0..plots.size {
+    invariant every i in 0..plots.size {
+      slips.count(slip => slip.from == i)
+        == (if i < from and is_too_steep(plots, pose, hoard.heaps, i) { 1 } else { 0 })
+    }
+
     if slip_from(plots, pose, hoard.heaps, from) is some(slip) { slips.push(slip) }
   }
 
@@ -60,7 +144,7 @@ pub fn wash(plots: [Plot], pose: Pose, edit hoard: Hoard) -> List<Loss> {
   claim hoard.poured == old hoard.poured and hoard.heaps.size == plots.size
   claim hoard.lost == old hoard.lost + result.sum(loss => loss.coins)
   claim every i in 0..plots.size {
-    is_safe = pose.clearance(plots[i]) > 0 and not plots[i].is_on_rim()
+    is_safe = above_sea(pose, plots[i]) > 0 and not plots[i].is_on_rim()
     hoard.heaps[i] == (if is_safe { (old hoard.heaps)[i] } else { 0 })
   }
 

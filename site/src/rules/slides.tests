@@ -38,6 +38,16 @@ test "coins run down a slope, and down a tilt just the same" {
   expect heap_up(flat, Pose { east: 21 * centimeter }, 400) == hoard
 }
 
+test "heaps that slip into one pit in the same tick don't see each other's coins" {
+  pit = Island(spots_within(1), spot => if spot.point().length() < 0.5 { meter } else { 2 * meter })
+  var hoard = Hoard(7)
+  hoard.pour(2, 25)
+  hoard.pour(4, 25)
+  expect slide(pit.plots, Pose {}, edit hoard)
+    == [Slip { from: 2, to: 3, coins: 10 }, Slip { from: 4, to: 3, coins: 10 }]
+  expect hoard.heaps == [0, 0, 15, 20, 15, 0, 0]
+}
+
 test "every slide stops, and buries no doorstep" (tens: u8) {
   var island = Island(spots_within(4), _ => meter)
   island.add_cottage("Baker", Point { x: 1.0, y: 0.0 }, 270.0)
