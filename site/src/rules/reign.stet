@@ -29,7 +29,14 @@ pub data Reckoning { year: Int, fortune: Int, lost: Int, pose: Pose }
 // What happened in one tick, for the page to show.
 pub data Events { poured: Int = 0, slips: List<Slip> = [], losses: List<Loss> = [] }
 
-pub fn deposit_for(year: Int) -> Int { 500 * (year + 1) }
+// The first year demands 1,000 coins, and each year 500 more.
+spec fn deposit(year: Int) -> Int { 1000 + 500 * (year - 1) }
+
+pub fn deposit_for(year: Int) -> Int {
+  claim result == deposit(year)
+
+  500 * (year + 1)
+}
 
 pub proof fn deposits_grow(year: Int) {
   require 1 <= year < 1_000_000_000
@@ -49,6 +56,15 @@ pub type Reign {
   pub readonly reckonings: List<Reckoning> = [],
 }
   claim @year >= 1
+  claim @demanded == range_list(1, @year + 1).sum(year => deposit(year))
+  // A year and a feast always have time left to run out.
+  claim match @phase {
+    :waiting => @year == 1 and @ticks_left == year_ticks and @hoard.poured == 0
+    :collecting => 0 < @ticks_left <= year_ticks
+    :feasting => 0 < @ticks_left <= feast_ticks
+    :overdue => @ticks_left == 0
+    :ended => true
+  }
   // The reign is over exactly when the sea has reached a door.
   claim (@phase == :ended) == is_flooded(@island, @pose)
   // No coin that's under the sea is counted in the fortune.
@@ -69,14 +85,46 @@ fn has_wet_door(island: Island, pose: Pose) -> Bool {
 
 pub fn Reign.new(take island: Island) -> Reign {
   require not has_wet_door(island, Pose {})
+  claim result.phase == :waiting and result.pose == (Pose {}) and result.chute_steps == 0
 
   Reign { hoard: Hoard(island.plots.size), island: Frozen.of(island) }
 }
 
-pub fn Reign.owed(self) -> Int { max(0, @demanded - @hoard.fortune()) }
+pub fn Reign.owed(self) -> Int {
+  claim result == max(0, range_list(1, @year + 1).sum(year => deposit(year)) - @hoard.heaps.sum())
+
+  max(0, @demanded - @hoard.fortune())
+}
 
 // How far a cottage's doorstep is above the sea.
 pub fn Reign.margin(self, cottage: Cottage) -> Int { @pose.clearance(@island.plots[cottage.door]) }
+
+spec data Calendar { year: Int, phase: Phase, ticks_left: Int }
+
+spec fn calendar(reign: Reign) -> Calendar {
+  Calendar { year: reign.year, phase: reign.phase, ticks_left: reign.ticks_left }
+}
+
+// The calendar one tick later, if no door floods.
+spec fn turned(was: Calendar, is_held: Bool, is_paid: Bool) -> Calendar {
+  match was.phase {
+    :waiting if not is_held => was
+    :waiting | :collecting | :overdue if is_paid => Calendar {
+      ..was,
+      phase: :feasting,
+      ticks_left: feast_ticks,
+    }
+    :collecting if was.ticks_left == 1 => Calendar { ..was, phase: :overdue, ticks_left: 0 }
+    :waiting | :collecting => Calendar { ..was, phase: :collecting, ticks_left: was.ticks_left - 1 }
+    :feasting if was.ticks_left == 1 => Calendar {
+      year: was.year + 1,
+      phase: :collecting,
+      ticks_left: year_ticks,
+    }
+    :feasting => Calendar { ..was, ticks_left: was.ticks_left - 1 }
+    :overdue | :ended => was
+  }
+}
 
 pub fn Reign.tick(edit self, is_held: Bool) -> ignorable Events {
   claim if old @phase == :ended { identical(self, old self) }
@@ -88,6 +136,27 @@ pub fn Reign.tick(edit self, is_held: Bool) -> ignorable Events {
   claim @hoard.poured == old @hoard.poured + result.poured
   claim if not is_held and old @phase != :overdue { result.poured == 0 }
   claim if is_held and old @phase is :waiting | :collecting { result.poured > 0 }
+
+  // The duke pours whatever the button does, and nobody pours during a feast. An open chute lets
+  // out a hundredth of the year's deposit.
+  spec is_open = old @phase == :overdue or (is_held and old @phase is :waiting | :collecting)
+  claim 100 * result.poured == (if is_open { deposit(old @year) } else { 0 })
+
+  claim if @phase == :ended {
+    @year == old @year
+  } else {
+    calendar(self) == turned(calendar(old self), is_held, @hoard.heaps.sum() >= old @demanded)
+  }
+
+  // The duke never takes the lever from a player who has paid.
+  claim if @phase == :overdue { @hoard.heaps.sum() < @demanded }
+
+  // Each new year adds more to the demand than the last one did.
+  claim if @year == old @year {
+    @demanded == old @demanded
+  } else {
+    @demanded - old @demanded > deposit(old @year)
+  }
 
   // Nothing is lost but what the sea is seen to take.
   claim @hoard.lost == old @hoard.lost + result.losses.sum(loss => loss.coins)
@@ -107,7 +176,7 @@ pub fn Reign.tick(edit self, is_held: Bool) -> ignorable Events {
 
   if has_wet_door(@island, @pose) {
     @phase = :ended
-    @reckonings.push(@reckoning())
+    @reckonings.push(reckon(@year, @hoard, @pose))
   } else {
     @keep_calendar()
   }
@@ -122,13 +191,14 @@ pub fn Reign.flow(self, is_held: Bool) -> Int {
 }
 
 fn Reign.keep_calendar(edit self) {
+  is_paid = @owed() == 0
   if @phase is :collecting | :feasting { @ticks_left -= 1 }
 
   match @phase {
-    :collecting | :overdue if @owed() == 0 => (@phase, @ticks_left) = (Phase.feasting, feast_ticks)
+    :collecting | :overdue if is_paid => (@phase, @ticks_left) = (Phase.feasting, feast_ticks)
     :collecting if @ticks_left == 0 => @phase = :overdue
     :feasting if @ticks_left == 0 => {
-      @reckonings.push(@reckoning())
+      @reckonings.push(reckon(@year, @hoard, @pose))
       @year += 1
       @demanded += deposit_for(@year)
       (@phase, @ticks_left) = (Phase.collecting, year_ticks)
@@ -137,6 +207,6 @@ fn Reign.keep_calendar(edit self) {
   }
 }
 
-fn Reign.reckoning(self) -> Reckoning {
-  Reckoning { year: @year, fortune: @hoard.fortune(), lost: @hoard.lost, pose: @pose }
+fn reckon(year: Int, hoard: Hoard, pose: Pose) -> Reckoning {
+  Reckoning { year, fortune: hoard.fortune(), lost: hoard.lost, pose }
 }

@@ -31,6 +31,15 @@ test "the duke pours an overdue deposit himself" {
   expect (reign.phase, reign.hoard.poured) == (Phase.feasting, 1000)
 }
 
+test "a deposit that's paid on the year's last tick isn't overdue" {
+  (idle_ticks, phase) = each((350, Phase.feasting), (351, Phase.overdue))
+  var reign = Reign(Isle.holm.island())
+  run(edit reign, 1, true)
+  run(edit reign, idle_ticks, false)
+  run(edit reign, 449 - idle_ticks, true)
+  expect reign.phase == phase
+}
+
 test "coins that are lost at sea have to be made good" {
   var reign = Reign(Isle.cove.island())
   while reign.hoard.lost == 0 or reign.phase != :feasting {
