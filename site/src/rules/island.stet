@@ -53,6 +53,12 @@ pub fn Island.point(self, plot: Size) -> Point { @plots[plot].spot.point() }
 
 // The nearest plot to `point` on which coins can lie.
 pub fn Island.open_plot_near(self, point: Point) -> Size {
+  claim result < @plots.size and not @plots[result].is_built_on
+  claim every plot in @plots {
+    plot.is_built_on
+      or not (plot.spot.point().distance_to(point) < @point(result).distance_to(point))
+  }
+
   var nearest: Size? = none, shortest = F64.infinity()
   for i, plot in @plots {
     distance = plot.spot.point().distance_to(point)

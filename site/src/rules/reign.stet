@@ -3,7 +3,7 @@ import ./balance { Pose, above_sea, has_settled, resting_pose }
 import ./chute
 import ./hoard { Hoard }
 import ./island { Cottage, Island }
-import ./slides { Loss, Slip }
+import ./slides { Loss, Slip, are_slips_of, is_safe, net_gain }
 
 pub const ticks_per_second = 30
 pub const year_ticks = 15 * ticks_per_second
@@ -72,6 +72,8 @@ pub type Reign {
   claim every i in 0..@island.plots.size {
     @hoard.heaps[i] == 0 or above_sea(@pose, @island.plots[i]) > 0
   }
+  // No coin lies on a building or a doorstep.
+  claim every i, plot in @island.plots { @hoard.heaps[i] == 0 or not plot.is_built_on }
 
 spec fn is_flooded(island: Island, pose: Pose) -> Bool {
   any cottage in island.cottages { above_sea(pose, island.plots[cottage.door]) <= 0 }
@@ -126,8 +128,14 @@ spec fn turned(was: Calendar, is_held: Bool, is_paid: Bool) -> Calendar {
   }
 }
 
+spec fn with_coins(heaps: [Int], plot: Int, coins: Int) -> [Int] {
+  range_list(0, heaps.size).map(i => heaps[i] + (if i == plot { coins } else { 0 }))
+}
+
 pub fn Reign.tick(edit self, is_held: Bool) -> ignorable Events {
   claim if old @phase == :ended { identical(self, old self) }
+  claim identical(@island, old @island)
+  claim @chute_steps == old @chute_steps + (old @phase).speed
   claim if old @phase != :ended {
     has_settled(old @pose, @pose, resting_pose(@island.plots, old @hoard.heaps))
   }
@@ -156,6 +164,21 @@ pub fn Reign.tick(edit self, is_held: Bool) -> ignorable Events {
     @demanded == old @demanded
   } else {
     @demanded - old @demanded > deposit(old @year)
+  }
+
+  // The coins land under the chute, then the heaps slide, and then the sea takes its share.
+  claim if old @phase != :ended {
+    landed = if result.poured == 0 {
+      (old @hoard.heaps)[..]
+    } else {
+      landing = @island.open_plot_near(chute.aim(F64(@chute_steps)))
+      with_coins(old @hoard.heaps, landing, result.poured)
+    }
+
+    are_slips_of(@island.plots, @pose, landed, result.slips) and every i, plot in @island.plots {
+      @hoard.heaps[i]
+        == (if is_safe(plot, @pose) { landed[i] + net_gain(result.slips, i) } else { 0 })
+    }
   }
 
   // Nothing is lost but what the sea is seen to take.

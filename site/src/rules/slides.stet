@@ -138,14 +138,17 @@ pub fn slide(plots: [Plot], pose: Pose, edit hoard: Hoard) -> List<Slip> {
   slips
 }
 
+pub spec fn is_safe(plot: Plot, pose: Pose) -> Bool {
+  above_sea(pose, plot) > 0 and plot.neighbors.size >= 6
+}
+
 // Loses the coins that are under water, and those on the rim, which fall off even if it's dry.
 pub fn wash(plots: [Plot], pose: Pose, edit hoard: Hoard) -> List<Loss> {
   require hoard.heaps.size == plots.size
   claim hoard.poured == old hoard.poured and hoard.heaps.size == plots.size
   claim hoard.lost == old hoard.lost + result.sum(loss => loss.coins)
   claim every i in 0..plots.size {
-    is_safe = above_sea(pose, plots[i]) > 0 and not plots[i].is_on_rim()
-    hoard.heaps[i] == (if is_safe { (old hoard.heaps)[i] } else { 0 })
+    hoard.heaps[i] == (if is_safe(plots[i], pose) { (old hoard.heaps)[i] } else { 0 })
   }
 
   var losses = List<Loss>()
