@@ -1,7 +1,7 @@
 // A reign's accounts, year by year.
 import fields
 import ./island { centimeter }
-import ./reign { Reckoning }
+import ./reign { Reckoning, Reign }
 
 // `poured` and `lost` are for that year alone, and the rest is how things stood at its end.
 pub data Entry { year: Int, poured: Int, lost: Int, fortune: Int, centimeters_sunk: Int }
@@ -12,6 +12,17 @@ pub fn entries(reckonings: [Reckoning]) -> List<Entry> {
   claim if reckonings.last() is some(last) {
     result.sum(entry => entry.lost) == last.lost
       and result.sum(entry => entry.poured) == last.fortune + last.lost
+  }
+
+  claim every i, entry in result {
+    now = reckonings[i]
+    lost_before = if i == 0 { 0 } else { reckonings[i - 1].lost }
+    fortune_before = if i == 0 { 0 } else { reckonings[i - 1].fortune }
+    entry.year == now.year
+      and entry.fortune == now.fortune
+      and entry.lost == now.lost - lost_before
+      and entry.fortune == fortune_before + entry.poured - entry.lost
+      and entry.centimeters_sunk == now.pose.depth / centimeter
   }
 
   var ledger = List<Entry>(), fortune = 0, lost = 0
@@ -28,4 +39,15 @@ pub fn entries(reckonings: [Reckoning]) -> List<Entry> {
   }
 
   ledger
+}
+
+// An ended reign's ledger has each of its years, and accounts for every coin that was poured.
+pub proof fn balances(reign: Reign) {
+  require reign.phase == :ended
+  claim if entries(reign.reckonings) returns ledger {
+    ledger.size == reign.year
+      and ledger.sum(entry => entry.poured) == reign.hoard.poured
+      and ledger.sum(entry => entry.lost) == reign.hoard.lost
+      and ledger[reign.year - 1].fortune == reign.hoard.heaps.sum()
+  }
 }

@@ -74,6 +74,14 @@ pub type Reign {
   }
   // No coin lies on a building or a doorstep.
   claim every i, plot in @island.plots { @hoard.heaps[i] == 0 or not plot.is_built_on }
+  // Each finished year has one reckoning, and an ended reign's last one is how things stand.
+  claim @reckonings.size == (if @phase == :ended { @year } else { @year - 1 })
+  claim every i, past in @reckonings { past.year == i + 1 }
+  claim if @phase == :ended { is_true_to(@reckonings[@year - 1], @hoard, @pose) }
+
+spec fn is_true_to(reckoning: Reckoning, hoard: Hoard, pose: Pose) -> Bool {
+  reckoning.fortune == hoard.heaps.sum() and reckoning.lost == hoard.lost and reckoning.pose == pose
+}
 
 spec fn is_flooded(island: Island, pose: Pose) -> Bool {
   any cottage in island.cottages { above_sea(pose, island.plots[cottage.door]) <= 0 }
@@ -165,6 +173,10 @@ pub fn Reign.tick(edit self, is_held: Bool) -> ignorable Events {
   } else {
     @demanded - old @demanded > deposit(old @year)
   }
+
+  // A reckoning is true when it's made, and is never rewritten.
+  claim (old @reckonings).is_prefix_of(@reckonings)
+  claim if @year > old @year { is_true_to(@reckonings[old @year - 1], @hoard, @pose) }
 
   // The coins land under the chute, then the heaps slide, and then the sea takes its share.
   claim if old @phase != :ended {
