@@ -28,8 +28,19 @@ pub data Spot { column: Int, row: Int }
 
 pub fn Spot.point(self) -> Point { Point { x: F64(@column) / 2.0, y: F64(@row) * row_spacing } }
 
+// Whether two spots are one plot apart.
+pub spec fn are_adjacent(a: Spot, b: Spot) -> Bool {
+  (columns, rows) = ((a.column - b.column).abs(), (a.row - b.row).abs())
+  (columns == 2 and rows == 0) or (columns == 1 and rows == 1)
+}
+
 // The six neighbors, clockwise from the east.
 pub fn Spot.neighbors(self) -> List<Spot> {
+  claim result.size == 6
+  claim every i in 0..6 {
+    are_adjacent(self, result[i]) and are_adjacent(result[i], result[(i + 1) % 6])
+  }
+
   steps = [(2, 0), (1, 1), (-1, 1), (-2, 0), (-1, -1), (1, -1)]
   steps.map(((east, south)) => Spot { column: @column + east, row: @row + south })
 }

@@ -16,3 +16,9 @@ test "coins aimed at a doorstep land beside it" {
   landing = island.point(island.open_plot_near(site))
   expect landing.distance_to(site).is_near(1.0, 0.000001) and landing.y > 0.0
 }
+
+test "a cottage that's sited off the island has its door just inside the rim" {
+  var island = Island(spots_within(3), _ => meter)
+  island.add_cottage("Hermit", Point { x: 9.0, y: 0.1 }, 180.0)
+  expect island.plots[island.cottages[0].door].spot == Spot { column: 4, row: 0 }
+}

@@ -12,3 +12,19 @@ test "the cottages surround the middle" {
     expect (bearings[(i + 1) % bearings.size] - bearing).floor_mod(360.0) < 135.0
   }
 }
+
+test "the facets cover each isle with no gap or overlap" {
+  island = each(Isle.holm, Isle.ridge, Isle.cove).island()
+  corners = island.facets.map(facet => [facet.a, facet.b, facet.c].sorted())
+  expect Set.of(corners).size == corners.size
+
+  var touching = List.filled(island.plots.size, 0)
+  for corner in corners.flat_map(three => three) { touching[corner] += 1 }
+  for i, plot in island.plots { expect (touching[i] == 6) != plot.is_on_rim() }
+}
+
+test "every doorstep is built on, and so is the keep" {
+  island = each(Isle.holm, Isle.ridge, Isle.cove).island()
+  expect island.cottages.all(cottage => island.plots[cottage.door].is_built_on)
+  expect island.plots.all(plot => plot.is_built_on or plot.spot.point().length() > 1.05)
+}
