@@ -3,6 +3,7 @@ import ./balance { Pose, above_sea, has_settled, resting_pose }
 import ./chute
 import ./hoard { Hoard }
 import ./island { Cottage, Island }
+import ./shore { is_at, is_out_at_sea, waterline }
 import ./slides { Loss, Slip, are_slips_of, is_safe, net_gain }
 
 pub const ticks_per_second = 30
@@ -93,6 +94,15 @@ fn has_wet_door(island: Island, pose: Pose) -> Bool {
   island.cottages.any(cottage => pose.clearance(island.plots[cottage.door]) <= 0)
 }
 
+// A reign is over exactly when the line that's drawn has reached a door.
+pub proof fn ends_at_the_waterline(reign: Reign) {
+  claim if waterline(reign.island, reign.pose) returns line {
+    (reign.phase == :ended) == any cottage in reign.island.cottages {
+      is_at(line, cottage.door) or is_out_at_sea(reign.island, reign.pose, cottage.door)
+    }
+  }
+}
+
 pub fn Reign.new(take island: Island) -> Reign {
   require not has_wet_door(island, Pose {})
   claim result.phase == :waiting and result.pose == (Pose {}) and result.chute_steps == 0
@@ -107,7 +117,11 @@ pub fn Reign.owed(self) -> Int {
 }
 
 // How far a cottage's doorstep is above the sea.
-pub fn Reign.margin(self, cottage: Cottage) -> Int { @pose.clearance(@island.plots[cottage.door]) }
+pub fn Reign.margin(self, cottage: Cottage) -> Int {
+  claim result == above_sea(@pose, @island.plots[cottage.door])
+
+  @pose.clearance(@island.plots[cottage.door])
+}
 
 spec data Calendar { year: Int, phase: Phase, ticks_left: Int }
 
