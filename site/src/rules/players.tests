@@ -33,3 +33,38 @@ pub fn play_out(isle: Isle, player: Player) -> Reign {
 
   reign
 }
+
+// A way to flood each cottage: pour while the chute is within `spread` degrees of `bearing`. The
+// Salter is missing, because the Chandler's door or the Pilot's always went under first.
+pub table Victim | owner: Str | isle: Isle | bearing: F64 | spread: F64 {
+  miller   | "Miller"   | :holm  | 20.0  | 100.0
+  baker    | "Baker"    | :holm  | 140.0 | 130.0
+  fisher   | "Fisher"   | :holm  | 180.0 | 130.0
+  weaver   | "Weaver"   | :holm  | 240.0 | 130.0
+  cooper   | "Cooper"   | :holm  | 300.0 | 130.0
+  shepherd | "Shepherd" | :ridge | 55.0  | 80.0
+  mason    | "Mason"    | :ridge | 120.0 | 155.0
+  tinker   | "Tinker"   | :ridge | 240.0 | 155.0
+  brewer   | "Brewer"   | :ridge | 300.0 | 130.0
+  chandler | "Chandler" | :cove  | 40.0  | 100.0
+  pilot    | "Pilot"    | :cove  | 120.0 | 70.0
+  netter   | "Netter"   | :cove  | 180.0 | 100.0
+  potter   | "Potter"   | :cove  | 260.0 | 155.0
+  hermit   | "Hermit"   | :cove  | 300.0 | 130.0
+}
+
+// Half a second is two frames of a page test, so that one can make the same moves.
+const ticks_per_move = 15
+
+// Plays a reign against this cottage, and tells `on_move` whether the button is held for each move.
+pub fn Victim.play_out(self, on_move: fn(Bool)) -> Reign {
+  var reign = Reign(@isle.island())
+  while reign.phase != :ended {
+    apart = chute.aim(F64(reign.chute_steps)).bearing() - @bearing
+    is_held = ((apart + 180.0).floor_mod(360.0) - 180.0).abs() < @spread
+    on_move(is_held)
+    for _ in 0..ticks_per_move { reign.tick(is_held) }
+  }
+
+  reign
+}

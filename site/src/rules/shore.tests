@@ -1,7 +1,8 @@
 import ./grid { spots_within }
 import ./island { meter }
 import ./isles { Isle }
-import ./players { Player, play_out }
+import ./players { Player, Victim, play_out }
+import ./reign { Reign }
 
 test "the waterline closes in round a cone as it sinks" {
   cone =
@@ -29,9 +30,7 @@ fn open_sea(island: Island, pose: Pose) -> Set<Size> {
   reached
 }
 
-test "a reign ends with the open sea's waterline at a door" {
-  isle = each(Isle.holm, Isle.ridge, Isle.cove)
-  reign = play_out(isle, each(Player.idle, Player.greedy, Player.tapping, Player.careful))
+fn expect_open_sea_at_door(reign: Reign) {
   flooded = reign.island.cottages.filter(cottage => reign.margin(cottage) <= 0)[0]
   expect open_sea(reign.island, reign.pose).has(flooded.door)
   expect reign.island.plots.all(plot => not plot.is_on_rim() or reign.pose.clearance(plot) < 0)
@@ -40,4 +39,42 @@ test "a reign ends with the open sea's waterline at a door" {
   door = reign.island.point(flooded.door)
   ends = waterline(reign.island, reign.pose).flat_map(stretch => [stretch.from, stretch.to])
   expect ends.any(end => end.point(reign.island).distance_to(door) < 0.05)
+
+  // The line is closed, since each end of a stretch meets one other.
+  expect ends.all(end => ends.count(other => other == end) == 2)
+}
+
+test "a reign ends with the open sea's waterline at a door" {
+  isle = each(Isle.holm, Isle.ridge, Isle.cove)
+  player = each(Player.idle, Player.greedy, Player.tapping, Player.careful)
+  expect_open_sea_at_door(play_out(isle, player))
+}
+
+test "pouring on a cottage's side brings the open sea to that door" {
+  victim = Victim.all[each(0..Victim.all.size)]
+  reign = victim.play_out(_ => {})
+  flooded = reign.island.cottages.filter(cottage => reign.margin(cottage) <= 0)
+  expect flooded.size == 1 and flooded[0].owner == victim.owner
+  expect_open_sea_at_door(reign)
+}
+
+const islands = Isle.all.map(isle => isle.island())
+
+fn touches(island: Island, pose: Pose, plot: Size) -> Bool {
+  ends = waterline(island, pose).flat_map(stretch => [stretch.from, stretch.to])
+  ends.any(end => end.point(island) == island.point(plot))
+}
+
+test "at any tilt, the line touches each door as it floods, and not a micrometer sooner" (
+  east: i16,
+  south: i16,
+) {
+  for island in islands {
+    for cottage in island.cottages {
+      tilt = Pose { east, south }
+      depth = tilt.clearance(island.plots[cottage.door])
+      expect touches(island, Pose { ..tilt, depth }, cottage.door)
+      expect not touches(island, Pose { ..tilt, depth: depth - 1 }, cottage.door)
+    }
+  }
 }
