@@ -1,23 +1,9 @@
 // These read pixels back from the scene and the map, at places that were worked out by hand.
-import test_tabs { BrowserTab, TestColor, becomes_true, css, wait }
+import test_tabs { becomes_true, css, wait }
+import ./readback { is_foam, is_gold, is_grass, is_water, map_at, scene_at }
 import ./tabs { accounts, open_game, pour_for, text_of }
 
 with test_tabs
-
-fn scene_at(tab: BrowserTab, x: F64, y: F64) -> TestColor { tab.color_at(css("#scene"), x, y) }
-
-// The map is 800 units across, and 768 pixels in this window.
-fn map_at(tab: BrowserTab, x: F64, y: F64) -> TestColor {
-  tab.color_at(css("#map"), 0.96 * x, 0.96 * y)
-}
-
-fn is_grass(color: TestColor) -> Bool {
-  color.a == 255 and color.g > color.r and color.g > color.b + 30
-}
-
-fn is_gold(color: TestColor) -> Bool { color.r > color.g and color.r > color.b + 100 }
-fn is_foam(color: TestColor) -> Bool { color.a == 255 and min(color.r, color.b) > 220 }
-fn is_water(color: TestColor) -> Bool { color.b > color.r + 15 }
 
 // Half a second in, the chute is 6.4 plots east and 1.9 south, over ground that's 2.6 m high.
 const early_aim = (550.0 + 6.4 * 33.0, 414.0 + 1.9 * 21.5 - 2.6 * 16.0)

@@ -1,5 +1,7 @@
 // Helpers for the page tests.
 import test_tabs { BrowserTab, becomes_true, css, open_blank_tab, wait }
+import ./rules/players { Victim }
+import ./rules/reign { Reign }
 
 // Opens the game at four frames a second, which is as slow as it can go and still keep time.
 // It returns a quarter of a second into the game.
@@ -27,4 +29,22 @@ pub fn flood(tab: BrowserTab) {
   tab.key_down("space")
   expect becomes_true(60s, () => tab.is_visible(css("#map")))
   tab.key_up("space")
+}
+
+// Plays a newly opened game until this cottage floods. It makes the same moves on the rules alone,
+// and returns that reign, which says what the page should show.
+pub fn flood_door(tab: BrowserTab, victim: Victim) -> Reign {
+  tab.click("Rules & isles")
+  tab.click(css("#isle-{victim.isle.name}"))
+
+  // A small scene is quicker to paint.
+  tab.resize(110, 80)
+  reign = victim.play_out(is_held => if is_held { pour_for(tab, 500ms) } else { wait(500ms) })
+  tab.resize(1280, 800)
+  wait(250ms)
+
+  hoard = reign.hoard
+  expect accounts(tab)
+    == [hoard.fortune(), hoard.lost, hoard.poured].map(coins => coins.with_commas())
+  reign
 }

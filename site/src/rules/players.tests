@@ -37,20 +37,20 @@ pub fn play_out(isle: Isle, player: Player) -> Reign {
 // A way to flood each cottage: pour while the chute is within `spread` degrees of `bearing`. The
 // Salter is missing, because the Chandler's door or the Pilot's always went under first.
 pub table Victim | owner: Str | isle: Isle | bearing: F64 | spread: F64 {
-  miller   | "Miller"   | :holm  | 20.0  | 100.0
-  baker    | "Baker"    | :holm  | 140.0 | 130.0
-  fisher   | "Fisher"   | :holm  | 180.0 | 130.0
-  weaver   | "Weaver"   | :holm  | 240.0 | 130.0
-  cooper   | "Cooper"   | :holm  | 300.0 | 130.0
-  shepherd | "Shepherd" | :ridge | 55.0  | 80.0
-  mason    | "Mason"    | :ridge | 120.0 | 155.0
-  tinker   | "Tinker"   | :ridge | 240.0 | 155.0
-  brewer   | "Brewer"   | :ridge | 300.0 | 130.0
-  chandler | "Chandler" | :cove  | 40.0  | 100.0
-  pilot    | "Pilot"    | :cove  | 120.0 | 70.0
-  netter   | "Netter"   | :cove  | 180.0 | 100.0
-  potter   | "Potter"   | :cove  | 260.0 | 155.0
-  hermit   | "Hermit"   | :cove  | 300.0 | 130.0
+  miller         | "Miller"   | :holm      | 20.0         | 100.0
+  baker          | "Baker"    | :holm      | 140.0        | 130.0
+  fisher         | "Fisher"   | :holm      | 180.0        | 130.0
+  weaver         | "Weaver"   | :holm      | 240.0        | 130.0
+  cooper         | "Cooper"   | :holm      | 300.0        | 130.0
+  shepherd       | "Shepherd" | :ridge     | 55.0         | 80.0
+  mason          | "Mason"    | :ridge     | 120.0        | 155.0
+  tinker         | "Tinker"   | :ridge     | 240.0        | 155.0
+  brewer         | "Brewer"   | :ridge     | 300.0        | 130.0
+  chandler       | "Chandler" | :cove      | 40.0         | 100.0
+  pilot          | "Pilot"    | :cove      | 120.0        | 70.0
+  netter         | "Netter"   | :cove      | 180.0        | 100.0
+  potter         | "Potter"   | :cove      | 260.0        | 155.0
+  hermit         | "Hermit"   | :cove      | 300.0        | 130.0
 }
 
 // Half a second is two frames of a page test, so that one can make the same moves.

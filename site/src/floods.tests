@@ -1,0 +1,101 @@
+// Floods each door on the page, and reads the scene and the map back. The places to read are worked
+// out here, and not by the painters' own code.
+import test_tabs { BrowserTab, TestColor, css, wait }
+import ./readback {
+  distance_to, dot, is_foam, is_waterline, map_at, on_map, rgb, scene_at, shore_on_map,
+}
+import ./rules/grid { Point }
+import ./rules/island { Cottage }
+import ./rules/players { Victim }
+import ./rules/reign { Reign }
+import ./rules/shore { Stretch, waterline }
+import ./tabs { flood_door, open_game, text_of }
+
+with test_tabs
+
+const timber = rgb(90, 59, 40)
+const ink = rgb(67, 41, 20)
+const crimson = rgb(176, 42, 42)
+
+test "each door floods with the drawn waterline on its step, in the scene and on the map" {
+  set_time_limit(240s)
+  victim = Victim.all[each(0..Victim.all.size)]
+  tab = open_game()
+  reign = flood_door(tab, victim)
+  island = reign.island
+  expect text_of(tab, ".news") == "The sea is at the {victim.owner}’s door!"
+  expect text_of(tab, ".door-flooded") == "{victim.owner} 0 cm"
+  expect tab.texts(css(".door")) == island.cottages.map(cottage => {
+    "{cottage.owner} {max(0, reign.margin(cottage)).ceil_div(10_000)} cm"
+  })
+
+  for cottage in island.cottages {
+    expect_in_scene(tab, reign, cottage, cottage.owner == victim.owner)
+  }
+
+  wait(3s)
+  for cottage in island.cottages {
+    expect_on_map(tab, reign, cottage, cottage.owner == victim.owner)
+  }
+}
+
+fn in_scene(point: Point, micrometers_up: Int) -> Point {
+  Point { x: 550.0 + 33.0 * point.x, y: 414.0 + 21.5 * point.y - 0.000016 * F64(micrometers_up) }
+}
+
+fn expect_in_scene(tab: BrowserTab, reign: Reign, cottage: Cottage, is_flooded: Bool) {
+  door = reign.island.point(cottage.door)
+  step = in_scene(door, reign.margin(cottage))
+  expect scene_at(tab, step.x, step.y - 3.0) == timber
+  outside = scene_at(tab, step.x, step.y + 2.0)
+  expect outside != timber
+  if not is_flooded {
+    is_inland = distance_to(shore_on_map(reign.island, reign.pose), on_map(door)) > 4.0
+    if is_inland { expect is_land(outside) }
+    return
+  }
+
+  // The cottage, its shadow and the flood's rings hide much of the shore, so any nearby part will
+  // do.
+  expect waterline(reign.island, reign.pose).any(stretch => {
+    stretch.from.point(reign.island).distance_to(door) < 2.0 and shows_shore(tab, reign, stretch)
+  })
+}
+
+// Only the water lets the page's background through.
+fn is_land(color: TestColor) -> Bool { color.a == 255 and not is_foam(color) }
+
+// Whether the scene has land just inside this stretch, foam just outside it, and then water.
+fn shows_shore(tab: BrowserTab, reign: Reign, stretch: Stretch) -> Bool {
+  from = in_scene(stretch.from.point(reign.island), 0)
+  to = in_scene(stretch.to.point(reign.island), 0)
+  inland = in_scene(reign.island.point(stretch.from.dry), 0).minus(from)
+  across = Point.at_bearing(to.minus(from).bearing() + 90.0, 1.0)
+  seaward = across.times(if dot(across, inland) < 0.0 { 1.0 } else { -1.0 })
+  colors = [-2.0, 2.0, 6.0].map(pixels => {
+    place = from.toward(to, 0.5).plus(seaward.times(pixels))
+    scene_at(tab, place.x, place.y)
+  })
+
+  is_land(colors[0]) and is_foam(colors[1]) and colors[2].a < 255
+}
+
+fn expect_on_map(tab: BrowserTab, reign: Reign, cottage: Cottage, is_flooded: Bool) {
+  step = on_map(reign.island.point(cottage.door))
+  expect map_at(tab, step.x, step.y - 4.0) == (if is_flooded { crimson } else { ink })
+
+  // The waterline comes out from under a flooded door, whichever way it runs.
+  below = List.filled_by(5, i => step.plus(Point { x: F64(i - 2), y: 1.4 }))
+  if is_flooded {
+    expect below.any(place => is_waterline(map_at(tab, place.x, place.y)))
+  }
+
+  // The line is 4 units wide, so its edge may also touch a door that's only just dry.
+  line = shore_on_map(reign.island, reign.pose)
+  for place in below {
+    away = distance_to(line, place)
+    if not away.is_near(2.0, 0.6) {
+      expect is_waterline(map_at(tab, place.x, place.y)) == (away < 2.0)
+    }
+  }
+}

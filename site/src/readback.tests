@@ -1,0 +1,49 @@
+// Helpers for the tests that read pixels back.
+import test_tabs { BrowserTab, TestColor, css }
+import ./rules/balance { Pose }
+import ./rules/grid { Point }
+import ./rules/island { Island }
+import ./rules/shore { waterline }
+
+pub fn scene_at(tab: BrowserTab, x: F64, y: F64) -> TestColor { tab.color_at(css("#scene"), x, y) }
+
+// The map is 800 units across, and 768 pixels in this window.
+pub fn map_at(tab: BrowserTab, x: F64, y: F64) -> TestColor {
+  tab.color_at(css("#map"), 0.96 * x, 0.96 * y)
+}
+
+pub fn on_map(point: Point) -> Point {
+  Point { x: 400.0 + 21.0 * point.x, y: 416.0 + 21.0 * point.y }
+}
+
+pub type Segment = (Point, Point)
+
+pub fn shore_on_map(island: Island, pose: Pose) -> List<Segment> {
+  waterline(island, pose).map(stretch => {
+    (on_map(stretch.from.point(island)), on_map(stretch.to.point(island)))
+  })
+}
+
+pub fn distance_to(line: [Segment], place: Point) -> F64 {
+  var shortest = F64.infinity()
+  for (from, to) in line {
+    (along, out) = (to.minus(from), place.minus(from))
+    share = if from == to { 0.0 } else { dot(out, along) / dot(along, along) }
+    shortest = min(shortest, from.toward(to, share.clamp(0.0, 1.0)).distance_to(place))
+  }
+
+  shortest
+}
+
+pub fn dot(a: Point, b: Point) -> F64 { a.x * b.x + a.y * b.y }
+
+pub fn is_grass(color: TestColor) -> Bool {
+  color.a == 255 and color.g > color.r and color.g > color.b + 30
+}
+
+pub fn is_gold(color: TestColor) -> Bool { color.r > color.g and color.r > color.b + 100 }
+pub fn is_foam(color: TestColor) -> Bool { color.a == 255 and min(color.r, color.b) > 220 }
+pub fn is_water(color: TestColor) -> Bool { color.b > color.r + 15 }
+
+pub fn is_waterline(color: TestColor) -> Bool { color.r < 70 and color.b > 100 }
+pub fn rgb(r: Int, g: Int, b: Int) -> TestColor { TestColor { r, g, b, a: 255 } }
