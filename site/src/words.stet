@@ -77,6 +77,10 @@ pub fn news(reign: Reign) -> Text {
   }
 }
 
+pub fn map_caption(reign: Reign) -> Text {
+  "as it lay in year {reign.year}, under {reign.hoard.fortune().with_commas()} coins"
+}
+
 pub table epithet(fortune: Int) -> Str {
   0..=7_499       => "Duke Osric the Damp"
   7_500..=13_499  => "Duke Osric the Lopsided"

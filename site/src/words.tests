@@ -1,6 +1,14 @@
+import ./rules/players { Victim }
+
 expect [-5, 0, 1, 10_000, 10_001].map(centimeters_dry) == [0, 0, 1, 1, 2]
 expect direction(Point { x: -0.1, y: -5.0 }) == "north"
 expect direction(Point { x: -4.0, y: 5.0 }) == "south-west"
 expect tax(1) == "A tax on hearths" and tax(12) == tax(1)
 expect still_owed(1500, 1500) == "still owed of 1,500"
 expect still_owed(1501, 1500) == "owed, with losses"
+
+test "the map's caption gives the fortune, and not all that was poured or demanded" {
+  reign = Victim.chandler.play_out(_ => {})
+  expect (reign.hoard.poured, reign.hoard.lost, reign.demanded) == (4650, 147, 4500)
+  expect map_caption(reign) == "as it lay in year 3, under 4,503 coins"
+}

@@ -17,15 +17,15 @@ const crimson = "#b02a2a"
 pub fn place(point: Point) -> Point { at(400.0, 416.0).plus(point.times(plot_width)) }
 
 pub fn paint(pen: Pen, title: Str, reign: Reign) {
+  claim any sheet.write(_, text, _, _, _, _) returned _ { text == words.map_caption(reign) }
+
+  // Each year's shore is traced, and last of all the one that ended the reign.
+  claim every past in reign.reckonings { trace_waterline(pose: past.pose) called }
+  claim last trace_waterline(_, _, pose) returned _ and pose == reign.pose
+
   sheet.paint(pen)
   write(pen, title, at(400.0, 52.0), "bold 34px")
-  fortune = reign.hoard.fortune().with_commas()
-  write(
-    pen,
-    "as it lay in year {reign.year}, under {fortune} coins",
-    at(400.0, 81.0),
-    "italic 19px",
-  )
+  write(pen, words.map_caption(reign), at(400.0, 81.0), "italic 19px")
 
   paint_land(pen, reign)
   paint_shores(pen, reign)

@@ -51,6 +51,10 @@ pub fn Land.new(island: Island) -> Land {
 }
 
 pub fn Land.paint(edit self, pen: Pen, island: Island, pose: Pose, seconds: F64) {
+  // The kept picture is never shown for a pose that it wasn't painted at.
+  claim @painted_at == pose
+  claim old @painted_at == pose or Land.paint_layer(pose: pose) called
+
   if @painted_at != pose or @layer.width != pen.canvas.width {
     @paint_layer(camera.clear(@layer, pen.canvas.width), island, pose)
     @painted_at = pose
@@ -61,6 +65,8 @@ pub fn Land.paint(edit self, pen: Pen, island: Island, pose: Pose, seconds: F64)
 }
 
 fn Land.paint_layer(self, pen: Pen, island: Island, pose: Pose) {
+  claim last trace_waterline(_, _, traced) returned _ and traced == pose
+
   paint_shallows(pen, island, pose)
 
   // The land covers the inner half of the foam, so the foam's edge is the waterline.

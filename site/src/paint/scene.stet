@@ -37,6 +37,8 @@ fn feature_on(island: Island, number: Int) -> Feature? {
 }
 
 pub fn Scene.paint(edit self, pen: Pen, reign: Reign, seconds: F64) {
+  claim last Land.paint(_, _, _, pose, _) returned _ and pose == reign.pose
+
   @land.paint(pen, reign.island, reign.pose, seconds)
   sea.paint_behind(pen, seconds)
 
