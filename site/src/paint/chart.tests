@@ -1,0 +1,112 @@
+// Reads the final map back, and compares it with the same reign played on the rules alone.
+import test_tabs { BrowserTab, TestColor, wait }
+import ../readback { Segment, distance_to, is_gold, is_waterline, map_at, on_map, shore_on_map }
+import ../rules/players { Victim }
+import ../tabs { flood_door, open_game }
+
+with test_tabs
+
+// The Weaver's reign is long and has the tallest heaps, and the other two lose coins.
+test "the map has its caption, every heap at its size, and each year's shore" {
+  set_time_limit(240s)
+  tab = open_game()
+  reign = flood_door(tab, each(Victim.weaver, Victim.shepherd, Victim.chandler))
+  wait(3s)
+
+  expect List.filled_by(100, i => map_at(tab, 350.0 + F64(i), 82.0)).any(is_ink)
+  expect_heaps(tab, reign)
+  expect_shores(tab, reign)
+}
+
+fn seen(tab: BrowserTab, spot: Point) -> TestColor { map_at(tab, spot.x, spot.y) }
+fn is_ink(color: TestColor) -> Bool { color.r < 130 and color.b < 90 }
+
+// Whether a cottage, its ring or its label may lie over this spot.
+fn is_covered(island: Island, spot: Point) -> Bool {
+  island.cottages.any(cottage => {
+    door = island.point(cottage.door)
+    from_cottage = spot.minus(on_map(door)).plus(at(0.0, 8.0))
+    from_label = from_cottage.minus(Point.at_bearing(door.bearing(), 62.0))
+    from_cottage.length() < 30.0 or (from_label.x.abs() < 55.0 and from_label.y.abs() < 25.0)
+  })
+}
+
+// A heap's radius, with its outline.
+fn radius_of(coins: Int) -> F64 { min(2.5 + 0.85 * F64(coins).sqrt(), 14.5) }
+
+fn expect_heaps(tab: BrowserTab, reign: Reign) {
+  (island, heaps) = (reign.island, reign.hoard.heaps)
+  var measured = 0
+  for i, plot in island.plots {
+    middle = on_map(island.point(i))
+    if plot.is_on_rim() or is_covered(island, middle) { continue }
+    expect is_gold(seen(tab, middle)) == (heaps[i] > 0)
+    if heaps[i] == 0 { continue }
+
+    // A heap's outline shows wherever no heap that's as large lies over it.
+    for side in 0..6 {
+      edge = middle.plus(Point.at_bearing(30.0 + 60.0 * F64(side), radius_of(heaps[i]) - 0.5))
+      is_hidden = is_covered(island, edge) or plot.neighbors.any(other => {
+        heaps[other] >= heaps[i]
+          and on_map(island.point(other)).distance_to(edge) < radius_of(heaps[other]) + 1.0
+      })
+
+      if is_hidden { continue }
+      expect is_outline(seen(tab, edge))
+      measured += 1
+      break
+    }
+  }
+
+  expect measured * 10 >= heaps.count(coins => coins > 0) * 9
+
+  // The legend's heap of 100 coins is on the same scale.
+  expect is_outline(seen(tab, at(638.0 + radius_of(100) - 0.5, 756.0)))
+}
+
+fn is_outline(color: TestColor) -> Bool { is_gold(color) and color.r < 190 }
+
+fn expect_shores(tab: BrowserTab, reign: Reign) {
+  island = reign.island
+  shores =
+    [shore_on_map(island, Pose {})] + reign.reckonings.map(past => shore_on_map(island, past.pose))
+  for year in 0..=reign.year {
+    parts = clear_parts(reign, shores, year)
+    expect parts.size >= 10
+    for i in 0..10 {
+      (from, to) = parts[i * parts.size / 10]
+      middle = from.toward(to, 0.5)
+      if year == 0 {
+        expect is_ink(seen(tab, middle))
+      } else if year == reign.year {
+        expect is_waterline(seen(tab, middle))
+      } else {
+        // A past year's line is faint, so it's compared with what lies on each side of it.
+        aside = Point.at_bearing(to.minus(from).bearing() + 90.0, 1.5)
+        beside = min(seen(tab, middle.plus(aside)).r, seen(tab, middle.minus(aside)).r)
+        expect seen(tab, middle).r < beside - 20
+      }
+    }
+  }
+}
+
+// The parts of one year's shore that nothing else is drawn over or beside.
+fn clear_parts(reign: Reign, shores: [List<Segment>], year: Int) -> List<Segment> {
+  shores[year].filter(((from, to)) => {
+    middle = from.toward(to, 0.5)
+    from.distance_to(to) > 4.0
+      and not is_covered(reign.island, middle)
+      and not is_by_a_heap(reign, middle)
+      and shores.count(other => distance_to(other, middle) < 4.0) == 1
+  })
+}
+
+fn is_by_a_heap(reign: Reign, spot: Point) -> Bool {
+  for i, coins in reign.hoard.heaps {
+    if coins > 0 and on_map(reign.island.point(i)).distance_to(spot) < radius_of(coins) + 2.0 {
+      return true
+    }
+  }
+
+  false
+}
