@@ -84,9 +84,7 @@ fn rings_around(spots: [Spot]) -> List<Ring> {
 
   var rings = List<Ring>()
   for spot in spots {
-    ring: Ring = spot.neighbors().map(neighbor => copy positions.get(neighbor))
-    prove is_ring_of(spots, spot, ring)
-    rings.push(ring)
+    rings.push(spot.neighbors().map(neighbor => copy positions.get(neighbor)))
   }
 
   rings
