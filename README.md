@@ -19,23 +19,35 @@ It's written in Stet, whose pages are experimental. It has been tried only in Ch
 
 ## The rules that it keeps
 
-The rules are in site/src/rules. Coins and heights are whole numbers. The proofs are about calls that return, and don't rule out a panic.
+The rules are in site/src/rules. Coins and heights are whole numbers. The proofs are about calls that return, and don't rule out a panic. They stop short of the floating-point sums that turn plots into places on the screen, and of the canvas itself.
 
 **Every coin poured is on the island or counted as lost at sea.**
-- Proved: coins poured always equal the heaps plus the losses, and no heap is negative. The sea takes just the heaps that are on wet ground or the island's rim, and no coin on wet ground counts toward the fortune. Holding the button pours while a deposit is due, and nothing pours without it unless the deposit is overdue.
-- Only tested: that coins land under the chute, and that the page shows these figures.
+- Proved: coins poured always equal the heaps plus the losses, and no heap is negative. In each tick, the coins land on the open plot nearest the chute's aim, the heaps slide, and the sea takes just the heaps that are on wet ground or the island's rim. No other coin moves, and none is left on wet or built-on ground.
+- Only tested: the chute's course, measuring the distance to a plot, that the keep and the doorsteps count as built on, and that the page shows the accounts and marks the chute's aim.
 
 **Tilt and depth follow from where the weight lies.**
-- Proved: at rest, the sea's height at any spot is the sum of each coin's weight and leverage. On every tick of a reign, the depth and both tilts move toward that rest, and never past it.
-- Only tested: that equal leverage on opposite sides cancels, that the island tilts as easily in every direction, and that the spirit level reads the right way.
+- Proved: at rest, the sea's height at any spot is the sum of each coin's weight and leverage. A reign starts level. On every tick, the depth and both tilts move toward that rest, and never past it.
+- Only tested: how soon they get there, that equal leverage on opposite sides cancels, that the island tilts as easily in every direction, and that the spirit level reads the right way.
 
 **A cottage floods only when the drawn waterline reaches its door.**
-- Proved: the reign is over exactly when some door is at or below the sea, and a door's height rounds to 0 cm only then. A triangle of ground has a piece of waterline exactly when it has both wet and dry corners. The ends of that piece are at sea level, and never touch a dry corner.
-- Only tested: laying out the triangles, with each door on a corner, and gathering and painting the pieces. Twelve scripted reigns each end with the open sea's line within a twentieth of a plot of the door. For one reign, a test reads the pixels at the door before and after the flood, and on the map.
+- Proved: the reign is over exactly when some door is at or below the sea, and a door's height rounds to 0 cm only then. Each door is a corner of a triangle of ground. The waterline crosses every side of a triangle that runs from wet to dry, at sea level, and never touches a dry corner. So the reign is over exactly when the line is on a door or has passed it.
+- Proved of the painting: the land is painted for the reign's present tilt and depth, and is painted again whenever those change.
+- Only tested: that the triangles leave no gap, how far past a door the line gets in the last tick, and that it's the open sea's line and not a puddle's. Twenty-six scripted reigns each end with it within a twentieth of a plot of the door. Fourteen are also played on the page, each flooding a different door, and the pixels at all fifteen doors are read in the scene and on the map. No scripted player floods the Salter first, so that door's pixels are only read while it's dry.
 
-**Heaps slide downhill, and each year demands more.**
-- Proved: a heap only ever chooses to slip onto a lower neighbor that isn't built on. Each year's deposit is larger than the last. The ledger's years add up to its last year's totals.
-- Only tested: measuring a heap's top, carrying out the slips, that slides stop, the calendar, and that a scripted player who counterweights beats ones who idle, hold or tap.
+**Heaps slide downhill.**
+- Proved: a heap slips exactly when its top is too far above that of a neighbor that isn't built on. Its coins go to the lowest such neighbor, which is one plot away, and one slip never lifts that neighbor above the heap that it came from.
+- Only tested: that "too far" is 85 cm, how many coins slip at once, that no neighbor is overlooked in laying out an isle, and that slides stop.
+
+**Each year demands a larger deposit.**
+- Proved: the first deposit is 1,000 coins, and each is 500 more than the last. What's owed is all of the deposits so far, less the fortune, and never below zero. The chute pours a hundredth of the year's deposit in each tick while the button is held and a deposit is due, or while one is overdue. At any other time, a feast included, it pours nothing.
+- Proved of the calendar: it waits for the first pour. Paying brings a feast, and then the next year. A deposit is overdue just when the year's time has run out with coins still owed.
+- Only tested: the lengths of a year and a feast, that the page keeps time and shows the demand, and that a scripted player who counterweights beats ones who idle, hold or tap.
+
+**The final map shows the fortune and the waterline that ended the reign.**
+- Proved: each year has one reckoning, with the fortune, losses, tilt and depth at its end, and it's never rewritten. The last is how things stood at the flood. Each row of the ledger follows from those, and the rows add up to all the coins that were poured and lost. The map writes its caption, traces each year's shore, and traces the flood's last.
+- Only tested: the caption's words and fortune, the ledger's table, and what the tracing puts on the canvas. On one map of each isle, tests read where the heaps are, their sizes, and ten points of each year's shore. Nothing reads the lettering back, or measures the heaps' heights in the scene.
+
+Two things are checked at run time, by a panic: that a reign starts with every door dry, and that an island has open ground for a door or a coin.
 
 The controls, pausing, the saved records and the layout at six window sizes are tested. The sounds run during those tests, but nothing checks how they sound.
 
