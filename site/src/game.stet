@@ -16,8 +16,8 @@ pub var shows_map = false
 pub var is_best_yet = false
 var grips: List<Grip> = []
 
-// A press still pours if it's over before the next tick.
-var was_pressed = false
+// A press that opens the chute still pours if it's over before the next tick.
+var was_opened = false
 
 // The part of a tick that has passed since the last whole one.
 var spare_ticks = 0.0
@@ -51,15 +51,15 @@ pub fn pause() {
 pub fn resume() { @is_paused = false }
 
 pub fn hold(take grip: Grip) {
+  if not @is_held { @was_opened = true }
   @grips.push_unique(grip)
-  @was_pressed = true
 }
 
 pub fn let_go(grip: Grip) { @grips.retain(other => other != grip) }
 
 pub fn let_go_of_all() {
   @grips.clear()
-  @was_pressed = false
+  @was_opened = false
 }
 
 // Moves the game on, and returns what happened in each tick.
@@ -70,8 +70,8 @@ pub fn advance(seconds: F64) -> List<Events> {
   @spare_ticks += min(seconds, longest_frame_seconds) * F64(ticks_per_second)
   while @spare_ticks >= 1.0 {
     @spare_ticks -= 1.0
-    happened.push(@reign.tick(@is_held or @was_pressed))
-    @was_pressed = false
+    happened.push(@reign.tick(@is_held or @was_opened))
+    @was_opened = false
   }
 
   happened
