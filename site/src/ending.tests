@@ -51,3 +51,11 @@ test "lost coins are in the ledger, and not in the fortune or the record" {
 }
 
 fn number(text: Text) -> Int { text.replace(",", "").to_int() else panic("not a number") }
+
+test "the final map is in view when it appears on a phone that's on its side" {
+  set_time_limit(120s)
+  tab = open_game()
+  tab.resize(667, 375)
+  flood(tab)
+  expect tab.bounding_box(css("#map")).y >= 0.0
+}
