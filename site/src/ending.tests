@@ -1,5 +1,5 @@
 import test_tabs { css, wait }
-import ./tabs { accounts, flood, open_game, text_of }
+import ./tabs { accounts, fits, flood, open_game, text_of, window_sizes }
 
 with test_tabs
 
@@ -58,4 +58,25 @@ test "the final map is in view when it appears on a phone that's on its side" {
   tab.resize(667, 375)
   flood(tab)
   expect tab.bounding_box(css("#map")).y >= 0.0
+}
+
+// The heading takes the focus, so the browser would scroll to it if it were out of view.
+test "the whole map and the heading are in view together, in a window of any shape" {
+  set_time_limit(240s)
+  tab = open_game()
+  flood(tab)
+  expect tab.is_focused(css("h1"))
+
+  var cut_off = List<(Int, Int)>()
+  for (width, height) in window_sizes() {
+    tab.resize(width, height)
+    (map, heading) = (tab.bounding_box(css("#map")), tab.bounding_box(css("h1")))
+    expect map.width >= 0.4 * F64(min(width, height))
+    expect not tab.overflows_horizontally(css("html, .ending, section"))
+    if not (fits(map, width, height) and fits(heading, width, height)) {
+      cut_off.push((width, height))
+    }
+  }
+
+  expect cut_off == []
 }

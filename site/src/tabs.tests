@@ -1,5 +1,5 @@
 // Helpers for the page tests.
-import test_tabs { BrowserTab, becomes_true, css, open_blank_tab, wait }
+import test_tabs { BoundingBox, BrowserTab, becomes_true, css, open_blank_tab, wait }
 import ./rules/players { Victim }
 import ./rules/reign { Reign }
 
@@ -47,4 +47,16 @@ pub fn flood_door(tab: BrowserTab, victim: Victim) -> Reign {
   expect accounts(tab)
     == [hoard.fortune(), hoard.lost, hoard.poured].map(coins => coins.with_commas())
   reign
+}
+
+// Windows of every shape, from what a small phone leaves under its browser's bars up to a desktop.
+pub fn window_sizes() -> List<(Int, Int)> {
+  widths = [320, 360, 375, 412, 480, 544, 568, 667, 768, 896, 900, 1024, 1120, 1280, 1600, 1920]
+  heights = [320, 375, 450, 544, 553, 600, 667, 720, 768, 800, 896, 1024, 1080]
+  sizes = widths.flat_map(width => heights.map(height => (width, height)))
+  sizes.filter(((width, height)) => max(width, height) > 544)
+}
+
+pub fn fits(box: BoundingBox, width: Int, height: Int) -> Bool {
+  0.0 <= box.x <= F64(width) - box.width and 0.0 <= box.y <= F64(height) - box.height
 }
