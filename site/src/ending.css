@@ -10,8 +10,9 @@
   animation: arrive 600ms ease-out;
 }
 
+/* The map leaves room for the heading, which takes the focus and would scroll it away. */
 canvas {
-  width: min(100%, max(100dvh - 2rem, 22rem), 60rem);
+  width: min(100%, 100dvh - 9rem, 60rem);
   height: auto;
   border-radius: 0.3rem;
   box-shadow: 0 0.5rem 1.5rem #04203c88;
@@ -42,6 +43,8 @@ button:not(.primary) {
   font-weight: 700;
 }
 
-@media (orientation: landscape) and (min-width: 52rem) {
-  canvas { max-width: calc(100% - 28.5rem); }
+@media (orientation: landscape) and (min-width: 52rem), (min-aspect-ratio: 5 / 4) and (min-width: 34rem) {
+  .ending { --beside-map: clamp(19rem, 45%, 27rem); }
+  canvas { width: min(100% - var(--beside-map) - 1.5rem, 100dvh - 2rem, 60rem); }
+  section { width: var(--beside-map); }
 }
