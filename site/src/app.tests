@@ -63,3 +63,11 @@ test "nothing breaks under random presses" {
   tab.run_random_steps(30)
   expect tab.title() == "The Sinking Treasury"
 }
+
+// This is what a phone of 375 by 667 has left under its browser's bars.
+test "the year's demand doesn't hide the Cooper on a small phone" {
+  tab = open_game()
+  tab.resize(375, 553)
+  cooper = tab.bounding_box(css(".door", showing: "Cooper"))
+  expect not tab.bounding_box(css(".demand")).overlaps(cooper)
+}
