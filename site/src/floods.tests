@@ -2,7 +2,7 @@
 // out here, and not by the painters' own code.
 import test_tabs { BrowserTab, TestColor, css, wait }
 import ./readback {
-  distance_to, dot, is_foam, is_waterline, map_at, on_map, rgb, scene_at, shore_on_map,
+  distance_to, dot, in_scene, is_foam, is_waterline, map_at, on_map, rgb, scene_at, shore_on_map,
 }
 import ./rules/grid { Point }
 import ./rules/island { Cottage }
@@ -37,10 +37,6 @@ test "each door floods with the drawn waterline on its step, in the scene and on
   for cottage in island.cottages {
     expect_on_map(tab, reign, cottage, cottage.owner == victim.owner)
   }
-}
-
-fn in_scene(point: Point, micrometers_up: Int) -> Point {
-  Point { x: 550.0 + 33.0 * point.x, y: 414.0 + 21.5 * point.y - 0.000016 * F64(micrometers_up) }
 }
 
 fn expect_in_scene(tab: BrowserTab, reign: Reign, cottage: Cottage, is_flooded: Bool) {

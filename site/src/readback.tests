@@ -12,6 +12,10 @@ pub fn map_at(tab: BrowserTab, x: F64, y: F64) -> TestColor {
   tab.color_at(css("#map"), 0.96 * x, 0.96 * y)
 }
 
+pub fn in_scene(point: Point, micrometers_up: Int) -> Point {
+  Point { x: 550.0 + 33.0 * point.x, y: 414.0 + 21.5 * point.y - 0.000016 * F64(micrometers_up) }
+}
+
 pub fn on_map(point: Point) -> Point {
   Point { x: 400.0 + 21.0 * point.x, y: 416.0 + 21.0 * point.y }
 }

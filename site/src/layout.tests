@@ -1,0 +1,65 @@
+// Whatever the window's shape, the player has to be able to watch every door.
+import test_tabs { BoundingBox, BrowserTab, css }
+import ./readback { in_scene }
+import ./rules/island { Cottage }
+import ./rules/isles { Isle }
+import ./rules/players { Victim }
+import ./rules/reign { Reign }
+import ./tabs { fits, flood_door, open_game, window_sizes }
+
+with test_tabs
+
+test "every door and its tag are in view as a reign begins" {
+  set_time_limit(240s)
+  isle = each(Isle.holm, Isle.ridge, Isle.cove)
+  tab = open_game()
+  tab.click("Rules & isles")
+  tab.click(css("#isle-{isle.name}"))
+  expect hidden_things(tab, Reign(isle.island())) == []
+}
+
+// By then the island leans, the tags in danger are larger, and the panels have more to say.
+test "every door and its tag are in view at a flood" {
+  set_time_limit(240s)
+  tab = open_game()
+  reign = flood_door(tab, each(Victim.fisher, Victim.brewer, Victim.pilot, Victim.potter))
+  expect hidden_things(tab, reign) == []
+}
+
+fn hidden_things(tab: BrowserTab, reign: Reign) -> List<Text> {
+  var hidden = List<Text>()
+  for (width, height) in window_sizes() {
+    tab.resize(width, height)
+    scene = tab.bounding_box(css("#scene"))
+    tags = tab.bounding_boxes(css(".door"))
+    panels = tab.bounding_boxes(css("h1, .tools, .demand, .accounts, .level, .lever, .news p"))
+    expect scene.width >= 0.6 * F64(min(width, height))
+
+    size = "{width}×{height}"
+    if not panels.all(panel => fits(panel, width, height)) { hidden.push("a panel at {size}") }
+    for i, cottage in reign.island.cottages {
+      if not fits(tags[i], width, height) or panels.any(panel => panel.overlaps(tags[i])) {
+        hidden.push("{cottage.owner}'s tag at {size}")
+      }
+
+      door = door_box(scene, reign, cottage)
+      if not fits(door, width, height) or (panels + tags).any(cover => cover.overlaps(door)) {
+        hidden.push("{cottage.owner}'s door at {size}")
+      }
+    }
+  }
+
+  hidden
+}
+
+// A door and its step, in the window's pixels.
+fn door_box(scene: BoundingBox, reign: Reign, cottage: Cottage) -> BoundingBox {
+  scale = scene.width / 1100.0
+  step = in_scene(reign.island.point(cottage.door), reign.margin(cottage))
+  BoundingBox {
+    x: scene.x + scale * (step.x - 7.0),
+    y: scene.y + scale * (step.y - 22.0),
+    width: scale * 14.0,
+    height: scale * 28.0,
+  }
+}
