@@ -41,8 +41,12 @@ main.light {
   from { opacity: 0; translate: 0 0.6rem; }
 }
 
-/* The sea fills the window, and the panels sit in its corners. A press goes through them. */
+/* The sea fills the window, and the panels sit in its corners. A press goes through them. The
+   --panels lengths say how far they reach in from the edges, so that the island can keep clear. */
 .play {
+  --panels-above: 12rem;
+  --panels-below: 11rem;
+  --panels-beside: 17.4rem;
   position: relative;
   display: grid;
   grid-template:
@@ -62,7 +66,7 @@ main.light {
   & > .tools { grid-area: tools; justify-self: end; pointer-events: auto; }
   & > .demand { grid-area: demand; width: 16rem; max-width: 100%; }
   & > .news { grid-area: news; }
-  & > .accounts { grid-area: accounts; width: 12rem; max-width: 100%; }
+  & > .accounts { grid-area: accounts; justify-self: end; width: 12rem; max-width: 100%; }
   & > .level { grid-area: level; align-self: end; max-width: 21rem; }
   & > .lever { grid-area: lever; place-self: end; margin-bottom: 0.5rem; pointer-events: auto; }
 }
@@ -87,8 +91,16 @@ main.light {
 @media (max-width: 34rem) {
   .play {
     & > h1 { max-width: calc(100vw - 13.5rem); font-size: 1.15rem; line-height: 1; white-space: normal; }
-    & .demand small { display: block; margin: 0; }
     & .accounts .fortune { flex-direction: column; align-items: end; gap: 0; }
+  }
+}
+
+@media (max-width: 34rem) and (height > 45rem) {
+  .play {
+    --panels-above: 14.5rem;
+    --panels-below: 12.5rem;
+
+    & .demand small { display: block; margin: 0; }
     & .accounts div:not(.fortune) > * { font-size: 0.85rem; white-space: nowrap; }
     & > .level { gap: 0.5rem; font-size: 0.85rem; }
     & .news p { padding-inline: 0.7rem; font-size: 0.95rem; }
@@ -97,19 +109,29 @@ main.light {
 }
 
 /* The panels shrink and grow with the corners that they have to fit in. */
-@media (orientation: landscape) and (max-width: 70rem) {
-  .play > :not(.sea) { zoom: 0.82; }
+@media (orientation: portrait) and (max-height: 45rem) {
+  /* The narrower the window, the more lines the news and the advice take. */
+  .play { --panels-above: 9.2rem; --panels-below: clamp(8.5rem, 18rem - 40vw, 10rem); }
+  .play > :not(.sea) { zoom: 0.75; }
 }
 
-@media (orientation: landscape) and (max-width: 56rem) {
-  .play { padding: 0.6rem; }
+@media (orientation: landscape) and ((max-width: 70rem) or (max-height: 37rem)) {
+  .play { --panels-above: 10rem; --panels-beside: 14.6rem; }
+  .play > :not(.sea) { zoom: 0.82; }
+  .play > .level { max-width: 19rem; }
+}
+
+@media (orientation: landscape) and ((max-width: 56rem) or (max-height: 34rem)) {
+  .play { --panels-above: 8.2rem; --panels-beside: 10.8rem; padding: 0.6rem; }
   .play > :not(.sea) { zoom: 0.68; }
   .play > .demand { width: 15rem; }
-  .play > .level { max-width: 17rem; }
+  .play > .level { gap: 0.5rem; max-width: 17.5rem; }
+  .play > .level svg { width: 3rem; }
   .play .news p { font-size: 1rem; }
 }
 
 @media (min-width: 100rem) and (min-height: 56rem) {
+  .play { --panels-above: 14.5rem; --panels-below: 13.5rem; --panels-beside: 21.4rem; }
   .play > :not(.sea) { zoom: 1.25; }
 }
 

@@ -22,7 +22,8 @@ test "every door and its tag are in view as a reign begins" {
 test "every door and its tag are in view at a flood" {
   set_time_limit(240s)
   tab = open_game()
-  reign = flood_door(tab, each(Victim.fisher, Victim.brewer, Victim.pilot, Victim.potter))
+  victim = each(Victim.fisher, Victim.brewer, Victim.tinker, Victim.pilot, Victim.potter)
+  reign = flood_door(tab, victim)
   expect hidden_things(tab, reign) == []
 }
 

@@ -2,7 +2,6 @@
   position: absolute;
   top: 50%;
   left: 50%;
-  width: min(100vw, 137.5dvh);
   container-type: inline-size;
   aspect-ratio: 11 / 8;
   translate: -50% -50%;
@@ -14,14 +13,24 @@ canvas {
   height: 100%;
 }
 
-/* On an upright screen, the empty sea at each side is cropped. */
+/* On an upright screen, the empty sea at each side is cropped, and the island and its tags have to
+   fit between the panels. */
 @media (orientation: portrait) {
-  .stage { width: 108vw; }
+  .stage {
+    --room: calc(100dvh - var(--panels-above) - var(--panels-below));
+    top: calc(var(--panels-above) + var(--room) / 2 - 0.6rem);
+    width: min(108vw, 1.75 * (var(--room) - 3.5rem));
+  }
 }
 
-/* On a phone that's on its side, the island moves down to leave room for the news. */
-@media (orientation: landscape) and (max-height: 34rem) {
-  .stage { top: 54%; width: min(100vw, 130dvh); }
+/* On a wide screen, the tags have to pass either between the corners' panels or under them. On a
+   short one, they also need room below the news. */
+@media (orientation: landscape) {
+  .stage {
+    --between: calc(2 * (100vw - 2 * var(--panels-beside) - 5rem));
+    --under: calc(1.7 * (100dvh - 2 * var(--panels-above) - 3.5rem));
+    width: min(100vw, 137.5dvh, max(var(--between), var(--under)), 1.8 * (100dvh - 7rem));
+  }
 }
 
 ul {
@@ -42,6 +51,7 @@ ul {
   translate: -50% -50%;
   transition: background 300ms, scale 300ms;
 
+  &.hanging { translate: -50% 0; transform-origin: top; }
   & b { display: block; font-size: 1.15em; }
   &.door-near { background: #ffcf70; color: var(--ink); }
   &:is(.door-lapping, .door-flooded) { background: var(--crimson); outline: 2px solid white; scale: 1.15; }

@@ -25,10 +25,12 @@ pub view Stage() {
 
 view DoorTag(cottage: Cottage) {
   live centimeters = words.centimeters_dry(game.reign.margin(cottage))
-  live place = tag_place(game.reign.island.point(cottage.door))
+  live door = game.reign.island.point(cottage.door)
+  live place = tag_place(@door)
 
   <li
     class="door door-{words.danger(@centimeters).name}"
+    class.hanging={not is_far(@door)}
     style.left="{100.0 * @place.x / camera.width}%"
     style.top="{100.0 * @place.y / camera.height}%"
   >
@@ -37,12 +39,15 @@ view DoorTag(cottage: Cottage) {
   </li>
 }
 
-// A tag goes where it hides neither the door nor the gold: above a far cottage, and out to sea from
-// the others.
-fn tag_place(door: Point) -> Point {
-  if door.y < -4.0 { return camera.project(door.times(0.95), 9.3) }
+fn is_far(door: Point) -> Bool { door.y < -4.0 }
 
-  camera.project(Point.at_bearing(door.bearing(), 12.9), 1.0 - 0.3 * door.y)
+// A tag goes where it hides neither the door nor the gold: above a far cottage, and out to sea from
+// the others. Those hang from below the door's lowest place, so they clear it at any size.
+fn tag_place(door: Point) -> Point {
+  if is_far(door) { return camera.project(door.times(0.95), 9.3) }
+
+  offshore = Point { ..door, x: Point.at_bearing(door.bearing(), 12.9).x }
+  camera.project(offshore, -max(0.8, 0.22 * door.y))
 }
 
 fn animate(canvas: HTMLCanvasElement) {
