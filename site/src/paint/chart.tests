@@ -18,6 +18,20 @@ test "the map has its caption, every heap at its size, and each year's shore" {
   expect_shores(tab, reign)
 }
 
+test "a heap at the water's edge doesn't hide the last waterline" {
+  set_time_limit(240s)
+  tab = open_game()
+  reign = flood_door(tab, :shepherd)
+  wait(3s)
+
+  plot = 167
+  heap = on_map(reign.island.point(plot))
+  ends = shore_on_map(reign.island, reign.pose).flat_map(((from, to)) => [from, to])
+  nearest = ends.sorted_by(end => end.distance_to(heap))[0]
+  expect nearest.distance_to(heap) < radius_of(reign.hoard.heaps[plot]) - 2.5
+  expect is_waterline(seen(tab, nearest))
+}
+
 fn seen(tab: BrowserTab, spot: Point) -> TestColor { map_at(tab, spot.x, spot.y) }
 fn is_ink(color: TestColor) -> Bool { color.r < 130 and color.b < 90 }
 
