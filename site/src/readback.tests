@@ -20,6 +20,16 @@ pub fn on_map(point: Point) -> Point {
   Point { x: 400.0 + 21.0 * point.x, y: 416.0 + 21.0 * point.y }
 }
 
+// Whether a cottage, its ring or its label may lie over this spot of the map.
+pub fn is_covered(island: Island, spot: Point) -> Bool {
+  island.cottages.any(cottage => {
+    door = island.point(cottage.door)
+    from_cottage = spot.minus(on_map(door)).plus(Point { x: 0.0, y: 8.0 })
+    from_label = from_cottage.minus(Point.at_bearing(door.bearing(), 62.0))
+    from_cottage.length() < 30.0 or (from_label.x.abs() < 55.0 and from_label.y.abs() < 25.0)
+  })
+}
+
 pub type Segment = (Point, Point)
 
 pub fn shore_on_map(island: Island, pose: Pose) -> List<Segment> {

@@ -1,6 +1,6 @@
 // Reads the final map back, and compares it with the same reign played on the rules alone.
 import test_tabs { BrowserTab, TestColor, wait }
-import ../readback { Segment, distance_to, is_gold, is_waterline, map_at, on_map, shore_on_map }
+import ../readback { Segment, distance_to, is_covered, is_gold, is_waterline, map_at, on_map, shore_on_map }
 import ../rules/players { Victim }
 import ../tabs { flood_door, open_game }
 
@@ -34,16 +34,6 @@ test "a heap at the water's edge doesn't hide the last waterline" {
 
 fn seen(tab: BrowserTab, spot: Point) -> TestColor { map_at(tab, spot.x, spot.y) }
 fn is_ink(color: TestColor) -> Bool { color.r < 130 and color.b < 90 }
-
-// Whether a cottage, its ring or its label may lie over this spot.
-fn is_covered(island: Island, spot: Point) -> Bool {
-  island.cottages.any(cottage => {
-    door = island.point(cottage.door)
-    from_cottage = spot.minus(on_map(door)).plus(at(0.0, 8.0))
-    from_label = from_cottage.minus(Point.at_bearing(door.bearing(), 62.0))
-    from_cottage.length() < 30.0 or (from_label.x.abs() < 55.0 and from_label.y.abs() < 25.0)
-  })
-}
 
 // A heap's radius, with its outline.
 fn radius_of(coins: Int) -> F64 { min(2.5 + 0.85 * F64(coins).sqrt(), 14.5) }
