@@ -28,8 +28,13 @@ pub fn paint(pen: Pen, title: Str, reign: Reign) {
   write(pen, words.map_caption(reign), at(400.0, 81.0), "italic 19px")
 
   paint_land(pen, reign)
-  paint_shores(pen, reign)
+  paint_past_shores(pen, reign)
   paint_gold(pen, reign)
+
+  // A heap's coin can reach past the shore, so the line goes on top.
+  trace_waterline(pen, reign.island, reign.pose)
+  stroke(pen, blue, 4.0)
+
   oval(pen, "#cfc4aa", place(at(0.0, 0.0)), 19.0, 19.0)
   stroke(pen, ink, 2.0)
   write(pen, "Keep", place(at(0.0, 0.0)), "italic 13px")
@@ -61,7 +66,7 @@ fn paint_land(pen: Pen, reign: Reign) {
   }
 }
 
-fn paint_shores(pen: Pen, reign: Reign) {
+fn paint_past_shores(pen: Pen, reign: Reign) {
   island = reign.island
   for past in reign.reckonings {
     trace_waterline(pen, island, past.pose)
@@ -72,9 +77,6 @@ fn paint_shores(pen: Pen, reign: Reign) {
     middle = stretch.from.point(island).toward(stretch.to.point(island), 0.5)
     oval(pen, ink, place(middle), 1.3, 1.3)
   }
-
-  trace_waterline(pen, island, reign.pose)
-  stroke(pen, blue, 4.0)
 }
 
 fn trace_dry_land(pen: Pen, island: Island, pose: Pose) {

@@ -1,6 +1,8 @@
 // Reads the final map back, and compares it with the same reign played on the rules alone.
 import test_tabs { BrowserTab, TestColor, wait }
-import ../readback { Segment, distance_to, is_covered, is_gold, is_waterline, map_at, on_map, shore_on_map }
+import ../readback {
+  Segment, distance_to, is_covered, is_gold, is_waterline, map_at, on_map, shore_on_map,
+}
 import ../rules/players { Victim }
 import ../tabs { flood_door, open_game }
 
@@ -40,14 +42,20 @@ fn radius_of(coins: Int) -> F64 { min(2.5 + 0.85 * F64(coins).sqrt(), 14.5) }
 
 fn expect_heaps(tab: BrowserTab, reign: Reign) {
   (island, heaps) = (reign.island, reign.hoard.heaps)
+  last_shore = shore_on_map(island, reign.pose)
   var measured = 0
   for i, plot in island.plots {
     middle = on_map(island.point(i))
     if plot.is_on_rim() or is_covered(island, middle) { continue }
-    expect is_gold(seen(tab, middle)) == (heaps[i] > 0)
+
+    // The waterline may run through a heap's middle, and then its outline still has to show.
+    if distance_to(last_shore, middle) >= 3.0 {
+      expect is_gold(seen(tab, middle)) == (heaps[i] > 0)
+    }
+
     if heaps[i] == 0 { continue }
 
-    // A heap's outline shows wherever no heap that's as large lies over it.
+    // A heap's outline shows wherever neither the waterline nor a heap as large lies over it.
     for side in 0..6 {
       edge = middle.plus(Point.at_bearing(30.0 + 60.0 * F64(side), radius_of(heaps[i]) - 0.5))
       is_hidden = is_covered(island, edge) or plot.neighbors.any(other => {
@@ -55,7 +63,7 @@ fn expect_heaps(tab: BrowserTab, reign: Reign) {
           and on_map(island.point(other)).distance_to(edge) < radius_of(heaps[other]) + 1.0
       })
 
-      if is_hidden { continue }
+      if is_hidden or distance_to(last_shore, edge) < 3.0 { continue }
       expect is_outline(seen(tab, edge))
       measured += 1
       break
