@@ -38,9 +38,10 @@ async function play(seconds) {
 // This reads a copy, since a canvas that's read may be moved off the GPU.
 function picture() {
   const pen = new OffscreenCanvas(100, 100).getContext("2d", { willReadFrequently: true });
+  pen.fillRect(0, 0, 100, 100);
   pen.drawImage(document.querySelector("canvas"), 0, 0, 100, 100);
   const bytes = pen.getImageData(0, 0, 100, 100).data;
-  return Array.from({ length: 10000 }, (_, i) => [...bytes.slice(4 * i, 4 * i + 4)]);
+  return Array.from({ length: 10000 }, (_, i) => [...bytes.slice(4 * i, 4 * i + 3)]);
 }
 """
 
@@ -99,14 +100,33 @@ class Tab:
 
 
 def has_gold(picture):
-    return sum(red > 220 and 150 < green < red and blue < 130 for red, green, blue, _ in picture) > 100
+    return sum(red > 220 and 150 < green < red and blue < 130 for red, green, blue in picture) > 100
+
+
+def pixels_lost_in_reset(tab):
+    before = tab.picture()
+    assert sum(max(pixel) > 100 for pixel in before) > 3000, "nothing was drawn"
+    tab.reset_graphics()
+
+    # The browser may smooth edges a little differently afterward.
+    pairs = zip(before, tab.picture())
+    return sum(any(abs(was - now) > 40 for was, now in zip(*pair)) for pair in pairs)
 
 
 def check(tab):
+    """Every screen looks the same after a reset as it did before."""
+    lost = {"first screen": pixels_lost_in_reset(tab)}
+
     tab.pour_for(9)
-    assert has_gold(tab.picture())
-    tab.reset_graphics()
-    assert has_gold(tab.picture()), "the gold has gone"
+    tab.run("await play(10)")
+    lost["reign"] = pixels_lost_in_reset(tab)
+    shows_gold = has_gold(tab.picture())
+
+    tab.run('while (!document.querySelector(".door-flooded")) await frame(250)')
+    tab.run('await until(() => document.querySelector("#map")); await frame(0)')
+    lost["map"] = pixels_lost_in_reset(tab)
+    assert not any(lost.values()), f"pixels lost, of 10,000: {lost}"
+    assert shows_gold, "the gold has gone"
 
 
 def main():
