@@ -2,6 +2,7 @@
 import browser
 import icons { Icon }
 import extra/data_table
+import ./canvases
 import ./game
 import ./isle_picker { IslePicker }
 import ./paint/chart
@@ -20,6 +21,7 @@ pub view Ending() {
   <div class="ending">
     <canvas
       id="map"
+      key={canvases.wipes}
       width={map_scale * sheet.size}
       height={map_scale * sheet.size}
       role="img"

@@ -1,5 +1,6 @@
 // The canvas that shows the island.
 import browser
+import ./canvases
 import ./game
 import ./paint/balloon
 import ./paint/camera
@@ -13,6 +14,7 @@ pub view Stage() {
   <div class="stage">
     <canvas
       id="scene"
+      key={canvases.wipes}
       role="img"
       aria-label="{game.isle.title}, afloat on the sea"
       on.mount={await animate(element)}

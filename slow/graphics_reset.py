@@ -1,6 +1,8 @@
 #!/usr/bin/env python3
 """A browser wipes every canvas when its graphics restart, as they may after a sleep or while a
-phone shows another app. A page test can't cause that, so this drives Chromium itself."""
+phone shows another app. A page test can't cause that, so this drives Chromium itself.
+
+Run it from the project's top, after `stet build`."""
 import functools
 import http.server
 import json
@@ -133,8 +135,8 @@ def main():
     signal.signal(signal.SIGALRM, signal.default_int_handler)
     signal.alarm(400)
 
-    files = functools.partial(http.server.SimpleHTTPRequestHandler, directory=os.environ["SITE"])
-    server = http.server.ThreadingHTTPServer(("127.0.0.1", int(os.environ["PORT"])), files)
+    files = functools.partial(http.server.SimpleHTTPRequestHandler, directory="site/tmp/site")
+    server = http.server.ThreadingHTTPServer(("127.0.0.1", 0), files)
     threading.Thread(target=server.serve_forever, daemon=True).start()
 
     program = os.environ.get("CHROME_PATH") or shutil.which("chromium")
@@ -143,11 +145,14 @@ def main():
         # Chromium takes its commands on descriptor 3, and answers on 4.
         command = ["sh", "-c", 'exec "$@" 3<&0 4>&1 >/dev/null 2>&1', "sh", program, *FLAGS]
         pipes = {"stdin": subprocess.PIPE, "stdout": subprocess.PIPE, "encoding": "utf-8"}
-        with subprocess.Popen([*command, f"--user-data-dir={profile}"], **pipes) as chromium:
+        command.append(f"--user-data-dir={profile}")
+        with subprocess.Popen(command, start_new_session=True, **pipes) as chromium:
             try:
-                check(Tab(chromium, os.environ["URL"]))
+                check(Tab(chromium, f"http://127.0.0.1:{server.server_port}"))
             finally:
-                chromium.terminate()
+                os.killpg(chromium.pid, signal.SIGKILL)
+
+    print("Every screen outlasted a graphics reset.")
 
 
 main()
