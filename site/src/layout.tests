@@ -27,6 +27,14 @@ test "every door and its tag are in view at a flood" {
   expect hidden_things(tab, reign) == []
 }
 
+test "a window that's too small for the panels still shows the island" {
+  tab = open_game()
+  for (width, height) in [(400, 300), (320, 256), (300, 320), (600, 110)] {
+    tab.resize(width, height)
+    expect tab.bounding_box(css("#scene")).width >= 0.5 * F64(min(width, height))
+  }
+}
+
 fn hidden_things(tab: BrowserTab, reign: Reign) -> List<Text> {
   var hidden = List<Text>()
   for (width, height) in window_sizes() {
