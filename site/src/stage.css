@@ -2,6 +2,7 @@
   position: absolute;
   top: 50%;
   left: 50%;
+  min-width: 60vmin;
   container-type: inline-size;
   aspect-ratio: 11 / 8;
   translate: -50% -50%;
