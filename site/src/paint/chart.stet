@@ -105,6 +105,9 @@ fn trace_clockwise(pen: Pen, corners: [Point]) {
 }
 
 fn trace_waterline(pen: Pen, island: Island, pose: Pose) {
+  claim shore.waterline called
+  claim before shore.waterline(_, sea) { sea == pose }
+
   pen.begin_path()
   for stretch in shore.waterline(island, pose) {
     outline(pen, [place(stretch.from.point(island)), place(stretch.to.point(island))])
@@ -129,6 +132,10 @@ fn paint_heap(pen: Pen, middle: Point, coins: Int) {
 }
 
 fn paint_cottage(pen: Pen, reign: Reign, cottage: Cottage) {
+  // A cottage is labeled as flooded exactly when the sea has reached its door.
+  claim last sheet.write(_, text, _, _, _, _) returned _
+    and (text == "flooded") == (reign.margin(cottage) <= 0)
+
   door = reign.island.point(cottage.door)
   centimeters = words.centimeters_dry(reign.margin(cottage))
   color = if centimeters == 0 { crimson } else { ink }

@@ -67,6 +67,9 @@ pub fn Land.paint(edit self, pen: Pen, island: Island, pose: Pose, seconds: F64)
 fn Land.paint_layer(self, pen: Pen, island: Island, pose: Pose) {
   claim last trace_waterline(_, _, traced) returned _ and traced == pose
 
+  // Every height that goes into the picture is measured from this one sea.
+  claim before Pose.clearance(sea, _) { sea == pose }
+
   paint_shallows(pen, island, pose)
 
   // The land covers the inner half of the foam, so the foam's edge is the waterline.
@@ -130,6 +133,9 @@ fn paint_dry_part(pen: Pen, island: Island, pose: Pose, facet: Facet, color: Str
 }
 
 fn trace_waterline(pen: Pen, island: Island, pose: Pose) {
+  claim shore.waterline called
+  claim before shore.waterline(_, sea) { sea == pose }
+
   pen.begin_path()
   for stretch in shore.waterline(island, pose) {
     outline(pen, [on_sea(island, stretch.from), on_sea(island, stretch.to)])
