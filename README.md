@@ -17,6 +17,18 @@ It's written in Stet, whose pages are experimental. It has been tried only in Ch
     stet prove
     stet release        # writes the site to site/dist
 
+    stet build && slow/graphics_reset.py    # takes over a minute, so the gate leaves it out
+
+## Open questions
+
+The spec doesn't settle these.
+
+- **Should an unfinished reign be kept?** A reload, or choosing an isle while paused, drops it without asking, and its fortune isn't counted as a best. The page could save it, or ask first.
+- **Should the Salter be at risk?** For that door to flood before the Chandler's and the Pilot's, the gold's middle would have to lie 9.9 plots east, and the chute reaches only 6.7. The door could be lowered.
+- **Is a lagoon the sea?** When Miser's Cove leans north, the mouth of its bay can dry out. The water behind it stays at sea level, and coins that slide in are lost. They could stay on the island instead.
+- **May names lie over the map's waterline?** The cottages and their labels hide short parts of it. The labels could move out to sea.
+- **Should heaps be drawn to scale?** In the scene they're a third taller than the ground's scale, and stop growing at about 600 coins. On the map, all heaps of 280 coins or more look alike.
+
 ## The rules that it keeps
 
 The rules are in site/src/rules. Coins and heights are whole numbers. The proofs are about calls that return, and don't rule out a panic. They stop short of the floating-point sums that turn plots into places on the screen, and of the canvas itself.
@@ -31,7 +43,7 @@ The rules are in site/src/rules. Coins and heights are whole numbers. The proofs
 
 **A cottage floods only when the drawn waterline reaches its door.**
 - Proved: the reign is over exactly when some door is at or below the sea, and a door's height rounds to 0 cm only then. Each door is a corner of a triangle of ground. The waterline crosses every side of a triangle that runs from wet to dry, at sea level, and never touches a dry corner. So the reign is over exactly when the line is on a door or has passed it.
-- Proved of the painting: the land is painted for the reign's present tilt and depth, and is painted again whenever those change.
+- Proved of the painting: every height that goes into the land, the shallows and the waterline is measured at the reign's present tilt and depth, and they're painted again whenever those change. Where those heights end up on the canvas is only tested.
 - Only tested: that the triangles leave no gap, how far past a door the line gets in the last tick, and that it's the open sea's line and not a puddle's. Twenty-six scripted reigns each end with it within a twentieth of a plot of the door. Fourteen are also played on the page, each flooding a different door, and the pixels at all fifteen doors are read in the scene and on the map. No scripted player floods the Salter first, so that door's pixels are only read while it's dry.
 
 **Heaps slide downhill.**
@@ -44,12 +56,17 @@ The rules are in site/src/rules. Coins and heights are whole numbers. The proofs
 - Only tested: the lengths of a year and a feast, that the page keeps time and shows the demand, and that a scripted player who counterweights beats ones who idle, hold or tap.
 
 **The final map shows the fortune and the waterline that ended the reign.**
-- Proved: each year has one reckoning, with the fortune, losses, tilt and depth at its end, and it's never rewritten. The last is how things stood at the flood. Each row of the ledger follows from those, and the rows add up to all the coins that were poured and lost. The map writes its caption, traces each year's shore, and traces the flood's last.
-- Only tested: the caption's words and fortune, the ledger's table, and what the tracing puts on the canvas. On one map of each isle, tests read where the heaps are, their sizes, and ten points of each year's shore. Nothing reads the lettering back, or measures the heaps' heights in the scene.
+- Proved: each year has one reckoning, with the fortune, losses, tilt and depth at its end, and it's never rewritten. The last is how things stood at the flood. Each row of the ledger follows from those, and the rows add up to all the coins that were poured and lost. The map writes its caption, traces each year's shore, and traces the flood's last. A cottage's label says "flooded" exactly when its door is wet.
+- Only tested: the caption's words and fortune, the ledger's table, and what the tracing puts on the canvas. On fourteen maps, tests read the last waterline all the way round, except by the cottages and their labels. On one map of each isle, tests read where the heaps are, their sizes, and ten points of each year's shore. Nothing reads the lettering back, or measures the heaps' heights in the scene.
 
 Two things are checked at run time, by a panic: that a reign starts with every door dry, and that an island has open ground for a door or a coin.
 
-The controls, pausing, the saved records and the layout at six window sizes are tested. The sounds run during those tests, but nothing checks how they sound.
+These are only tested:
+- The controls, pausing and the saved records. The chute pours while anything holds it, and once for a tap that falls between two ticks.
+- The layout, at 184 window sizes from a small phone's up. No panel covers a door or its tag as a reign begins or at five of the floods, and the whole final map is in view. In a smaller window, the panels may cover the island.
+- That the scene and the map are painted again if the browser's graphics restart, by the script in slow/.
+
+The sounds run during the tests, but nothing checks how they sound. On a touch screen the first press is silent, since a browser allows sound only once a finger has lifted.
 
 ## Where things are
 
