@@ -8,7 +8,9 @@ A one-button game on a 2D canvas. Duke Osric keeps his gold on an island that fl
 - The first year demands 1,000 coins, and each year 500 more. You have 15 seconds, and then the duke all but stops the chute and pours the rest himself.
 - The first wet door ends the reign. The final map shows the gold and every year's shore, and can be saved as a picture.
 
-There are three isles, and the browser remembers your best fortune on each. The clock waits for your first pour, and stops if you leave the window. A reign in progress isn't kept after a reload.
+There are three isles, and the browser remembers your best fortune on each. The clock waits for your first pour, and stops if you leave the window.
+
+From the first pour until the flood, choosing any isle first asks whether to give up the reign, and no time passes while it asks. "Give it up" works only after three quarters of a second without a tap, and never for a key that's being held. Only a reign that ends in a flood can set a best. A reload drops an unfinished one.
 
 It's written in Stet, whose pages are experimental. It has been tried only in Chromium.
 
@@ -23,7 +25,6 @@ It's written in Stet, whose pages are experimental. It has been tried only in Ch
 
 The spec doesn't settle these.
 
-- **Should an unfinished reign be kept?** A reload, or choosing an isle while paused, drops it without asking, and its fortune isn't counted as a best. The page could save it, or ask first.
 - **Should the Salter be at risk?** For that door to flood before the Chandler's and the Pilot's, the gold's middle would have to lie 9.9 plots east, and the chute reaches only 6.7. The door could be lowered.
 - **Is a lagoon the sea?** When Miser's Cove leans north, the mouth of its bay can dry out. The water behind it stays at sea level, and coins that slide in are lost. They could stay on the island instead.
 - **May names lie over the map's waterline?** The cottages and their labels hide short parts of it. The labels could move out to sea.
@@ -59,6 +60,10 @@ The rules are in site/src/rules. Coins and heights are whole numbers. The proofs
 - Proved: each year has one reckoning, with the fortune, losses, tilt and depth at its end, and it's never rewritten. The last is how things stood at the flood. Each row of the ledger follows from those, and the rows add up to all the coins that were poured and lost. The map writes its caption, traces each year's shore, and traces the flood's last. A cottage's label says "flooded" exactly when its door is wet.
 - Only tested: the caption's words and fortune, the ledger's table, and what the tracing puts on the canvas. On fourteen maps, tests read the last waterline all the way round, except by the cottages and their labels. On one map of each isle, tests read where the heaps are, their sizes, and ten points of each year's shore. Nothing reads the lettering back, or measures the heaps' heights in the scene.
 
+**Short of leaving or reloading the page, a reign is lost only to a flood or by agreeing to give it up.**
+- Proved: choosing an isle begins a new reign just when this one is waiting for its first pour or has ended. The only other way to begin one is `give_up`.
+- Only tested: that nothing but the question's button gives up, that a double tap, a flurry of taps or a held key doesn't press it, and that the clock stands still meanwhile.
+
 Two things are checked at run time, by a panic: that a reign starts with every door dry, and that an island has open ground for a door or a coin.
 
 These are only tested:
@@ -77,4 +82,4 @@ The sounds run during the tests, but nothing checks how they sound. On a touch s
 | game.stet, saved.stet | The page's state, and what's kept between visits |
 | The rest | The views, their words and the sounds |
 
-The page uses Stet's look, icons, dialog, shortcuts, tooltips and data table. It leaves two parts that might have fitted. Toasts stay for a set time, whereas the news line has to follow the game's phase, and stop with it. Shortcuts hear only a key going down, so Space, which has to be held, has its own handlers.
+The page uses Stet's look, icons, dialog, shortcuts, tooltips and data table. It leaves three parts that might have fitted. Toasts stay for a set time, whereas the news line has to follow the game's phase, and stop with it. Shortcuts hear only a key going down, so Space, which has to be held, has its own handlers. The dialog's ready-made `confirm` can't hold back its button or hear a held key, so the question is drawn in its `AlertDialog`.

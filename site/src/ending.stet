@@ -35,7 +35,7 @@ pub view Ending() {
       <Accounts hoard={game.reign.hoard}/>
       if game.is_best_yet { <p id="record">"Your best yet on {game.isle.title}!"</p> }
       <div class="row">
-        <button class="primary" on.click={game.start(game.isle)}>"Reign again"</button>
+        <button class="primary" on.click={game.choose(game.isle)}>"Reign again"</button>
         <button on.click={await save_map()}><Icon name={icons.download}/>"Save the map"</button>
       </div>
       <IslePicker/>

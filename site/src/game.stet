@@ -16,6 +16,9 @@ pub var shows_map = false
 pub var is_best_yet = false
 var grips: List<Grip> = []
 
+// The isle that was chosen, while the page asks whether to give up the reign for it.
+pub var proposed_isle: Isle? = none
+
 // A press that opens the chute still pours if it's over before the next tick.
 var was_opened = false
 
@@ -35,8 +38,27 @@ task finish_reign {
   @shows_map = true
 }
 
-pub fn start(chosen: Isle) {
+// Begins a new reign, unless that would cost the player this one. Then it only asks.
+pub fn choose(chosen: Isle) {
+  claim (start called) == (old @reign.phase is :waiting | :ended)
+
+  if @reign.phase is :waiting | :ended {
+    start(chosen)
+  } else {
+    pause()
+    @proposed_isle = chosen
+  }
+}
+
+pub fn give_up() {
+  if @proposed_isle is some(chosen) { start(chosen) }
+}
+
+pub fn keep_reign() { @proposed_isle = none }
+
+fn start(chosen: Isle) {
   @isle = chosen
+  @proposed_isle = none
   @reign = Reign(chosen.island())
   @shows_map = false
   @is_paused = false
@@ -48,7 +70,8 @@ pub fn pause() {
   let_go_of_all()
 }
 
-pub fn resume() { @is_paused = false }
+// No time passes while the page asks.
+pub fn resume() { @is_paused = @proposed_isle is not none }
 
 pub fn hold(take grip: Grip) {
   if not @is_held { @was_opened = true }

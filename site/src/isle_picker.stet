@@ -11,7 +11,7 @@ pub view IslePicker() {
         class="plain"
         id="isle-{isle.name}"
         aria-current={isle == game.isle}
-        on.click={game.start(isle)}
+        on.click={game.choose(isle)}
       >
         <b>{isle.title}</b>
         <small>

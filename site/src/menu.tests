@@ -43,6 +43,8 @@ test "a reign can be given up for a new one on the same isle" {
   tab.click("Pause")
   tab.click(css("#isle-holm"))
   wait(1s)
+  tab.click("Give it up")
+  wait(1s)
   expect accounts(tab) == ["0", "0", "0"] and text_of(tab, "#time") == "15 seconds left"
 }
 
