@@ -3,6 +3,7 @@ import test_tabs { BrowserTab, TestColor, css }
 import ./rules/balance { Pose }
 import ./rules/grid { Point }
 import ./rules/island { Island }
+import ./rules/reign { Reign }
 import ./rules/shore { waterline }
 
 pub fn scene_at(tab: BrowserTab, x: F64, y: F64) -> TestColor { tab.color_at(css("#scene"), x, y) }
@@ -30,11 +31,27 @@ pub fn is_covered(island: Island, spot: Point) -> Bool {
   })
 }
 
+// Whether a cottage's walls or roof may lie over this spot of the map.
+pub fn is_under_a_cottage(island: Island, spot: Point) -> Bool {
+  island.cottages.any(cottage => {
+    from_door = spot.minus(on_map(island.point(cottage.door)))
+    from_door.x.abs() < 15.0 and -27.0 < from_door.y < 1.5
+  })
+}
+
 pub type Segment = (Point, Point)
 
 pub fn shore_on_map(island: Island, pose: Pose) -> List<Segment> {
   waterline(island, pose).map(stretch => {
     (on_map(stretch.from.point(island)), on_map(stretch.to.point(island)))
+  })
+}
+
+// The spots along the last waterline where the map shows something else, but not a cottage.
+pub fn gaps_in_waterline(tab: BrowserTab, reign: Reign) -> List<Point> {
+  spots = shore_on_map(reign.island, reign.pose).map(((from, to)) => from.toward(to, 0.5))
+  spots.filter(spot => {
+    not is_under_a_cottage(reign.island, spot) and not is_waterline(map_at(tab, spot.x, spot.y))
   })
 }
 

@@ -1,6 +1,7 @@
 // Helpers for the page tests.
 import test_tabs { BoundingBox, BrowserTab, becomes_true, css, open_blank_tab, wait }
-import ./rules/players { Victim }
+import ./rules/isles { Isle }
+import ./rules/players { Victim, play_out }
 import ./rules/reign { Reign }
 
 // Opens the game at four frames a second, which is as slow as it can go and still keep time.
@@ -34,12 +35,28 @@ pub fn flood(tab: BrowserTab) {
 // Plays a newly opened game until this cottage floods. It makes the same moves on the rules alone,
 // and returns that reign, which says what the page should show.
 pub fn flood_door(tab: BrowserTab, victim: Victim) -> Reign {
+  play_on(tab, victim.isle, () => {
+    victim.play_out(is_held => if is_held { pour_for(tab, 500ms) } else { wait(500ms) })
+  })
+}
+
+// The same, for a player who holds the chute open from the first tick.
+pub fn flood_isle(tab: BrowserTab, isle: Isle) -> Reign {
+  play_on(tab, isle, () => {
+    tab.key_down("space")
+    expect becomes_true(60s, () => tab.is_visible(css(".door-flooded")))
+    tab.key_up("space")
+    play_out(isle, :greedy)
+  })
+}
+
+fn play_on(tab: BrowserTab, isle: Isle, play: fn() -> Reign) -> Reign {
   tab.click("Rules & isles")
-  tab.click(css("#isle-{victim.isle.name}"))
+  tab.click(css("#isle-{isle.name}"))
 
   // A small scene is quicker to paint.
   tab.resize(110, 80)
-  reign = victim.play_out(is_held => if is_held { pour_for(tab, 500ms) } else { wait(500ms) })
+  reign = play()
   tab.resize(1280, 800)
   wait(250ms)
 

@@ -1,10 +1,12 @@
 // Reads the final map back, and compares it with the same reign played on the rules alone.
 import test_tabs { BrowserTab, TestColor, wait }
 import ../readback {
-  Segment, distance_to, is_covered, is_gold, is_waterline, map_at, on_map, shore_on_map,
+  Segment, distance_to, gaps_in_waterline, is_covered, is_gold, is_waterline, map_at, on_map,
+  shore_on_map,
 }
+import ../rules/isles { Isle }
 import ../rules/players { Victim }
-import ../tabs { flood_door, open_game }
+import ../tabs { accounts, flood_door, flood_isle, open_game }
 
 with test_tabs
 
@@ -32,6 +34,17 @@ test "a heap at the water's edge doesn't hide the last waterline" {
   nearest = ends.sorted_by(end => end.distance_to(heap))[0]
   expect nearest.distance_to(heap) < radius_of(reign.hoard.heaps[plot]) - 2.5
   expect is_waterline(seen(tab, nearest))
+}
+
+test "no label lies across the last waterline, when the chute is held from the first tick" {
+  set_time_limit(240s)
+  (isle, year, fortune, lost) = each((Isle.cove, 5, "9,120", "910"), (Isle.holm, 4, "7,000", "0"))
+  tab = open_game()
+  reign = flood_isle(tab, isle)
+  wait(3s)
+
+  expect reign.year == year and accounts(tab)[..2] == [fortune, lost]
+  expect gaps_in_waterline(tab, reign) == []
 }
 
 fn seen(tab: BrowserTab, spot: Point) -> TestColor { map_at(tab, spot.x, spot.y) }
