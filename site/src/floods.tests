@@ -2,8 +2,8 @@
 // out here, and not by the painters' own code.
 import test_tabs { BrowserTab, TestColor, css, wait }
 import ./readback {
-  distance_to, dot, in_scene, is_covered, is_foam, is_waterline, map_at, on_map, rgb, scene_at,
-  shore_on_map,
+  distance_to, dot, gaps_in_waterline, in_scene, is_foam, is_waterline, map_at, on_map, rgb,
+  scene_at, shore_on_map,
 }
 import ./rules/grid { Point }
 import ./rules/island { Cottage }
@@ -39,11 +39,8 @@ test "each door floods with the drawn waterline on its step, in the scene and on
     expect_on_map(tab, reign, cottage, cottage.owner == victim.owner)
   }
 
-  // The line shows all the way round. Only the cottages and their names may lie over it.
-  for (from, to) in shore_on_map(island, reign.pose) {
-    middle = from.toward(to, 0.5)
-    expect is_covered(island, middle) or is_waterline(map_at(tab, middle.x, middle.y))
-  }
+  // The line shows all the way round. Only the cottages may lie over it.
+  expect gaps_in_waterline(tab, reign) == []
 }
 
 fn expect_in_scene(tab: BrowserTab, reign: Reign, cottage: Cottage, is_flooded: Bool) {
