@@ -6,7 +6,7 @@ A one-button game on a 2D canvas. Duke Osric keeps his gold on an island that fl
 - Gold sinks its own side and lifts the other. Each cottage's tag gives its door's height above the sea.
 - Heaps slide downhill. Coins that reach the water are lost, and have to be paid again.
 - The first year demands 1,000 coins, and each year 500 more. You have 15 seconds, and then the duke all but stops the chute and pours the rest himself.
-- The first wet door ends the reign. The final map shows the gold and every year's shore, and can be saved as a picture.
+- The first wet door ends the reign. The final map shows the gold and every year's shore, and can be saved as a picture. Each cottage's label goes in the nearest clear place, with a line to the cottage unless it's right against it.
 
 There are three isles, and the browser remembers your best fortune on each. The clock waits for your first pour, and stops if you leave the window.
 
@@ -27,7 +27,6 @@ The spec doesn't settle these.
 
 - **Should the Salter be at risk?** For that door to flood before the Chandler's and the Pilot's, the gold's middle would have to lie 9.9 plots east, and the chute reaches only 6.7. The door could be lowered.
 - **Is a lagoon the sea?** When Miser's Cove leans north, the mouth of its bay can dry out. The water behind it stays at sea level, and coins that slide in are lost. They could stay on the island instead.
-- **May names lie over the map's waterline?** The cottages and their labels hide short parts of it. The labels could move out to sea.
 - **Should heaps be drawn to scale?** In the scene they're a third taller than the ground's scale, and stop growing at about 600 coins. On the map, all heaps of 280 coins or more look alike.
 
 ## The rules that it keeps
@@ -58,7 +57,7 @@ The rules are in site/src/rules. Coins and heights are whole numbers. The proofs
 
 **The final map shows the fortune and the waterline that ended the reign.**
 - Proved: each year has one reckoning, with the fortune, losses, tilt and depth at its end, and it's never rewritten. The last is how things stood at the flood. Each row of the ledger follows from those, and the rows add up to all the coins that were poured and lost. The map writes its caption, traces each year's shore, and traces the flood's last. A cottage's label says "flooded" exactly when its door is wet.
-- Only tested: the caption's words and fortune, the ledger's table, and what the tracing puts on the canvas. On fourteen maps, tests read the last waterline all the way round, except by the cottages and their labels. On one map of each isle, tests read where the heaps are, their sizes, and ten points of each year's shore. Nothing reads the lettering back, or measures the heaps' heights in the scene.
+- Only tested: the caption's words and fortune, the ledger's table, and what the tracing puts on the canvas. On fourteen maps, tests read the last waterline all the way round, except under the cottages. On one map of each isle, tests read where the heaps are, their sizes, and ten points of each year's shore. Nothing reads the lettering back, or measures the heaps' heights in the scene.
 
 **Short of leaving or reloading the page, a reign is lost only to a flood or by agreeing to give it up.**
 - Proved: choosing an isle begins a new reign just when this one is waiting for its first pour or has ended. The only other way to begin one is `give_up`.

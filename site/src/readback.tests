@@ -21,13 +21,10 @@ pub fn on_map(point: Point) -> Point {
   Point { x: 400.0 + 21.0 * point.x, y: 416.0 + 21.0 * point.y }
 }
 
-// Whether a cottage, its ring or its label may lie over this spot of the map.
-pub fn is_covered(island: Island, spot: Point) -> Bool {
+// Whether a cottage or its ring may lie over this spot of the map.
+pub fn is_by_a_cottage(island: Island, spot: Point) -> Bool {
   island.cottages.any(cottage => {
-    door = island.point(cottage.door)
-    from_cottage = spot.minus(on_map(door)).plus(Point { x: 0.0, y: 8.0 })
-    from_label = from_cottage.minus(Point.at_bearing(door.bearing(), 62.0))
-    from_cottage.length() < 30.0 or (from_label.x.abs() < 55.0 and from_label.y.abs() < 25.0)
+    spot.distance_to(on_map(island.point(cottage.door)).minus(Point { x: 0.0, y: 8.0 })) < 30.0
   })
 }
 

@@ -7,12 +7,19 @@ import ../rules/reign { Reign }
 import ../rules/shore
 import ../words
 import ./brush { Color, Pen, at, fill, line, outline, oval, placed, polygon, stroke }
+import ./labels { Area }
 import ./sheet { ink, paper, write }
 
 const plot_width = 21.0
 const blue = "#14587c"
 const faint_blue = "#14587c55"
 const crimson = "#b02a2a"
+const waterline_width = 4.0
+const ring_radius = 27.0
+const name_style = "bold 17px"
+
+// The part of the sheet that's inside the frame, below the heading and above the legend.
+pub const room_for_labels = Area { left: 24.0, top: 96.0, right: 776.0, bottom: 740.0 }
 
 pub fn place(point: Point) -> Point { at(400.0, 416.0).plus(point.times(plot_width)) }
 
@@ -27,18 +34,21 @@ pub fn paint(pen: Pen, title: Str, reign: Reign) {
   write(pen, title, at(400.0, 52.0), "bold 34px")
   write(pen, words.map_caption(reign), at(400.0, 81.0), "italic 19px")
 
+  areas = label_areas(reign)
   paint_land(pen, reign)
   paint_past_shores(pen, reign)
+  paint_leaders(pen, reign, areas)
   paint_gold(pen, reign)
+  paint_rings(pen, reign)
 
-  // A heap's coin can reach past the shore, so the line goes on top.
+  // A heap's coin can reach past the shore, and a ring always does, so the line goes on top.
   trace_waterline(pen, reign.island, reign.pose)
-  stroke(pen, blue, 4.0)
+  stroke(pen, blue, waterline_width)
 
   oval(pen, "#cfc4aa", place(at(0.0, 0.0)), 19.0, 19.0)
   stroke(pen, ink, 2.0)
   write(pen, "Keep", place(at(0.0, 0.0)), "italic 13px")
-  for cottage in reign.island.cottages { paint_cottage(pen, reign, cottage) }
+  for i, cottage in reign.island.cottages { paint_cottage(pen, reign, cottage, areas[i].middle()) }
 
   paint_legend(pen)
 }
@@ -124,14 +134,72 @@ fn paint_gold(pen: Pen, reign: Reign) {
   }
 }
 
+fn heap_radius(coins: Int) -> F64 { min(2.0 + 0.85 * F64(coins).sqrt(), 14.0) }
+
 fn paint_heap(pen: Pen, middle: Point, coins: Int) {
-  radius = min(2.0 + 0.85 * F64(coins).sqrt(), 14.0)
+  radius = heap_radius(coins)
   color = Color(228.0, 158.0, 32.0).mix(Color(255.0, 232.0, 120.0), F64(coins) / 280.0)
   oval(pen, color.css(), middle, radius, radius)
   stroke(pen, "#94600f", 1.0)
 }
 
-fn paint_cottage(pen: Pen, reign: Reign, cottage: Cottage) {
+fn ring_middle(island: Island, cottage: Cottage) -> Point {
+  place(island.point(cottage.door)).plus(at(0.0, -8.0))
+}
+
+fn paint_rings(pen: Pen, reign: Reign) {
+  for cottage in reign.island.cottages {
+    if reign.margin(cottage) > 0 { continue }
+    oval(pen, "#b02a2a22", ring_middle(reign.island, cottage), ring_radius, ring_radius)
+    stroke(pen, crimson, 2.5)
+  }
+}
+
+// Where each cottage's label goes.
+pub fn label_areas(reign: Reign) -> List<Area> {
+  island = reign.island
+  var obstacles: List<Area> = [sheet.compass_area, Area.around(place(at(0.0, 0.0)), 42.0, 42.0)]
+  for stretch in shore.waterline(island, reign.pose) {
+    (from, to) = (place(stretch.from.point(island)), place(stretch.to.point(island)))
+    (across, down) = ((to.x - from.x).abs(), (to.y - from.y).abs())
+    obstacles.push(
+      Area.around(from.toward(to, 0.5), across + waterline_width, down + waterline_width)
+    )
+  }
+
+  for plot, coins in reign.hoard.heaps {
+    across = 2.0 * heap_radius(coins) + 1.0
+    if coins > 0 {
+      obstacles.push(Area.around(place(island.point(plot)), across, across))
+    }
+  }
+
+  cottages = island.cottages.map(cottage => cottage_area(reign, cottage))
+  labels.lay_out(room_for_labels, cottages, obstacles)
+}
+
+fn cottage_area(reign: Reign, cottage: Cottage) -> Area {
+  if reign.margin(cottage) <= 0 {
+    across = 2.0 * ring_radius + 3.0
+    Area.around(ring_middle(reign.island, cottage), across, across)
+  } else {
+    Area.around(place(reign.island.point(cottage.door)).plus(at(0.0, -12.5)), 30.0, 28.0)
+  }
+}
+
+// A label that isn't right against its cottage is tied to it by a line.
+fn paint_leaders(pen: Pen, reign: Reign, areas: [Area]) {
+  for i, cottage in reign.island.cottages {
+    (home, label) = (cottage_area(reign, cottage).middle(), areas[i].middle())
+    if home.distance_to(label) <= 45.0 { continue }
+
+    // A short name is narrower than the height that's written under it.
+    across = (sheet.width_of(pen, cottage.owner, name_style) + 6.0).clamp(58.0, labels.width)
+    line(pen, ink, 1.2, [home, labels.entry(label, across, home)])
+  }
+}
+
+fn paint_cottage(pen: Pen, reign: Reign, cottage: Cottage, label: Point) {
   // A cottage is labeled as flooded exactly when the sea has reached its door.
   claim last sheet.write(_, text, _, _, _, _) returned _
     and (text == "flooded") == (reign.margin(cottage) <= 0)
@@ -140,21 +208,24 @@ fn paint_cottage(pen: Pen, reign: Reign, cottage: Cottage) {
   centimeters = words.centimeters_dry(reign.margin(cottage))
   color = if centimeters == 0 { crimson } else { ink }
   placed(pen, place(door), 0.0, () => {
-    if centimeters == 0 {
-      oval(pen, "#b02a2a22", at(0.0, -8.0), 27.0, 27.0)
-      stroke(pen, crimson, 2.5)
-    }
-
     polygon(pen, paper, [at(-10.0, -14.0), at(-10.0, 0.0), at(10.0, 0.0), at(10.0, -14.0)])
     stroke(pen, color, 1.5)
     polygon(pen, color, [at(-14.0, -13.0), at(0.0, -26.0), at(14.0, -13.0)])
     pen.fill_rect(-3, -9, 6, 9)
   })
 
-  label = place(door).plus(Point.at_bearing(door.bearing(), 62.0)).plus(at(0.0, -16.0))
-  write(pen, cottage.owner, label, "bold 17px", color: color)
+  // The letters' halo has to fit in the label's area too.
+  max_width = labels.width - 6.0
+  write(
+    pen,
+    cottage.owner,
+    label.plus(at(0.0, -8.5)),
+    name_style,
+    color: color,
+    max_width: max_width,
+  )
   fate = if centimeters == 0 { "flooded" } else { "{centimeters} cm" }
-  write(pen, fate, label.plus(at(0.0, 17.0)), "italic 16px", color: color)
+  write(pen, fate, label.plus(at(0.0, 8.5)), "italic 16px", color: color, max_width: max_width)
 }
 
 fn paint_legend(pen: Pen) {
@@ -162,11 +233,11 @@ fn paint_legend(pen: Pen) {
   for dot in 0..4 { oval(pen, ink, at(62.0 + 9.0 * F64(dot), y), 1.3, 1.3) }
 
   line(pen, faint_blue, 1.5, [at(218.0, y), at(248.0, y)])
-  line(pen, blue, 4.0, [at(418.0, y), at(448.0, y)])
+  line(pen, blue, waterline_width, [at(418.0, y), at(448.0, y)])
   paint_heap(pen, at(638.0, y), 100)
-  labels = [
+  keys = [
     (100.0, "First shore"), (258.0, "Each year’s shore"), (458.0, "The last waterline"),
     (658.0, "100 coins"),
   ]
-  for (x, label) in labels { write(pen, label, at(x, y), "17px", align: :left) }
+  for (x, label) in keys { write(pen, label, at(x, y), "17px", align: :left) }
 }

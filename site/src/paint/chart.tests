@@ -1,7 +1,7 @@
 // Reads the final map back, and compares it with the same reign played on the rules alone.
 import test_tabs { BrowserTab, TestColor, wait }
 import ../readback {
-  Segment, distance_to, gaps_in_waterline, is_covered, is_gold, is_waterline, map_at, on_map,
+  Segment, distance_to, gaps_in_waterline, is_by_a_cottage, is_gold, is_waterline, map_at, on_map,
   shore_on_map,
 }
 import ../rules/isles { Isle }
@@ -56,10 +56,12 @@ fn radius_of(coins: Int) -> F64 { min(2.5 + 0.85 * F64(coins).sqrt(), 14.5) }
 fn expect_heaps(tab: BrowserTab, reign: Reign) {
   (island, heaps) = (reign.island, reign.hoard.heaps)
   last_shore = shore_on_map(island, reign.pose)
+  areas = label_areas(reign)
   var measured = 0
   for i, plot in island.plots {
     middle = on_map(island.point(i))
-    if plot.is_on_rim() or is_covered(island, middle) { continue }
+    if plot.is_on_rim() or is_by_a_cottage(island, middle) { continue }
+    if heaps[i] == 0 and is_by_a_label(reign, areas, middle) { continue }
 
     // The waterline may run through a heap's middle, and then its outline still has to show.
     if distance_to(last_shore, middle) >= 3.0 {
@@ -71,7 +73,7 @@ fn expect_heaps(tab: BrowserTab, reign: Reign) {
     // A heap's outline shows wherever neither the waterline nor a heap as large lies over it.
     for side in 0..6 {
       edge = middle.plus(Point.at_bearing(30.0 + 60.0 * F64(side), radius_of(heaps[i]) - 0.5))
-      is_hidden = is_covered(island, edge) or plot.neighbors.any(other => {
+      is_hidden = is_by_a_cottage(island, edge) or plot.neighbors.any(other => {
         heaps[other] >= heaps[i]
           and on_map(island.point(other)).distance_to(edge) < radius_of(heaps[other]) + 1.0
       })
@@ -117,13 +119,25 @@ fn expect_shores(tab: BrowserTab, reign: Reign) {
 
 // The parts of one year's shore that nothing else is drawn over or beside.
 fn clear_parts(reign: Reign, shores: [List<Segment>], year: Int) -> List<Segment> {
+  areas = label_areas(reign)
   shores[year].filter(((from, to)) => {
     middle = from.toward(to, 0.5)
     from.distance_to(to) > 4.0
-      and not is_covered(reign.island, middle)
+      and not is_by_a_cottage(reign.island, middle)
+      and not is_by_a_label(reign, areas, middle)
       and not is_by_a_heap(reign, middle)
       and shores.count(other => distance_to(other, middle) < 4.0) == 1
   })
+}
+
+// Whether a label, or the line that leads to it, may lie over this spot.
+fn is_by_a_label(reign: Reign, areas: [Area], spot: Point) -> Bool {
+  any i, area in areas {
+    home = on_map(reign.island.point(reign.island.cottages[i].door)).plus(at(0.0, -10.0))
+    from_label = spot.minus(area.middle())
+    (from_label.x.abs() < 46.0 and from_label.y.abs() < 22.0)
+      or distance_to([(home, area.middle())], spot) < 6.0
+  }
 }
 
 fn is_by_a_heap(reign: Reign, spot: Point) -> Bool {

@@ -2,12 +2,16 @@
 import browser
 import ../rules/grid { Point }
 import ./brush { Pen, at, line, placed, polygon }
+import ./labels { Area }
 
 pub const size = 800.0
 pub const paper = "#f7ecd0"
 pub const ink = "#432914"
 
 const compass = at(712.0, 108.0)
+
+// What the compass and its letter take up.
+pub const compass_area = Area.around(compass.plus(at(0.0, -12.0)), 96.0, 120.0)
 
 pub fn paint(pen: Pen) {
   age = pen.create_radial_gradient(400, 400, 300, 400, 400, 600)
@@ -47,6 +51,15 @@ fn paint_compass(pen: Pen) {
   write(pen, "N", compass.plus(at(0.0, -58.0)), "bold 18px")
 }
 
+fn set_font(pen: Pen, style: Str) {
+  pen.font = "{style} 'Iowan Old Style', 'Palatino Linotype', Palatino, Georgia, serif"
+}
+
+pub fn width_of(pen: Pen, text: Str, style: Str) -> F64 {
+  set_font(pen, style)
+  pen.measure_text(text).width
+}
+
 pub fn write(
   pen: Pen,
   text: Str,
@@ -54,8 +67,9 @@ pub fn write(
   style: Str,
   color: Str = ink,
   align: CanvasTextAlign = :center,
+  max_width: F64? = none,
 ) {
-  pen.font = "{style} 'Iowan Old Style', 'Palatino Linotype', Palatino, Georgia, serif"
+  set_font(pen, style)
   pen.text_align = align
   pen.text_baseline = :middle
 
@@ -63,7 +77,7 @@ pub fn write(
   pen.stroke_style = "#f7ecd0d0"
   pen.line_width = 5
   pen.line_join = :round
-  pen.stroke_text(text, place.x, place.y)
+  pen.stroke_text(text, place.x, place.y, max_width: max_width)
   pen.fill_style = color
-  pen.fill_text(text, place.x, place.y)
+  pen.fill_text(text, place.x, place.y, max_width: max_width)
 }

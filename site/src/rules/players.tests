@@ -58,10 +58,14 @@ const ticks_per_move = 15
 
 // Plays a reign against this cottage, and tells `on_move` whether the button is held for each move.
 pub fn Victim.play_out(self, on_move: fn(Bool)) -> Reign {
-  var reign = Reign(@isle.island())
+  play_toward(@isle, @bearing, @spread, on_move)
+}
+
+pub fn play_toward(isle: Isle, bearing: F64, spread: F64, on_move: fn(Bool)) -> Reign {
+  var reign = Reign(isle.island())
   while reign.phase != :ended {
-    apart = chute.aim(F64(reign.chute_steps)).bearing() - @bearing
-    is_held = ((apart + 180.0).floor_mod(360.0) - 180.0).abs() < @spread
+    apart = chute.aim(F64(reign.chute_steps)).bearing() - bearing
+    is_held = ((apart + 180.0).floor_mod(360.0) - 180.0).abs() < spread
     on_move(is_held)
     for _ in 0..ticks_per_move { reign.tick(is_held) }
   }

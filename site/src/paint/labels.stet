@@ -1,0 +1,86 @@
+// Finds room on the map for the cottages' labels.
+import ../rules/grid { Point }
+
+// Every label gets the same room, so that where it goes doesn't depend on the player's fonts.
+pub const width = 88.0
+pub const height = 40.0
+
+// The bearings to try from a cottage. Straight below it and straight above it come first.
+const bearings = List.filled_by(36, i => 5.0 * F64(i)).flat_map(turn => [180.0 + turn, turn])
+
+pub data Area { left: F64, top: F64, right: F64, bottom: F64 }
+
+pub fn Area.around(middle: Point, across: F64, down: F64) -> Area {
+  Area {
+    left: middle.x - across / 2.0,
+    top: middle.y - down / 2.0,
+    right: middle.x + across / 2.0,
+    bottom: middle.y + down / 2.0,
+  }
+}
+
+pub fn Area.middle(self) -> Point {
+  Point { x: (@left + @right) / 2.0, y: (@top + @bottom) / 2.0 }
+}
+
+fn Area.holds(self, inner: Area) -> Bool {
+  @left <= inner.left and inner.right <= @right and @top <= inner.top and inner.bottom <= @bottom
+}
+
+fn Area.misses(self, other: Area) -> Bool {
+  @right < other.left or other.right < @left or @bottom < other.top or other.bottom < @top
+}
+
+// A label's area for each cottage, as near to it as there's room.
+pub fn lay_out(room: Area, cottages: [Area], obstacles: [Area]) -> List<Area> {
+  claim result.size == cottages.size
+  claim every i, label in result {
+    room.holds(label)
+      and (every cottage in cottages { label.misses(cottage) })
+      and (every obstacle in obstacles { label.misses(obstacle) })
+      and (every earlier in result[..i] { label.misses(earlier) })
+  }
+
+  taken = obstacles + cottages
+  var labels = List<Area>()
+  for i, cottage in cottages {
+    // If there's no plain place, the label's leader has to show which cottage it names.
+    label = nearest_area(
+      cottage,
+      area => fits(area, room, taken, labels) and is_plain(area, cottages, i),
+    )
+      else nearest_area(cottage, area => fits(area, room, taken, labels))
+      else panic("the sheet's corners have room for every label")
+    labels.push(label)
+  }
+
+  labels
+}
+
+fn fits(label: Area, room: Area, taken: [Area], labels: [Area]) -> Bool {
+  room.holds(label) and taken.all(it => label.misses(it)) and labels.all(it => label.misses(it))
+}
+
+// Whether every other cottage is at least twice as far from a label as its own.
+fn is_plain(label: Area, cottages: [Area], own: Size) -> Bool {
+  distances = cottages.map(cottage => cottage.middle().distance_to(label.middle()))
+  every i, distance in distances { i == own or distance >= 2.0 * distances[own] }
+}
+
+fn nearest_area(cottage: Area, suits: fn(Area) -> Bool) -> Area? {
+  for distance in 0..800 by 2 {
+    for bearing in bearings {
+      middle = cottage.middle().plus(Point.at_bearing(bearing, F64(distance)))
+      area = Area.around(middle, width, height)
+      if suits(area) { return area }
+    }
+  }
+
+  none
+}
+
+// Where a line from `outside` to the middle of a label meets its words, which are `across` wide.
+pub fn entry(middle: Point, across: F64, outside: Point) -> Point {
+  out = outside.minus(middle)
+  middle.toward(outside, 0.5 / max(out.x.abs() / across, out.y.abs() / height))
+}
