@@ -26,6 +26,8 @@ pub fn place(point: Point) -> Point { at(400.0, 416.0).plus(point.times(plot_wid
 pub fn paint(pen: Pen, title: Str, reign: Reign) {
   claim any sheet.write(_, text, _, _, _, _) returned _ { text == words.map_caption(reign) }
 
+  claim every cottage in reign.island.cottages { paint_cottage(cottage: cottage) called }
+
   // Each year's shore is traced, and last of all the one that ended the reign.
   claim every past in reign.reckonings { trace_waterline(pose: past.pose) called }
   claim last trace_waterline(_, _, pose) returned _ and pose == reign.pose
@@ -203,6 +205,14 @@ fn paint_cottage(pen: Pen, reign: Reign, cottage: Cottage, label: Point) {
   // A cottage is labeled as flooded exactly when the sea has reached its door.
   claim last sheet.write(_, text, _, _, _, _) returned _
     and (text == "flooded") == (reign.margin(cottage) <= 0)
+
+  // The label has the cottage's own name, and a dry door's height in centimeters, rounded up.
+  claim sheet.write(text: cottage.owner) called
+  claim before sheet.write(_, text) {
+    margin = reign.margin(cottage)
+    text == cottage.owner
+      or text == (if margin > 0 { "{margin.ceil_div(10_000)} cm" } else { "flooded" })
+  }
 
   door = reign.island.point(cottage.door)
   centimeters = words.centimeters_dry(reign.margin(cottage))

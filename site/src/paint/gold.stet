@@ -57,6 +57,15 @@ fn shaded(color: Color, light: F64) -> Text {
 }
 
 pub fn Stacks.paint_heap(self, pen: Pen, ground: Point, plot: Int, heaps: [Int]) {
+  // Each stack has a layer for every 14 coins in its heap, give or take two, up to 44 layers.
+  // The prover can't follow the sine in `noise`, so this takes its range for granted.
+  claim before Stacks.copy_stack(_, _, _, column, _) {
+    (column + 1 - min(heaps[plot] / 14, 44)).abs() <= 2
+      or any noise returned share { not (0.0 <= share <= 1.0) }
+  }
+
+  claim heaps[plot] <= 0 or Stacks.copy_stack called
+
   coins = heaps[plot]
 
   // A heap is brighter where it's tall, and where it slopes toward the sun in the west.

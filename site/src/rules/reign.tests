@@ -65,3 +65,13 @@ test "coins land on the plot under the chute" (ticks: u8) {
   expect reign.hoard.heaps.find(10) is some(plot)
     and reign.island.point(plot).distance_to(chute.aim(F64(reign.chute_steps))) < 0.6
 }
+
+test "holding the chute open on Miser's Cove always leaves the same heaps" {
+  reign = players.play_out(:cove, :greedy)
+  heaps = reign.hoard.heaps
+  expect (reign.year, reign.hoard.fortune(), reign.hoard.lost) == (5, 9120, 910)
+  expect heaps.count(coins => coins > 0) == 128 and heaps.count(coins => coins > 50) == 76
+
+  // test/painting.py measures these three in the scene.
+  expect heaps.max() == 194 and [heaps[530], heaps[283], heaps[621]] == [50, 101, 194]
+}

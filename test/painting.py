@@ -1,0 +1,146 @@
+#!/usr/bin/env python3
+"""A page test can read a canvas's pixels, but not its words, and can't tell one stack of coins from
+those behind it. So this listens to what the built page draws.
+
+To run it alone, run it from the project's top, after `stet build`."""
+import math
+import sys
+
+sys.dont_write_bytecode = True
+from chromium import open_game
+
+HELPERS = """
+let words, doors, waterline, stacks, path;
+
+function listen(method, hear) {
+  const draw = CanvasRenderingContext2D.prototype[method];
+  CanvasRenderingContext2D.prototype[method] = function (...given) {
+    if (this.canvas.id) hear(this, ...given);
+    return draw.apply(this, given);
+  };
+}
+
+// The map has two pixels to each of its units.
+function onMap(pen, x, y) {
+  const point = pen.getTransform().transformPoint({ x, y });
+  return [point.x / 2, point.y / 2];
+}
+
+listen("clearRect", () => (words = [], doors = [], stacks = []));
+listen("drawImage", (_, ...given) => given.length == 9 && stacks.push(given));
+listen("beginPath", () => path = []);
+listen("moveTo", (_, x, y) => path.push([x, y]));
+listen("lineTo", (_, x, y) => path.push([x, y]));
+listen("stroke", pen => pen.lineWidth == 4 && path.length > 100 && (waterline = path));
+listen("fillRect", (pen, x, y, width) => width == 6 && doors.push(onMap(pen, 0, 0)));
+listen("fillText", (pen, text, x, y) => {
+  const ink = pen.measureText(text);
+  const corner = onMap(pen, x - ink.actualBoundingBoxLeft, y - ink.actualBoundingBoxAscent);
+  const opposite = onMap(pen, x + ink.actualBoundingBoxRight, y + ink.actualBoundingBoxDescent);
+  words.push([text, [...corner, ...opposite]]);
+});
+
+async function choose(isle) {
+  document.querySelector(".tools button")?.click();
+  await until(() => document.querySelector(`#isle-${isle}`));
+  document.querySelector(`#isle-${isle}`).click();
+  await until(() => !document.querySelector("dialog, #map"));
+  await frame(0);
+  await frame(0);
+}
+
+// Each stack's foot in the scene, and how far its gold rises above that when it's drawn alone.
+function measureStacks() {
+  const pen = new OffscreenCanvas(1, 200).getContext("2d", { willReadFrequently: true });
+  return stacks.map(([sheet, left, top, across, down, x, y, width, height]) => {
+    pen.clearRect(0, 0, 1, 200);
+    pen.drawImage(sheet, left, top, across, down, -width / 2, 0, width, height);
+    const gold = pen.getImageData(0, 0, 1, 200).data.findIndex((byte, i) => i % 4 == 3 && byte > 200);
+    return [x + width / 2, y + height - 8, height - 8 - gold / 4];
+  });
+}
+"""
+
+# The halo round each word is this wide, and the last waterline reaches this far to each side.
+HALO, LINE = 2.5, 2
+
+
+def hold_until_flood(tab, isle):
+    tab.run(f"await choose('{isle}')")
+    tab.call("Input.dispatchKeyEvent", type="keyDown", key=" ")
+    tab.run('while (!document.querySelector(".door-flooded")) await frame(250)')
+    tab.call("Input.dispatchKeyEvent", type="keyUp", key=" ")
+
+
+def gap(box, spot):
+    left, top, right, bottom = box
+    return math.hypot(max(left - spot[0], 0, spot[0] - right), max(top - spot[1], 0, spot[1] - bottom))
+
+
+def are_apart(a, b):
+    return max(a[0] - b[2], b[0] - a[2], a[1] - b[3], b[1] - a[3]) > 2 * HALO
+
+
+def check_map(tab, labels):
+    """`labels` has each cottage's name, its height, and where its door is."""
+    tab.run('await until(() => document.querySelector("#map")); await frame(0)')
+    words, doors, ends = tab.run("return [words, doors, waterline]")
+    line = [
+        (a[0] + (b[0] - a[0]) * i / 10, a[1] + (b[1] - a[1]) * i / 10)
+        for a, b in zip(ends[::2], ends[1::2])
+        for i in range(11)
+    ]
+    assert len(doors) == len(labels)
+
+    texts = [text for text, _ in words]
+    for name, height, door in labels:
+        at = texts.index(name)
+        assert texts[at + 1] == height, f"the {name}'s label says {texts[at + 1]}, not {height}"
+        (_, upper), (_, lower) = words[at : at + 2]
+        assert abs(upper[0] + upper[2] - lower[0] - lower[2]) < 6 and 10 < lower[1] - upper[1] < 25
+        for box in upper, lower:
+            assert 21 + HALO < min(box) and max(box) < 779 - HALO, f"{name} leaves the frame"
+            assert min(gap(box, spot) for spot in line) > HALO + LINE, f"{name} is on the waterline"
+            assert all(are_apart(box, other) for _, other in words[:at] + words[at + 2 :]), name
+            assert math.dist(min(doors, key=lambda it: gap(box, it)), door) < 1, f"{name} has strayed"
+
+
+def check_heaps(tab):
+    """At the flood on Miser's Cove, a heap of 194 coins stands over twice as tall as one of 50."""
+    stacks = tab.run("return measureStacks()")
+
+    def heights_at(x, y):
+        found = [up for across, down, up in stacks if abs(across - x) < 12.5 and abs(down - y) < 7.5]
+        assert len(found) == 4, found
+        return found
+
+    heaps = {50: heights_at(781, 362.3), 101: heights_at(467.5, 258.8), 194: heights_at(500.5, 422.6)}
+    assert min(heaps[194]) > 2 * max(heaps[50]), f"the largest heap is too low: {heaps}"
+
+    # Fourteen coins are a layer of 3, give or take two layers, and the top coin adds 5.6.
+    for coins, heights in heaps.items():
+        assert all(abs(up - 5.6 - 3 * coins / 14) < 6 for up in heights), f"out of scale: {heaps}"
+
+
+with open_game(HELPERS) as tab:
+    hold_until_flood(tab, "cove")
+    check_heaps(tab)
+    check_map(tab, [
+        ("Chandler", "113 cm", (536, 252)),
+        ("Salter", "290 cm", (620, 398)),
+        ("Pilot", "281 cm", (578, 543)),
+        ("Netter", "204 cm", (316, 634)),
+        ("Potter", "flooded", (190, 452)),
+        ("Hermit", "7 cm", (253, 271)),
+    ])
+
+    hold_until_flood(tab, "holm")
+    check_map(tab, [
+        ("Miller", "175 cm", (536, 252)),
+        ("Baker", "39 cm", (600, 471)),
+        ("Fisher", "flooded", (452, 652)),
+        ("Weaver", "252 cm", (200, 507)),
+        ("Cooper", "312 cm", (253, 271)),
+    ])
+
+print("The labels and the heaps are drawn truly.")
