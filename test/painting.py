@@ -72,6 +72,13 @@ def hold_until_flood(tab, isle):
     tab.call("Input.dispatchKeyEvent", type="keyUp", key=" ")
 
 
+def play_until_flood(tab, isle, moves):
+    """Each move lasts half a second, and pours if it's a #."""
+    tab.run(f"await choose('{isle}')")
+    for move in moves:
+        tab.pour_for(0.5) if move == "#" else tab.run("await play(0.5)")
+
+
 def gap(box, spot):
     left, top, right, bottom = box
     return math.hypot(max(left - spot[0], 0, spot[0] - right), max(top - spot[1], 0, spot[1] - bottom))
@@ -92,6 +99,10 @@ def check_map(tab, labels):
     ]
     assert len(doors) == len(labels)
 
+    for text, box in words:
+        assert 21 + HALO < min(box) and max(box) < 779 - HALO, f"{text!r} leaves the frame"
+        assert min(gap(box, spot) for spot in line) > HALO + LINE, f"{text!r} is on the waterline"
+
     texts = [text for text, _ in words]
     for name, height, door in labels:
         at = texts.index(name)
@@ -99,8 +110,6 @@ def check_map(tab, labels):
         (_, upper), (_, lower) = words[at : at + 2]
         assert abs(upper[0] + upper[2] - lower[0] - lower[2]) < 6 and 10 < lower[1] - upper[1] < 25
         for box in upper, lower:
-            assert 21 + HALO < min(box) and max(box) < 779 - HALO, f"{name} leaves the frame"
-            assert min(gap(box, spot) for spot in line) > HALO + LINE, f"{name} is on the waterline"
             assert all(are_apart(box, other) for _, other in words[:at] + words[at + 2 :]), name
             assert math.dist(min(doors, key=lambda it: gap(box, it)), door) < 1, f"{name} has strayed"
 
@@ -141,6 +150,16 @@ with open_game(HELPERS) as tab:
         ("Fisher", "flooded", (452, 652)),
         ("Weaver", "252 cm", (200, 507)),
         ("Cooper", "312 cm", (253, 271)),
+    ])
+
+    # Gold in the south lifts this isle's north shore toward the heading.
+    moves = "..####......" * 4 + "..###......." * 2 + "..####......" + ".#####......" * 3
+    play_until_flood(tab, "ridge", moves)
+    check_map(tab, [
+        ("Shepherd", "293 cm", (578, 289)),
+        ("Mason", "75 cm", (578, 543)),
+        ("Tinker", "flooded", (222, 543)),
+        ("Brewer", "201 cm", (222, 289)),
     ])
 
 print("The labels and the heaps are drawn truly.")
