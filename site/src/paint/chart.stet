@@ -16,6 +16,8 @@ const faint_blue = "#14587c55"
 const crimson = "#b02a2a"
 const waterline_width = 4.0
 const ring_radius = 27.0
+const caption_y = 81.0
+const legend_y = 756.0
 const name_style = "bold 17px"
 
 // The part of the sheet that's inside the frame, below the heading and above the legend.
@@ -34,7 +36,7 @@ pub fn paint(pen: Pen, title: Str, reign: Reign) {
 
   sheet.paint(pen)
   write(pen, title, at(400.0, 52.0), "bold 34px")
-  write(pen, words.map_caption(reign), at(400.0, 81.0), "italic 19px")
+  write(pen, words.map_caption(reign), at(400.0, caption_y), "italic 19px")
 
   areas = label_areas(reign)
   paint_land(pen, reign)
@@ -239,7 +241,7 @@ fn paint_cottage(pen: Pen, reign: Reign, cottage: Cottage, label: Point) {
 }
 
 fn paint_legend(pen: Pen) {
-  y = 756.0
+  y = legend_y
   for dot in 0..4 { oval(pen, ink, at(62.0 + 9.0 * F64(dot), y), 1.3, 1.3) }
 
   line(pen, faint_blue, 1.5, [at(218.0, y), at(248.0, y)])

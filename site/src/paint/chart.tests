@@ -5,7 +5,7 @@ import ../readback {
   shore_on_map,
 }
 import ../rules/isles { Isle }
-import ../rules/players { Victim }
+import ../rules/players { Victim, play_toward }
 import ../tabs { accounts, flood_door, flood_isle, open_game }
 
 with test_tabs
@@ -45,6 +45,16 @@ test "no label lies across the last waterline, when the chute is held from the f
 
   expect reign.year == year and accounts(tab)[..2] == [fortune, lost]
   expect gaps_in_waterline(tab, reign) == []
+}
+
+// The caption's letters are 19 high and the legend's 17, and the legend's halo goes over the line.
+test "the last waterline stays between the caption and the legend, however the island is tipped" {
+  set_time_limit(120s)
+  isle = Isle.all[each(0..Isle.all.size)]
+  reign = play_toward(isle, 30.0 * F64(each(0..12)), each(30.0, 70.0, 130.0), _ => {})
+  for (from, to) in shore_on_map(reign.island, reign.pose) {
+    expect min(from.y, to.y) - 2.0 > caption_y + 9.5 and max(from.y, to.y) + 2.0 < legend_y - 11.0
+  }
 }
 
 fn seen(tab: BrowserTab, spot: Point) -> TestColor { map_at(tab, spot.x, spot.y) }
