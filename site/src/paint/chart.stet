@@ -16,12 +16,14 @@ const faint_blue = "#14587c55"
 const crimson = "#b02a2a"
 const waterline_width = 4.0
 const ring_radius = 27.0
-const caption_y = 81.0
+
+// These leave room between them for an island that's lifted as far as it goes.
+const caption_y = 69.0
 const legend_y = 756.0
 const name_style = "bold 17px"
 
 // The part of the sheet that's inside the frame, below the heading and above the legend.
-pub const room_for_labels = Area { left: 24.0, top: 96.0, right: 776.0, bottom: 740.0 }
+pub const room_for_labels = Area { left: 24.0, top: 84.0, right: 776.0, bottom: 740.0 }
 
 pub fn place(point: Point) -> Point { at(400.0, 416.0).plus(point.times(plot_width)) }
 
@@ -35,7 +37,7 @@ pub fn paint(pen: Pen, title: Str, reign: Reign) {
   claim last trace_waterline(_, _, pose) returned _ and pose == reign.pose
 
   sheet.paint(pen)
-  write(pen, title, at(400.0, 52.0), "bold 34px")
+  write(pen, title, at(400.0, 42.0), "bold 34px")
   write(pen, words.map_caption(reign), at(400.0, caption_y), "italic 19px")
 
   areas = label_areas(reign)

@@ -17,7 +17,7 @@ test "the map has its caption, every heap at its size, and each year's shore" {
   reign = flood_door(tab, each(Victim.weaver, Victim.shepherd, Victim.chandler))
   wait(3s)
 
-  expect List.filled_by(100, i => map_at(tab, 350.0 + F64(i), 82.0)).any(is_ink)
+  expect List.filled_by(100, i => map_at(tab, 350.0 + F64(i), 70.0)).any(is_ink)
   expect_heaps(tab, reign)
   expect_shores(tab, reign)
 }

@@ -43,8 +43,8 @@ fn expect_clear(reign: Reign) {
   doors = island.cottages.map(cottage => on_map(island.point(cottage.door)))
   expect areas.size == doors.size
   for i, area in areas {
-    // The frame's inner line is at 20, the caption ends at 93, and the legend begins at 745.
-    expect 21.0 < area.left and area.right < 779.0 and 93.0 < area.top and area.bottom < 745.0
+    // The frame's inner line is at 20, the caption ends at 81, and the legend begins at 745.
+    expect 21.0 < area.left and area.right < 779.0 and 81.0 < area.top and area.bottom < 745.0
     expect gap(area, at(712.0, 108.0)) > 46.0 and gap(area, at(712.0, 50.0)) > 12.0
     expect gap(area, on_map(at(0.0, 0.0))) > 20.0
 
