@@ -75,3 +75,7 @@ pub fn is_water(color: TestColor) -> Bool { color.b > color.r + 15 }
 
 pub fn is_waterline(color: TestColor) -> Bool { color.r < 70 and color.b > 100 }
 pub fn rgb(r: Int, g: Int, b: Int) -> TestColor { TestColor { r, g, b, a: 255 } }
+
+// How much of the shallows' turquoise a pixel has, from 0 to about 85. The island's shadow, the
+// whale and the waves each add under 20.
+pub fn tint(color: TestColor) -> Int { (color.g - color.r) * color.a / 255 }
