@@ -3,7 +3,7 @@
 import test_tabs { BrowserTab, TestColor, css, wait }
 import ./readback {
   distance_to, dot, gaps_in_waterline, in_scene, is_foam, is_waterline, map_at, on_map, rgb,
-  scene_at, shore_on_map,
+  scene_at, shore_on_map, tint,
 }
 import ./rules/grid { Point }
 import ./rules/island { Cottage }
@@ -33,6 +33,8 @@ test "each door floods with the drawn waterline on its step, in the scene and on
   for cottage in island.cottages {
     expect_in_scene(tab, reign, cottage, cottage.owner == victim.owner)
   }
+
+  expect_smooth_water(tab, reign)
 
   wait(3s)
   for cottage in island.cottages {
@@ -67,17 +69,49 @@ fn is_land(color: TestColor) -> Bool { color.a == 255 and not is_foam(color) }
 
 // Whether the scene has land just inside this stretch, foam just outside it, and then water.
 fn shows_shore(tab: BrowserTab, reign: Reign, stretch: Stretch) -> Bool {
+  colors = colors_off(tab, reign, stretch, [-2.0, 2.0, 6.0])
+  is_land(colors[0]) and is_foam(colors[1]) and colors[2].a < 255
+}
+
+// The scene's colors at these distances out to sea from the middle of a stretch.
+fn colors_off(
+  tab: BrowserTab,
+  reign: Reign,
+  stretch: Stretch,
+  distances: [F64],
+) -> List<TestColor> {
   from = in_scene(stretch.from.point(reign.island), 0)
   to = in_scene(stretch.to.point(reign.island), 0)
   inland = in_scene(reign.island.point(stretch.from.dry), 0).minus(from)
   across = Point.at_bearing(to.minus(from).bearing() + 90.0, 1.0)
   seaward = across.times(if dot(across, inland) < 0.0 { 1.0 } else { -1.0 })
-  colors = [-2.0, 2.0, 6.0].map(pixels => {
+  distances.map(pixels => {
     place = from.toward(to, 0.5).plus(seaward.times(pixels))
     scene_at(tab, place.x, place.y)
   })
+}
 
-  is_land(colors[0]) and is_foam(colors[1]) and colors[2].a < 255
+// Along a raised side, the water is pale by the shore, and fades into the sea with no hard edge.
+fn expect_smooth_water(tab: BrowserTab, reign: Reign) {
+  raised = waterline(reign.island, reign.pose).filter(stretch => {
+    stretch.from.point(reign.island).length() > 13.0
+      and reign.island.plots[stretch.from.wet].ground < -1_500_000
+  })
+
+  var measured = 0
+  for i in 0..12 {
+    distances = List.filled_by(9, step => 6.0 + 3.0 * F64(step))
+    colors = colors_off(tab, reign, raised[i * raised.size / 12], distances)
+
+    // A tree, the sand or just its edge may stand in front of a far shore.
+    if colors[0].r > 150 or colors.any(color => color.a == 255) { continue }
+    tints = colors.map(tint)
+    expect every step in 1..9 { (tints[step] - tints[step - 1]).abs() < 30 }
+    expect tints[0] > 40 and tints[8] < 30
+    measured += 1
+  }
+
+  expect measured >= 6
 }
 
 fn expect_on_map(tab: BrowserTab, reign: Reign, cottage: Cottage, is_flooded: Bool) {
