@@ -4,7 +4,7 @@ import ../rules/balance { Pose }
 import ../rules/grid { Point }
 import ../rules/island { Facet, Island }
 import ../rules/shore { Crossing }
-import ./brush { Color, Pen, noise, outline, polygon, stroke }
+import ./brush { Color, Pen, at, noise, outline, polygon, stroke }
 import ./camera { ground_at, meters, project }
 
 const sand = Color(238.0, 216.0, 160.0)
@@ -12,6 +12,10 @@ const meadow = Color(134.0, 186.0, 92.0)
 const upland = Color(66.0, 138.0, 84.0)
 const earth = Color(138.0, 98.0, 66.0)
 const rock = Color(150.0, 152.0, 138.0)
+
+// Sunken ground is out of sight at this many meters, and takes at least this many pixels to fade.
+const deepest_seen = 2.3
+const narrowest_fade = 42.0
 
 // The water over sunken ground, a shade for each tenth of a meter.
 const shallows = List.filled_by(24, tenths => {
@@ -81,21 +85,55 @@ fn Land.paint_layer(self, pen: Pen, island: Island, pose: Pose) {
 fn paint_shallows(pen: Pen, island: Island, pose: Pose) {
   // Adding the facets together, on a clear canvas, leaves no seams between them.
   pen.global_composite_operation = :lighter
-  depths = island.plots.map(plot => -meters(pose.clearance(plot)))
+  fade = pen.create_linear_gradient(0, 0, deepest_seen, 0)
+  for i, shade in shallows { fade.add_color_stop(F64(i) / F64(shallows.size - 1), shade) }
+  pen.fill_style = fade
+
+  depths = seen_depths(island, pose)
   for facet in island.facets {
     corners = [facet.a, facet.b, facet.c]
-    if corners.all(corner => depths[corner] < 0.0) or corners.all(corner => depths[corner] > 2.3) {
-      continue
-    }
+    below = corners.map(corner => depths[corner])
+    if below.all(depth => depth < 0.0) or below.all(depth => depth >= deepest_seen) { continue }
 
-    tenths = corners.sum(corner => depths[corner]) * 10.0 / 3.0
-
-    // Water makes things look shallower than they are.
-    seen = corners.map(corner => project(island.point(corner), -0.5 * min(depths[corner], 3.0)))
-    polygon(pen, shallows[tenths.to_int_clamped(low: 0, high: shallows.size - 1)], seen)
+    fill_by_depth(pen, corners.map(corner => project(island.point(corner), 0.0)), below)
   }
 
   pen.global_composite_operation = :source_over
+}
+
+// How deep each plot looks. The island's side is so steep that its true depths would make a ragged
+// fringe, so the ground there looks like a beach that slopes evenly from the waterline.
+fn seen_depths(island: Island, pose: Pose) -> List<F64> {
+  line = shore.waterline(island, pose).map(stretch => on_sea(island, stretch.from))
+  island.plots.map(plot => {
+    if plot.is_on_rim() { return deepest_seen }
+
+    spot = project(plot.spot.point(), 0.0)
+    var nearest = F64.infinity()
+    for other in line { nearest = min(nearest, other.distance_to(spot)) }
+
+    limit = deepest_seen * nearest / narrowest_fade
+    (-meters(pose.clearance(plot))).clamp(-limit, limit)
+  })
+}
+
+// Fills a triangle with the pen's gradient, turned and stretched so that its x is the depth in
+// meters. Neighbors then have the same shades along the side that they share.
+fn fill_by_depth(pen: Pen, corners: [Point], depths: [F64]) {
+  (out, back) = (corners[1].minus(corners[0]), corners[2].minus(corners[0]))
+  (out_drop, back_drop) = (depths[1] - depths[0], depths[2] - depths[0])
+  downhill = at(out_drop * back.y - back_drop * out.y, back_drop * out.x - out_drop * back.x)
+
+  // The shortest step in the picture that goes a meter deeper, and a spot that's at the surface.
+  step = downhill.times((out.x * back.y - out.y * back.x) / downhill.length().powi(2))
+  surface = corners[0].minus(step.times(depths[0]))
+
+  pen.begin_path()
+  outline(pen, corners)
+  pen.save()
+  pen.transform(step.x, step.y, -step.y, step.x, surface.x, surface.y)
+  pen.fill()
+  pen.restore()
 }
 
 // Each ripple is the waterline of a sea that's a little lower, so it never runs ahead of the real
