@@ -4,30 +4,24 @@ A one-button game on a 2D canvas. Duke Osric keeps his gold on an island that fl
 
 - **Hold Space, or press anywhere,** to pour where the chute points. P pauses and M mutes.
 - Gold sinks its own side and lifts the other. Each cottage's tag gives its door's height above the sea.
-- Heaps slide downhill. Coins that reach the water are lost, and have to be paid again.
+- Heaps slide downhill. Coins that reach the water are lost, and have to be paid again. All water at sea level is the sea, a cut-off lagoon too.
 - The first year demands 1,000 coins, and each year 500 more. You have 15 seconds, and then the duke all but stops the chute and pours the rest himself.
 - The first wet door ends the reign. The final map shows the gold and every year's shore, and can be saved as a picture. Each cottage's label goes in the nearest clear place, with a line to the cottage unless it's right against it.
 
-There are three isles, and the browser remembers your best fortune on each. The clock waits for your first pour, and stops if you leave the window.
+There are three isles, and the browser remembers your best fortune on each. Not every door can be the first to flood: on Miser's Cove, the Chandler's or the Pilot's goes under before the Salter's. The clock waits for your first pour, and stops if you leave the window.
 
 From the first pour until the flood, choosing any isle first asks whether to give up the reign, and no time passes while it asks. "Give it up" works only after three quarters of a second without a tap, and never for a key that's being held. Only a reign that ends in a flood can set a best. A reload drops an unfinished one.
+
+Heaps aren't drawn to the ground's scale. In the scene they're a third taller, and stop growing at about 600 coins. On the map, all heaps of 280 coins or more look alike.
 
 It's written in Stet, whose pages are experimental. It has been tried only in Chromium.
 
     stet run --watch    # serves the page, and needs Node 22.15 or later
-    stet test           # the page's tests need Chromium
+    stet test --scripts # the page's tests need Chromium, and test/painting.py needs Python too
     stet prove
     stet release        # writes the site to site/dist
 
-    stet build && slow/graphics_reset.py    # takes over a minute, so the gate leaves it out
-
-## Open questions
-
-The spec doesn't settle these.
-
-- **Should the Salter be at risk?** For that door to flood before the Chandler's and the Pilot's, the gold's middle would have to lie 9.9 plots east, and the chute reaches only 6.7. The door could be lowered.
-- **Is a lagoon the sea?** When Miser's Cove leans north, the mouth of its bay can dry out. The water behind it stays at sea level, and coins that slide in are lost. They could stay on the island instead.
-- **Should heaps be drawn to scale?** In the scene they're a third taller than the ground's scale, and stop growing at about 600 coins. On the map, all heaps of 280 coins or more look alike.
+    stet build && slow/graphics_reset.py    # takes about a minute, so the gate leaves it out
 
 ## The rules that it keeps
 
@@ -56,18 +50,28 @@ The rules are in site/src/rules. Coins and heights are whole numbers. The proofs
 - Only tested: the lengths of a year and a feast, that the page keeps time and shows the demand, and that a scripted player who counterweights beats ones who idle, hold or tap.
 
 **The final map shows the fortune and the waterline that ended the reign.**
-- Proved: each year has one reckoning, with the fortune, losses, tilt and depth at its end, and it's never rewritten. The last is how things stood at the flood. Each row of the ledger follows from those, and the rows add up to all the coins that were poured and lost. The map writes its caption, traces each year's shore, and traces the flood's last. A cottage's label says "flooded" exactly when its door is wet.
-- Only tested: the caption's words and fortune, the ledger's table, and what the tracing puts on the canvas. On fourteen maps, tests read the last waterline all the way round, except under the cottages. On one map of each isle, tests read where the heaps are, their sizes, and ten points of each year's shore. Nothing reads the lettering back, or measures the heaps' heights in the scene.
+- Proved: each year has one reckoning, with the fortune, losses, tilt and depth at its end, and it's never rewritten. The last is how things stood at the flood. Each row of the ledger follows from those, and the rows add up to all the coins that were poured and lost. The map writes its caption, traces each year's shore, and traces the flood's last.
+- Only tested: the caption's words and fortune, the ledger's table, and what the tracing puts on the canvas. On fourteen maps, tests read the last waterline all the way round, except under the cottages. In 108 reigns it stays between the caption and the legend. On one map of each isle, tests read where the heaps are, their sizes, and ten points of each year's shore.
+
+**Every label on the map can be read, and gives its own cottage's name and true height.**
+- Proved: every cottage is painted with a label, which has its own name. It says "flooded" exactly when its door is wet, and otherwise gives the door's height in centimeters, rounded up.
+- Checked on every call: each label's area is inside the room that's given for labels, and misses the other labels and the areas that are given for the cottages and the obstacles. The search takes only such a place, which is proved, and would panic if there were none.
+- Only tested: that those areas really cover the last waterline, the gold, the cottages, the keep and the compass, that the room leaves out the frame, the heading and the legend, and that each label is much nearer its own cottage than any other. That's measured in 121 reigns. There's room even if the whole island is taken. On one map of each isle, test/painting.py reads back the words that are drawn, and where. Nothing reads back the lines that lead to labels.
+
+**A larger heap looks taller in the scene.**
+- Proved: a heap is drawn with at least one stack, and each stack that it asks for has a layer for every 14 coins, give or take two, up to 44 layers. That takes for granted that the noise which makes stacks uneven is between 0 and 1.
+- Only tested: how tall a layer is drawn, and where. test/painting.py measures heaps of 50, 101 and 194 coins.
 
 **Short of leaving or reloading the page, a reign is lost only to a flood or by agreeing to give it up.**
 - Proved: choosing an isle begins a new reign just when this one is waiting for its first pour or has ended. The only other way to begin one is `give_up`.
 - Only tested: that nothing but the question's button gives up, that a double tap, a flurry of taps or a held key doesn't press it, and that the clock stands still meanwhile.
 
-Two things are checked at run time, by a panic: that a reign starts with every door dry, and that an island has open ground for a door or a coin.
+Two more things are checked at run time, by a panic: that a reign starts with every door dry, and that an island has open ground for a door or a coin.
 
 These are only tested:
 - The controls, pausing and the saved records. The chute pours while anything holds it, and once for a tap that falls between two ticks.
 - The layout, at 184 window sizes from a small phone's up. No panel covers a door or its tag as a reign begins or at five of the floods, and the whole final map is in view. In a smaller window, the panels may cover the island.
+- That the water off a raised side fades smoothly into the sea, at fifteen floods.
 - That the scene and the map are painted again if the browser's graphics restart, by the script in slow/.
 
 The sounds run during the tests, but nothing checks how they sound. On a touch screen the first press is silent, since a browser allows sound only once a finger has lifted.
@@ -77,7 +81,7 @@ The sounds run during the tests, but nothing checks how they sound. On a touch s
 | In site/src | |
 |-|-|
 | rules/ | The island, the hoard, balance, slides, the waterline and the reign. It has no vars or views |
-| paint/ | The scene and the final map |
+| paint/ | The scene and the final map. labels.stet finds room for the map's labels |
 | game.stet, saved.stet | The page's state, and what's kept between visits |
 | The rest | The views, their words and the sounds |
 
