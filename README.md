@@ -59,12 +59,12 @@ The rules are in site/src/rules. Coins and heights are whole numbers. The proofs
 - Only tested: that those areas really cover the last waterline, the gold, the cottages, the keep and the compass, that the room leaves out the frame, the heading and the legend, and that each label is much nearer its own cottage than any other. That's measured in 121 reigns. There's room even if the whole island is taken. On one map of each isle, test/painting.py reads back the words that are drawn, and where. Nothing reads back the lines that lead to labels.
 
 **A larger heap looks taller in the scene.**
-- Proved: a heap is drawn with at least one stack, and each stack that it asks for has a layer for every 14 coins, give or take two, up to 44 layers. That takes for granted that the noise which makes stacks uneven is between 0 and 1.
-- Only tested: how tall a layer is drawn, and where. test/painting.py measures heaps of 50, 101 and 194 coins.
+- Proved: painting a heap asks for at least one stack of coins, and each has a layer for every 14 coins, give or take two, up to 44 layers. That takes for granted that the noise which makes stacks uneven is between 0 and 1.
+- Only tested: that the scene paints its heaps, how tall a layer is drawn, and where. test/painting.py measures heaps of 50, 101 and 194 coins.
 
 **Short of leaving or reloading the page, a reign is lost only to a flood or by agreeing to give it up.**
-- Proved: choosing an isle begins a new reign just when this one is waiting for its first pour or has ended. The only other way to begin one is `give_up`.
-- Only tested: that nothing but the question's button gives up, that a double tap, a flurry of taps or a held key doesn't press it, and that the clock stands still meanwhile.
+- Proved: choosing an isle begins a new reign just when this one is waiting for its first pour or has ended. Only that and `give_up` call `start`, which begins one.
+- Only tested: that nothing else in game.stet replaces the reign, that nothing but the question's button gives up, that a double tap, a flurry of taps or a held key doesn't press it, and that the clock stands still meanwhile.
 
 Two more things are checked at run time, by a panic: that a reign starts with every door dry, and that an island has open ground for a door or a coin.
 

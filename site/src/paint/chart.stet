@@ -16,11 +16,11 @@ const faint_blue = "#14587c55"
 const crimson = "#b02a2a"
 const waterline_width = 4.0
 const ring_radius = 27.0
+const name_style = "bold 17px"
 
 // These leave room between them for an island that's lifted as far as it goes.
 const caption_y = 69.0
 const legend_y = 756.0
-const name_style = "bold 17px"
 
 // The part of the sheet that's inside the frame, below the heading and above the legend.
 pub const room_for_labels = Area { left: 24.0, top: 84.0, right: 776.0, bottom: 740.0 }
@@ -205,6 +205,10 @@ fn paint_leaders(pen: Pen, reign: Reign, areas: [Area]) {
   }
 }
 
+spec fn true_fate(micrometers_dry: Int) -> Text {
+  if micrometers_dry > 0 { "{micrometers_dry.ceil_div(10_000)} cm" } else { "flooded" }
+}
+
 fn paint_cottage(pen: Pen, reign: Reign, cottage: Cottage, label: Point) {
   // A cottage is labeled as flooded exactly when the sea has reached its door.
   claim last sheet.write(_, text, _, _, _, _) returned _
@@ -212,10 +216,9 @@ fn paint_cottage(pen: Pen, reign: Reign, cottage: Cottage, label: Point) {
 
   // The label has the cottage's own name, and a dry door's height in centimeters, rounded up.
   claim sheet.write(text: cottage.owner) called
+  claim any sheet.write(_, text) returned _ { text == true_fate(reign.margin(cottage)) }
   claim before sheet.write(_, text) {
-    margin = reign.margin(cottage)
-    text == cottage.owner
-      or text == (if margin > 0 { "{margin.ceil_div(10_000)} cm" } else { "flooded" })
+    text == cottage.owner or text == true_fate(reign.margin(cottage))
   }
 
   door = reign.island.point(cottage.door)
