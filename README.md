@@ -3,9 +3,10 @@
 A one-button game on a 2D canvas. Duke Osric keeps his gold on an island that floats, and a balloon circles overhead with the taxes. Pile up all that you can before the sea reaches a cottage door.
 
 - **Hold Space, or press anywhere,** to pour where the chute points. P pauses and M mutes.
-- Gold sinks its own side and lifts the other. Each cottage's tag gives its door's height above the sea.
+- Gold sinks its own side and lifts the other. Each cottage's tag gives its door's height above the sea, or says "Flooded".
 - Heaps slide downhill. Coins that reach the water are lost, and have to be paid again. All water at sea level is the sea, a cut-off lagoon too.
 - The first year demands 1,000 coins, and each year 500 more. You have 15 seconds, and then the duke all but stops the chute and pours the rest himself.
+- From the second year on, the lowest cottager offers a bargain: load that side, and win a balloon that lifts it.
 - The first wet door ends the reign. The final map shows the gold and every year's shore, and can be saved as a picture. Each cottage's label goes in the nearest clear place, with a line to the cottage unless it's right against it.
 
 There are three isles, and the browser remembers your best fortune on each. Not every door can be the first to flood: on Miser's Cove, the Chandler's or the Pilot's goes under before the Salter's. The clock waits for your first pour, and stops if you leave the window.
@@ -13,6 +14,16 @@ There are three isles, and the browser remembers your best fortune on each. Not 
 From the first pour until the flood, choosing any isle first asks whether to give up the reign, and no time passes while it asks. "Give it up" works only after three quarters of a second without a tap, and never for a key that's being held. Only a reign that ends in a flood can set a best. A reload drops an unfinished one.
 
 Heaps aren't drawn to the ground's scale. In the scene they're a third taller, and stop growing at about 600 coins. On the map, all heaps of 280 coins or more look alike.
+
+## Bargains
+
+- **The offer.** As each year from the second begins, the cottager whose door is lowest, by exact height, offers a bargain, and stays the same all year. In a tie, it's the first clockwise from north. The price is three tenths of the year's deposit.
+- **The field** is every plot whose middle is within 30 degrees of the line from the keep through that door, edges included, however far out. Its gain is the coins that lie in it now, less those that lay there as the year began. The page shows a gain below 0 as 0, but the shortfall still has to be made up.
+- **Winning.** The first tick that ends with the gain at or above the price wins. The tick that pays the deposit counts, and so does the last of the 15 seconds. Otherwise the bargain lapses then, at no cost. Nothing is won while overdue, during a feast, or on the tick of a flood. The coins stay where they lie, and count toward the deposit and the fortune.
+- **The balloon** stays on that cottage for the rest of the reign, and a cottage may win several. From the next tick, it lifts as much as the price in coins would weigh on the doorstep. That raises its own side and lowers the far one, which can flood.
+- **The record.** On the final map, a cottage's label has its balloons' total lift. The ledger gives each year's winner and lift, or a dash.
+
+## Running it
 
 It's written in Stet, whose pages are experimental. It has been tried only in Chromium.
 
