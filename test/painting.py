@@ -1,9 +1,10 @@
 #!/usr/bin/env python3
 """A page test can read a canvas's pixels, but not its words, and can't tell one stack of coins from
-those behind it. So this listens to what the built page draws.
+those behind it. Nor can it see a style. So this listens to what the built page draws.
 
 To run it alone, run it from the project's top, after `stet build`."""
 import math
+import re
 import sys
 
 sys.dont_write_bytecode = True
@@ -39,6 +40,16 @@ listen("fillText", (pen, text, x, y) => {
   const opposite = onMap(pen, x + ink.actualBoundingBoxRight, y + ink.actualBoundingBoxDescent);
   words.push([text, [...corner, ...opposite]]);
 });
+
+// Each look that a tag has had at the moment that it changed, before any fade could finish.
+const looks = {};
+new MutationObserver(() => {
+  for (const tag of document.querySelectorAll(".door")) {
+    const colors = [getComputedStyle(tag.lastElementChild).color, getComputedStyle(tag).backgroundColor];
+    const look = [tag.className.match(/door-([a-z]+)/)[1], ...colors];
+    looks[look] = look;
+  }
+}).observe(document, { subtree: true, attributeFilter: ["class"] });
 
 async function choose(isle) {
   document.querySelector(".tools button")?.click();
@@ -131,8 +142,31 @@ def check_heaps(tab):
         assert all(abs(up - 5.6 - 3 * coins / 14) < 6 for up in heights), f"out of scale: {heaps}"
 
 
+def brightness(color, behind):
+    """A CSS color's relative luminance, when it lies over a gray."""
+    *parts, opacity = (list(map(float, re.findall(r"[\d.]+", color))) + [1])[:4]
+    mixed = [(opacity * part + (1 - opacity) * behind) / 255 for part in parts]
+    return sum(weight * part**2.2 for weight, part in zip([0.2126, 0.7152, 0.0722], mixed))
+
+
+def contrast(first, second, behind):
+    dark, light = sorted([brightness(first, behind), brightness(second, behind)])
+    return (light + 0.05) / (dark + 0.05)
+
+
+def check_tags(tab):
+    """A tag can be read at every moment, over dark sea or white foam, and a flooded one stands out."""
+    looks = tab.run("return Object.values(looks)")
+    assert {danger for danger, _, _ in looks} == {"safe", "near", "lapping", "flooded"}
+    flooded = [ground for danger, _, ground in looks if danger == "flooded"]
+    for danger, ink, ground in looks:
+        assert min(contrast(ink, ground, 0), contrast(ink, ground, 255)) > 4.5, (danger, ink, ground)
+        assert danger == "flooded" or all(contrast(ground, it, 0) > 1.4 for it in flooded), danger
+
+
 with open_game(HELPERS) as tab:
     hold_until_flood(tab, "cove")
+    check_tags(tab)
     check_heaps(tab)
     check_map(tab, [
         ("Chandler", "113 cm", (536, 252)),
@@ -162,4 +196,4 @@ with open_game(HELPERS) as tab:
         ("Brewer", "201 cm", (222, 289)),
     ])
 
-print("The labels and the heaps are drawn truly.")
+print("The labels, the tags and the heaps are drawn truly.")

@@ -25,9 +25,10 @@ test "each door floods with the drawn waterline on its step, in the scene and on
   reign = flood_door(tab, victim)
   island = reign.island
   expect text_of(tab, ".news") == "The sea is at the {victim.owner}’s door!"
-  expect text_of(tab, ".door-flooded") == "{victim.owner} 0 cm"
+  expect text_of(tab, ".door-flooded") == "{victim.owner} Flooded"
   expect tab.texts(css(".door")) == island.cottages.map(cottage => {
-    "{cottage.owner} {max(0, reign.margin(cottage)).ceil_div(10_000)} cm"
+    margin = reign.margin(cottage)
+    "{cottage.owner} {if margin > 0 { "{margin.ceil_div(10_000)} cm" } else { "Flooded" }}"
   })
 
   for cottage in island.cottages {

@@ -50,10 +50,13 @@ ul {
   text-align: center;
   white-space: nowrap;
   translate: -50% -50%;
-  transition: background 300ms, scale 300ms;
+
+  /* The colors change at once, since dark and light can't fade past each other and stay readable. */
+  transition: scale 300ms;
 
   &.hanging { translate: -50% 0; transform-origin: top; }
   & b { display: block; font-size: 1.15em; }
   &.door-near { background: #ffcf70; color: var(--ink); }
-  &:is(.door-lapping, .door-flooded) { background: var(--crimson); outline: 2px solid white; scale: 1.15; }
+  &.door-lapping { background: var(--crimson); outline: 2px solid white; scale: 1.15; }
+  &.door-flooded { padding-inline: 0.3em; background: white; color: #0a3fa8; outline: 3px solid; scale: 1.15; }
 }

@@ -37,7 +37,7 @@ view DoorTag(cottage: Cottage) {
     style.top="{100.0 * @place.y / camera.height}%"
   >
     "{cottage.owner} "
-    <b>"{@centimeters} cm"</b>
+    <b>{words.door_height(@centimeters)}</b>
   </li>
 }
 

@@ -36,7 +36,7 @@ test "the cottage floods when the drawn waterline reaches its door, and the map 
   expect is_water(scene_at(tab, 632.0, 684.0))
 
   expect becomes_true(20s, () => tab.is_visible(css(".door-flooded")))
-  expect text_of(tab, ".door-flooded") == "Fisher 0 cm"
+  expect text_of(tab, ".door-flooded") == "Fisher Flooded"
   expect text_of(tab, ".news") == "The sea is at the Fisher’s door!"
   expect is_foam(scene_at(tab, 632.0, 658.0))
 

@@ -12,11 +12,15 @@ const taxes = [
   "dry socks", "swimming",
 ]
 
-// This rounds up, so that a door reads 0 cm only once the sea has reached it.
+// This rounds up, so that a door is at 0 cm only once the sea has reached it.
 pub fn centimeters_dry(margin: Int) -> Int {
   claim (result == 0) == (margin <= 0)
 
   max(0, margin).ceil_div(centimeter)
+}
+
+pub fn door_height(centimeters: Int) -> Text {
+  if centimeters == 0 { "Flooded" } else { "{centimeters} cm" }
 }
 
 pub type Danger = safe | near | lapping | flooded
