@@ -39,7 +39,8 @@ fn Isle.hills(self) -> List<Hill> {
   }
 }
 
-// Every door faces somewhat south, where the player can see it.
+// These run clockwise from north, which settles a tie for the lowest door. Every door faces
+// somewhat south, where the player can see it.
 fn Isle.sites(self) -> List<Site> {
   match self {
     :holm => [

@@ -28,3 +28,9 @@ test "every doorstep is built on, and so is the keep" {
   expect island.cottages.all(cottage => island.plots[cottage.door].is_built_on)
   expect island.plots.all(plot => plot.is_built_on or plot.spot.point().length() > 1.05)
 }
+
+test "the cottages are listed clockwise from north" {
+  island = each(Isle.holm, Isle.ridge, Isle.cove).island()
+  bearings = island.cottages.map(cottage => island.point(cottage.door).bearing())
+  expect every i in 1..bearings.size { bearings[i - 1] < bearings[i] }
+}

@@ -72,3 +72,14 @@ pub fn play_toward(isle: Isle, bearing: F64, spread: F64, on_move: fn(Bool)) -> 
 
   reign
 }
+
+// The seconds from an isle's first tick at which the button goes down and comes up.
+pub type Holds = List<(Int, Int)>
+
+// Plays until `ticks` have passed, or the reign has ended.
+pub fn play_holds(isle: Isle, holds: Holds, ticks: Int) -> Reign {
+  var reign = Reign(isle.island())
+  for tick in 0..ticks { reign.tick(holds.any(((from, to)) => 30 * from <= tick < 30 * to)) }
+
+  reign
+}

@@ -1,5 +1,6 @@
 // One whole game. It moves in ticks, and its only input is whether the button is held.
 import ./balance { Pose, above_sea, has_settled, resting_pose }
+import ./bargain { Bargain, field_coins, is_lowest, offer }
 import ./chute
 import ./hoard { Hoard }
 import ./island { Cottage, Island }
@@ -55,6 +56,8 @@ pub type Reign {
   pub readonly ticks_left: Int = year_ticks,
   pub readonly chute_steps: Int = 0,
   pub readonly reckonings: List<Reckoning> = [],
+  // This year's bargain, which is kept after it has closed.
+  pub readonly bargain: Bargain? = none,
 }
   claim @year >= 1
   claim @demanded == range_list(1, @year + 1).sum(year => deposit(year))
@@ -79,6 +82,11 @@ pub type Reign {
   claim @reckonings.size == (if @phase == :ended { @year } else { @year - 1 })
   claim every i, past in @reckonings { past.year == i + 1 }
   claim if @phase == :ended { is_true_to(@reckonings[@year - 1], @hoard, @pose) }
+  // Each year from the second has a bargain, for three tenths of its deposit.
+  claim (@bargain is none) == (@year == 1 or @island.cottages.is_empty())
+  claim if @bargain is some(offered) {
+    offered.cottage.door < @island.plots.size and 10 * offered.price == 3 * deposit(@year)
+  }
 
 spec fn is_true_to(reckoning: Reckoning, hoard: Hoard, pose: Pose) -> Bool {
   reckoning.fortune == hoard.heaps.sum() and reckoning.lost == hoard.lost and reckoning.pose == pose
@@ -192,6 +200,13 @@ pub fn Reign.tick(edit self, is_held: Bool) -> ignorable Events {
   claim (old @reckonings).is_prefix_of(@reckonings)
   claim if @year > old @year { is_true_to(@reckonings[old @year - 1], @hoard, @pose) }
 
+  // The lowest cottager makes the offer as a year begins, and it stays the same all year.
+  claim if @year == old @year { identical(@bargain, old @bargain) }
+  claim if @year > old @year and @bargain is some(offered) {
+    is_lowest(@island, @pose, offered.cottage)
+      and offered.coins_at_start == field_coins(@island.plots, @hoard.heaps, offered.cottage.door)
+  }
+
   // The coins land under the chute, then the heaps slide, and then the sea takes its share.
   claim if old @phase != :ended {
     landed = if result.poured == 0 {
@@ -250,6 +265,7 @@ fn Reign.keep_calendar(edit self) {
       @reckonings.push(reckon(@year, @hoard, @pose))
       @year += 1
       @demanded += deposit_for(@year)
+      @bargain = offer(@island, @pose, @hoard.heaps, deposit_for(@year))
       (@phase, @ticks_left) = (Phase.collecting, year_ticks)
     }
     else => {}

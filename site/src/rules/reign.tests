@@ -1,5 +1,5 @@
 import ./isles { Isle }
-import ./players { Player, play_out }
+import ./players { Player, play_holds, play_out }
 
 fn run(edit reign: Reign, ticks: Int, is_held: Bool) {
   for _ in 0..ticks { reign.tick(is_held) }
@@ -74,4 +74,26 @@ test "holding the chute open on Miser's Cove always leaves the same heaps" {
 
   // test/painting.py measures these three in the scene.
   expect heaps.max() == 194 and [heaps[530], heaps[283], heaps[621]] == [50, 101, 194]
+}
+
+// Who offers this year's bargain, its gain and its price.
+fn terms(reign: Reign) -> (Text, Int, Int)? {
+  offered = try reign.bargain
+  (offered.cottage.owner, offered.gain(reign.island.plots, reign.hoard.heaps), offered.price)
+}
+
+test "the first bargain comes in year 2, and counts only that year's coins" {
+  expect play_holds(:holm, [(0, 4)], 174).bargain is none
+  begun = play_holds(:holm, [(0, 4)], 6 * 30)
+  expect begun.year == 2 and terms(begun) == ("Fisher", 0, 450)
+  expect begun.bargain?.coins_at_start == 360
+
+  later = play_holds(:holm, [(0, 4), (7, 8)], 12 * 30)
+  expect terms(later) == ("Fisher", 315, 450) and later.hoard.fortune() == 1450
+}
+
+test "coins that slide out of a field or into the bay count against its gain" {
+  reign = play_holds(:cove, [(0, 5), (7, 8), (12, 13)], 17 * 30)
+  expect terms(reign) == ("Pilot", 284, 450)
+  expect (reign.hoard.fortune(), reign.hoard.lost) == (1558, 682)
 }
