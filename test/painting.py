@@ -187,13 +187,16 @@ with open_game(HELPERS) as tab:
     ])
 
     # Gold in the south lifts this isle's north shore toward the heading.
-    moves = "..####......" * 4 + "..###......." * 2 + "..####......" + ".#####......" * 3
+    moves = (
+        "..####........####.........###.........##.........###.........###........."
+        "###.........###........#####.......#####.......######......######"
+    )
     play_until_flood(tab, "ridge", moves)
     check_map(tab, [
-        ("Shepherd", "293 cm", (578, 289)),
-        ("Mason", "75 cm", (578, 543)),
+        ("Shepherd", "300 cm", (578, 289)),
+        ("Mason", "108 cm", (578, 543)),
         ("Tinker", "flooded", (222, 543)),
-        ("Brewer", "201 cm", (222, 289)),
+        ("Brewer", "175 cm", (222, 289)),
     ])
 
 print("The labels, the tags and the heaps are drawn truly.")

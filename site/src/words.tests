@@ -10,6 +10,6 @@ expect still_owed(1501, 1500) == "owed, with losses"
 
 test "the map's caption gives the fortune, and not all that was poured or demanded" {
   reign = Victim.chandler.play_out(_ => {})
-  expect (reign.hoard.poured, reign.hoard.lost, reign.demanded) == (4650, 147, 4500)
-  expect map_caption(reign) == "as it lay in year 3, under 4,503 coins"
+  expect (reign.hoard.poured, reign.hoard.lost, reign.demanded) == (6200, 149, 7000)
+  expect map_caption(reign) == "as it lay in year 4, under 6,051 coins"
 }

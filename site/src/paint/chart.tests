@@ -25,10 +25,10 @@ test "the map has its caption, every heap at its size, and each year's shore" {
 test "a heap at the water's edge doesn't hide the last waterline" {
   set_time_limit(240s)
   tab = open_game()
-  reign = flood_door(tab, :shepherd)
+  reign = flood_door(tab, :mason)
   wait(3s)
 
-  plot = 167
+  plot = 807
   heap = on_map(reign.island.point(plot))
   ends = shore_on_map(reign.island, reign.pose).flat_map(((from, to)) => [from, to])
   nearest = ends.sorted_by(end => end.distance_to(heap))[0]

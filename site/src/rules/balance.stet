@@ -1,6 +1,6 @@
 // How the island sits in the water.
 import ./grid { Spot }
-import ./island { Plot }
+import ./island { Cottage, Plot }
 
 // Each coin sinks the whole island by this many micrometers.
 const sink_per_coin = 50
@@ -34,25 +34,37 @@ spec fn rise(coin: Spot, at: Spot) -> Int {
   sink_per_coin + tippiness * (coin.column * at.column + 3 * coin.row * at.row)
 }
 
-// Where the island comes to rest under these heaps.
-pub fn resting_pose(plots: [Plot], heaps: [Int]) -> Pose {
+// A balloon lifts as much as `lift` coins would weigh on its cottage's doorstep. `year` is when it
+// was won.
+pub data Balloon { year: Int, cottage: Cottage, lift: Int }
+
+// Where the island comes to rest under these heaps and balloons.
+pub fn resting_pose(plots: [Plot], heaps: [Int], balloons: [Balloon]) -> Pose {
   require heaps.size == plots.size
-  claim result.depth == sink_per_coin * heaps.sum()
+  require every balloon in balloons { balloon.cottage.door < plots.size }
+  claim result.depth == sink_per_coin * (heaps.sum() - balloons.sum(balloon => balloon.lift))
   claim every at: Spot {
-    sea_level(result, at) == range_list(0, heaps.size).sum(i => heaps[i] * rise(plots[i].spot, at))
+    sea_level(result, at)
+      == range_list(0, heaps.size).sum(i => heaps[i] * rise(plots[i].spot, at))
+        - balloons.sum(balloon => balloon.lift * rise(plots[balloon.cottage.door].spot, at))
   }
 
   var pose = Pose {}
   for done, heap in heaps {
     invariant pose.depth == sink_per_coin * heaps[..done].sum()
 
-    spot = plots[done].spot
-    pose.depth += heap * sink_per_coin
-    pose.east += heap * tippiness * spot.column
-    pose.south += heap * tippiness * 3 * spot.row
+    pose.load(plots[done].spot, heap)
   }
 
+  for balloon in balloons { pose.load(plots[balloon.cottage.door].spot, -balloon.lift) }
+
   pose
+}
+
+fn Pose.load(edit self, spot: Spot, coins: Int) {
+  @depth += coins * sink_per_coin
+  @east += coins * tippiness * spot.column
+  @south += coins * tippiness * 3 * spot.row
 }
 
 // Whether a value has come nearer to its goal without passing it, or has stayed on it.

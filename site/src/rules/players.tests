@@ -4,7 +4,7 @@ import ./chute
 import ./isles { Isle }
 import ./reign { Reign }
 
-pub type Player = idle | greedy | tapping | careful
+pub type Player = idle | greedy | tapping | careful | gambling
 
 pub fn Player.holds(self, reign: Reign) -> Bool {
   if reign.phase == :waiting { return true }
@@ -14,13 +14,23 @@ pub fn Player.holds(self, reign: Reign) -> Bool {
     :greedy => true
     :tapping => reign.ticks_left % 16 < 8
     :careful => is_opposite_lowest_door(reign)
+    :gambling => if reign.open_bargain() is some(offered) {
+      degrees_from_aim(reign, reign.island.point(offered.cottage.door).bearing()) < 28.0
+    } else {
+      is_opposite_lowest_door(reign)
+    }
   }
+}
+
+fn degrees_from_aim(reign: Reign, bearing: F64) -> F64 {
+  apart = chute.aim(F64(reign.chute_steps)).bearing() - bearing
+  ((apart + 180.0).floor_mod(360.0) - 180.0).abs()
 }
 
 // What counts as opposite gets wider as the year's time runs short.
 fn is_opposite_lowest_door(reign: Reign) -> Bool {
   island = reign.island
-  rest = resting_pose(island.plots, reign.hoard.heaps)
+  rest = resting_pose(island.plots, reign.hoard.heaps, reign.balloons)
   lowest = island.cottages.sorted_by(cottage => rest.clearance(island.plots[cottage.door]))[0].door
   apart = chute.aim(F64(reign.chute_steps)).bearing() - island.point(lowest).bearing()
   hurry = F64(reign.owed()) / F64(max(1, reign.flow(true) * reign.ticks_left))
@@ -37,18 +47,18 @@ pub fn play_out(isle: Isle, player: Player) -> Reign {
 // A way to flood each cottage: pour while the chute is within `spread` degrees of `bearing`. The
 // Salter is missing, because the Chandler's door or the Pilot's always went under first.
 pub table Victim | owner: Str | isle: Isle | bearing: F64 | spread: F64 {
-  miller         | "Miller"   | :holm      | 20.0         | 100.0
+  miller         | "Miller"   | :holm      | 20.0         | 70.0
   baker          | "Baker"    | :holm      | 140.0        | 130.0
   fisher         | "Fisher"   | :holm      | 180.0        | 130.0
   weaver         | "Weaver"   | :holm      | 240.0        | 130.0
-  cooper         | "Cooper"   | :holm      | 300.0        | 130.0
+  cooper         | "Cooper"   | :holm      | 320.0        | 100.0
   shepherd       | "Shepherd" | :ridge     | 55.0         | 80.0
-  mason          | "Mason"    | :ridge     | 120.0        | 155.0
+  mason          | "Mason"    | :ridge     | 120.0        | 70.0
   tinker         | "Tinker"   | :ridge     | 240.0        | 155.0
   brewer         | "Brewer"   | :ridge     | 300.0        | 130.0
   chandler       | "Chandler" | :cove      | 40.0         | 100.0
   pilot          | "Pilot"    | :cove      | 120.0        | 70.0
-  netter         | "Netter"   | :cove      | 180.0        | 100.0
+  netter         | "Netter"   | :cove      | 190.0        | 100.0
   potter         | "Potter"   | :cove      | 260.0        | 155.0
   hermit         | "Hermit"   | :cove      | 300.0        | 130.0
 }
@@ -64,8 +74,7 @@ pub fn Victim.play_out(self, on_move: fn(Bool)) -> Reign {
 pub fn play_toward(isle: Isle, bearing: F64, spread: F64, on_move: fn(Bool)) -> Reign {
   var reign = Reign(isle.island())
   while reign.phase != :ended {
-    apart = chute.aim(F64(reign.chute_steps)).bearing() - bearing
-    is_held = ((apart + 180.0).floor_mod(360.0) - 180.0).abs() < spread
+    is_held = degrees_from_aim(reign, bearing) < spread
     on_move(is_held)
     for _ in 0..ticks_per_move { reign.tick(is_held) }
   }
@@ -79,7 +88,9 @@ pub type Holds = List<(Int, Int)>
 // Plays until `ticks` have passed, or the reign has ended.
 pub fn play_holds(isle: Isle, holds: Holds, ticks: Int) -> Reign {
   var reign = Reign(isle.island())
-  for tick in 0..ticks { reign.tick(holds.any(((from, to)) => 30 * from <= tick < 30 * to)) }
+  for tick in 0..ticks {
+    reign.tick(holds.any(((from, to)) => 30 * from <= tick < 30 * to))
+  }
 
   reign
 }

@@ -1,5 +1,5 @@
 // One whole game. It moves in ticks, and its only input is whether the button is held.
-import ./balance { Pose, above_sea, has_settled, resting_pose }
+import ./balance { Balloon, Pose, above_sea, has_settled, resting_pose }
 import ./bargain { Bargain, field_coins, is_lowest, offer }
 import ./chute
 import ./hoard { Hoard }
@@ -58,6 +58,7 @@ pub type Reign {
   pub readonly reckonings: List<Reckoning> = [],
   // This year's bargain, which is kept after it has closed.
   pub readonly bargain: Bargain? = none,
+  pub readonly balloons: List<Balloon> = [],
 }
   claim @year >= 1
   claim @demanded == range_list(1, @year + 1).sum(year => deposit(year))
@@ -87,6 +88,13 @@ pub type Reign {
   claim if @bargain is some(offered) {
     offered.cottage.door < @island.plots.size and 10 * offered.price == 3 * deposit(@year)
   }
+  // No year wins more than one balloon, and each lifts its year's price.
+  claim every i, balloon in @balloons {
+    2 <= balloon.year <= @year
+      and (every earlier in @balloons[..i] { earlier.year < balloon.year })
+      and 10 * balloon.lift == 3 * deposit(balloon.year)
+      and balloon.cottage.door < @island.plots.size
+  }
 
 spec fn is_true_to(reckoning: Reckoning, hoard: Hoard, pose: Pose) -> Bool {
   reckoning.fortune == hoard.heaps.sum() and reckoning.lost == hoard.lost and reckoning.pose == pose
@@ -114,6 +122,7 @@ pub proof fn ends_at_the_waterline(reign: Reign) {
 pub fn Reign.new(take island: Island) -> Reign {
   require not has_wet_door(island, Pose {})
   claim result.phase == :waiting and result.pose == (Pose {}) and result.chute_steps == 0
+  claim result.bargain is none and result.balloons.is_empty()
 
   Reign { hoard: Hoard(island.plots.size), island: Frozen.of(island) }
 }
@@ -129,6 +138,18 @@ pub fn Reign.margin(self, cottage: Cottage) -> Int {
   claim result == above_sea(@pose, @island.plots[cottage.door])
 
   @pose.clearance(@island.plots[cottage.door])
+}
+
+// Whether this year's bargain has been won.
+pub fn Reign.has_won(self) -> Bool {
+  claim result == any balloon in @balloons { balloon.year == @year }
+
+  @balloons.any(balloon => balloon.year == @year)
+}
+
+// This year's bargain, for as long as it can still be won.
+pub fn Reign.open_bargain(self) -> read Bargain? {
+  if @phase == :collecting and not @has_won() { @bargain } else { none }
 }
 
 spec data Calendar { year: Int, phase: Phase, ticks_left: Int }
@@ -162,12 +183,21 @@ spec fn with_coins(heaps: [Int], plot: Int, coins: Int) -> [Int] {
   range_list(0, heaps.size).map(i => heaps[i] + (if i == plot { coins } else { 0 }))
 }
 
+spec fn is_met(offered: Bargain, reign: Reign) -> Bool {
+  coins = field_coins(reign.island.plots, reign.hoard.heaps, offered.cottage.door)
+  coins - offered.coins_at_start >= offered.price
+}
+
+spec fn prize(offered: Bargain, year: Int) -> Balloon {
+  Balloon { year, cottage: offered.cottage, lift: offered.price }
+}
+
 pub fn Reign.tick(edit self, is_held: Bool) -> ignorable Events {
   claim if old @phase == :ended { identical(self, old self) }
   claim identical(@island, old @island)
   claim @chute_steps == old @chute_steps + (old @phase).speed
   claim if old @phase != :ended {
-    has_settled(old @pose, @pose, resting_pose(@island.plots, old @hoard.heaps))
+    has_settled(old @pose, @pose, resting_pose(@island.plots, old @hoard.heaps, old @balloons))
   }
 
   // Nobody but the player pours, until a deposit is overdue.
@@ -207,6 +237,21 @@ pub fn Reign.tick(edit self, is_held: Bool) -> ignorable Events {
       and offered.coins_at_start == field_coins(@island.plots, @hoard.heaps, offered.cottage.door)
   }
 
+  // A balloon is won just when a tick of the year's own time ends with the price in the field and
+  // every door dry, unless the year has won one already. None is ever taken away.
+  spec can_win = old @phase == :collecting
+    and every balloon in old @balloons { balloon.year != old @year }
+  claim (old @balloons).is_prefix_of(@balloons)
+  claim if can_win
+      and @phase != :ended
+      and old @bargain is some(offered)
+      and is_met(offered, self) {
+    @balloons.size == (old @balloons).size + 1
+      and identical(@balloons[@balloons.size - 1], prize(offered, old @year))
+  } else {
+    identical(@balloons, old @balloons)
+  }
+
   // The coins land under the chute, then the heaps slide, and then the sea takes its share.
   claim if old @phase != :ended {
     landed = if result.poured == 0 {
@@ -229,7 +274,7 @@ pub fn Reign.tick(edit self, is_held: Bool) -> ignorable Events {
   if @phase == :waiting and is_held { @phase = :collecting }
 
   poured = @flow(is_held)
-  @pose = @pose.settled_toward(resting_pose(@island.plots, @hoard.heaps))
+  @pose = @pose.settled_toward(resting_pose(@island.plots, @hoard.heaps, @balloons))
   @chute_steps += @phase.speed
   if poured != 0 {
     @hoard.pour(@island.open_plot_near(chute.aim(F64(@chute_steps))), poured)
@@ -242,6 +287,8 @@ pub fn Reign.tick(edit self, is_held: Bool) -> ignorable Events {
     @phase = :ended
     @reckonings.push(reckon(@year, @hoard, @pose))
   } else {
+    // The bargain comes first, so that the tick that closes it can still win it.
+    @judge_bargain()
     @keep_calendar()
   }
 
@@ -252,6 +299,13 @@ pub fn Reign.tick(edit self, is_held: Bool) -> ignorable Events {
 pub fn Reign.flow(self, is_held: Bool) -> Int {
   is_open = @phase == :overdue or (@phase == :collecting and is_held)
   if is_open { deposit_for(@year) / pouring_ticks } else { 0 }
+}
+
+fn Reign.judge_bargain(edit self) {
+  offered = @open_bargain() else return
+  if offered.gain(@island.plots, @hoard.heaps) >= offered.price {
+    @balloons.push(Balloon { year: @year, cottage: offered.cottage, lift: offered.price })
+  }
 }
 
 fn Reign.keep_calendar(edit self) {

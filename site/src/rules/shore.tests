@@ -46,7 +46,7 @@ fn expect_open_sea_at_door(reign: Reign) {
 
 test "a reign ends with the open sea's waterline at a door" {
   isle = each(Isle.holm, Isle.ridge, Isle.cove)
-  player = each(Player.idle, Player.greedy, Player.tapping, Player.careful)
+  player = each(Player.idle, Player.greedy, Player.tapping, Player.careful, Player.gambling)
   expect_open_sea_at_door(play_out(isle, player))
 }
 
