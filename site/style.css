@@ -9,6 +9,7 @@
   --sea: #14587c;
   --gold: #f8c63e;
   --crimson: #a32c2c;
+  --violet: #7a1fd6;
   --parchment: #f7ecd0;
   --ink: #432914;
   --faded-ink: #75573a;
@@ -67,6 +68,7 @@ main.light {
   & > .demand { grid-area: demand; width: 16rem; max-width: 100%; }
   & > .news { grid-area: news; }
   & > .accounts { grid-area: accounts; justify-self: end; width: 12rem; max-width: 100%; }
+  & > .bargain { grid-area: accounts; place-self: end; width: 12rem; max-width: 100%; }
   & > .level { grid-area: level; align-self: end; max-width: 21rem; }
   & > .lever { grid-area: lever; place-self: end; margin-bottom: 0.5rem; pointer-events: auto; }
 }
@@ -92,7 +94,16 @@ main.light {
   .play {
     & > h1 { max-width: calc(100vw - 13.5rem); font-size: 1.15rem; line-height: 1; white-space: normal; }
     & .accounts .fortune { flex-direction: column; align-items: end; gap: 0; }
+
+    /* There's no room under the accounts, so the bargain takes the title's place. */
+    & > .bargain { grid-area: title; place-self: center start; width: 16rem; }
+    &:has(.bargain) > h1 { opacity: 0; }
   }
+}
+
+@media (max-width: 22rem) and (height > 45rem) {
+  .play > .bargain { font-size: 0.75rem; }
+  .play > .bargain small { display: none; }
 }
 
 @media (max-width: 34rem) and (height > 45rem) {
@@ -100,6 +111,7 @@ main.light {
     --panels-above: 14.5rem;
     --panels-below: 12.5rem;
 
+    & > .bargain { max-width: min(100%, 100vw - 10.5rem); }
     & .demand small { display: block; margin: 0; }
     & .accounts div:not(.fortune) > * { font-size: 0.85rem; white-space: nowrap; }
     & > .level { gap: 0.5rem; font-size: 0.85rem; }

@@ -3,7 +3,7 @@ import ./ending { Ending }
 import ./game
 import ./giving_up { Question }
 import ./menu { Menu, Toolbar }
-import ./panels { Accounts, Demand, Level, News }
+import ./panels { Accounts, Demand, Level, News, Offer }
 import ./stage { Stage }
 
 // A reign is replaced only by a choice that costs nothing, or by a yes to the question.
@@ -30,6 +30,7 @@ view Play() {
     <Demand/>
     <News/>
     <Accounts hoard={game.reign.hoard}/>
+    if game.reign.bargain is not none { <Offer/> }
     <Level/>
     <PourButton/>
   </div>

@@ -1,11 +1,12 @@
 // Whatever the window's shape, the player has to be able to watch every door.
 import test_tabs { BoundingBox, BrowserTab, css }
 import ./readback { in_scene }
+import ./rules/grid { Point }
 import ./rules/island { Cottage }
 import ./rules/isles { Isle }
-import ./rules/players { Victim }
+import ./rules/players { Victim, play_holds }
 import ./rules/reign { Reign }
-import ./tabs { fits, flood_door, open_game, window_sizes }
+import ./tabs { fits, flood_door, open_game, open_isle, play_seconds, window_sizes }
 
 with test_tabs
 
@@ -27,6 +28,35 @@ test "every door and its tag are in view at a flood" {
   expect hidden_things(tab, reign) == []
 }
 
+test "every door and its tag are in view while a bargain is open, and the duke says to hurry" {
+  set_time_limit(240s)
+  (tab, holds) = (open_isle(:ridge), [(0, 4)])
+  play_seconds(tab, holds, 0, 20)
+  expect tab.is_visible(css("#gain")) and tab.is_visible(css(".news p"))
+  expect hidden_things(tab, play_holds(:ridge, holds, 20 * 30)) == []
+}
+
+// The Shepherd has the longest name.
+test "a bargain covers neither the chute's aim nor another panel, whether it's open or closed" {
+  set_time_limit(240s)
+  (seconds, offer) =
+    each((10, "The Shepherd’s bargain"), (26, "The Shepherd’s bargain has lapsed."))
+  tab = open_isle(:ridge)
+  play_seconds(tab, [(4, 8)], 0, seconds)
+  expect tab.texts(css("#offer")) == [offer]
+
+  var crowded = List<(Int, Int)>()
+  for (width, height) in window_sizes() {
+    tab.resize(width, height)
+    bargain = tab.bounding_box(css(".bargain"))
+    others = tab.bounding_boxes(css(".tools, .demand, .accounts, .level, .lever, .news p"))
+    covers = (others + aim_boxes(tab.bounding_box(css("#scene")))).any(it => it.overlaps(bargain))
+    if covers or tab.overflows_horizontally(css(".bargain")) { crowded.push((width, height)) }
+  }
+
+  expect crowded == []
+}
+
 test "a window that's too small for the panels still shows the island" {
   tab = open_game()
   for (width, height) in [(400, 300), (320, 256), (300, 320), (600, 110)] {
@@ -41,7 +71,8 @@ fn hidden_things(tab: BrowserTab, reign: Reign) -> List<Text> {
     tab.resize(width, height)
     scene = tab.bounding_box(css("#scene"))
     tags = tab.bounding_boxes(css(".door"))
-    panels = tab.bounding_boxes(css("h1, .tools, .demand, .accounts, .level, .lever, .news p"))
+    panels =
+      tab.bounding_boxes(css("h1, .tools, .demand, .accounts, .bargain, .level, .lever, .news p"))
     expect scene.width >= 0.6 * F64(min(width, height))
 
     size = "{width}×{height}"
@@ -71,4 +102,18 @@ fn door_box(scene: BoundingBox, reign: Reign, cottage: Cottage) -> BoundingBox {
     width: scale * 14.0,
     height: scale * 28.0,
   }
+}
+
+// Where the chute's mark can be at its farthest out, from sea level to the top of a large heap.
+fn aim_boxes(scene: BoundingBox) -> List<BoundingBox> {
+  scale = scene.width / 1100.0
+  List.filled_by(36, i => {
+    top = in_scene(Point.at_bearing(10.0 * F64(i), 6.8), 10_000_000)
+    BoundingBox {
+      x: scene.x + scale * (top.x - 20.0),
+      y: scene.y + scale * top.y,
+      width: scale * 40.0,
+      height: scale * 174.0,
+    }
+  })
 }

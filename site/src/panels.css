@@ -19,6 +19,33 @@
   &.paid div { background: repeating-linear-gradient(90deg, var(--gold) 0 4px, #c98a1c 4px 5px); }
   &.time { height: 0.3rem; }
   &.time div { background: var(--crimson); }
+  &.gained { height: 0.2rem; background: #ffffff47; }
+  &.gained div { background: var(--gold); }
+}
+
+/* It has the color of the field and the balloons while it's open or won. */
+.bargain {
+  display: grid;
+  align-content: center;
+  min-height: 2.4rem;
+  padding: 0.1rem 0.4rem 0.2rem;
+  border-radius: 0.5rem;
+  background: #082c44d9;
+  font-size: 0.9rem;
+  line-height: 1.1;
+  text-align: center;
+  text-wrap: balance;
+  animation: arrive 250ms ease-out;
+
+  & #offer { font-weight: 700; }
+  & small { color: inherit; font-size: 0.8rem; }
+  &:has(.bar) { background: var(--violet); }
+  &:has(.bar) p { white-space: nowrap; }
+  &.won { background: #f3e3ff; color: #54129b; outline: 3px solid var(--violet); animation: cheer 400ms 4; }
+}
+
+@keyframes cheer {
+  50% { outline-color: white; box-shadow: 0 0 1.2rem 0.4rem #e2c2ff; }
 }
 
 .accounts {

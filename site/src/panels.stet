@@ -21,6 +21,21 @@ pub view Demand() {
   </section>
 }
 
+// The gain is outside the status, so that a screen reader doesn't call out every coin.
+pub view Offer() {
+  <section class="bargain" class.won={game.reign.has_won()} aria-label="This year’s bargain">
+    <p id="offer" role="status">{words.bargain_news(game.reign)}</p>
+    if game.reign.open_bargain() is some(offered) {
+      gain = max(0, offered.gain(game.reign.island.plots, game.reign.hoard.heaps))
+      <p>
+        <span id="gain"><b>{gain.with_commas()}</b> " of {offered.price.with_commas()}"</span>
+        <small>" for a balloon"</small>
+      </p>
+      <Bar class="gained" part={gain} whole={offered.price}/>
+    }
+  </section>
+}
+
 view Bar(part: Int, whole: Int, ...div) {
   <div class="bar" ...><div style.width="{100.0 * F64(max(0, part)) / F64(whole)}%"></div></div>
 }

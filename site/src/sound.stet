@@ -69,6 +69,16 @@ task herald {
   }
 }
 
+// These notes are above the herald's and slide upward, so both are heard if one tick brings both.
+task cheer {
+  run while game.reign.has_won()
+
+  for note in [880.0, 1108.7, 1318.5] {
+    play(note, seconds: 0.6, volume: 0.12, bend: 1.5)
+    await sleep(160ms)
+  }
+}
+
 // Plays a note that dies away, while its pitch is multiplied by `bend`.
 fn play(pitch: F64, seconds: F64 = 0.5, volume: F64 = 0.08, bend: F64 = 1.0) {
   if saved.is_muted { return }

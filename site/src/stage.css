@@ -59,4 +59,5 @@ ul {
   &.door-near { background: #ffcf70; color: var(--ink); }
   &.door-lapping { background: var(--crimson); outline: 2px solid white; scale: 1.15; }
   &.door-flooded { padding-inline: 0.3em; background: white; color: #0a3fa8; outline: 3px solid; scale: 1.15; }
+  &.door-flooded b { font-size: 1em; }
 }

@@ -1,7 +1,7 @@
 // Helpers for the page tests.
 import test_tabs { BoundingBox, BrowserTab, becomes_true, css, open_blank_tab, wait }
 import ./rules/isles { Isle }
-import ./rules/players { Victim, play_out }
+import ./rules/players { Holds, Victim, play_out }
 import ./rules/reign { Reign }
 
 // Opens the game at four frames a second, which is as slow as it can go and still keep time.
@@ -50,9 +50,31 @@ pub fn flood_isle(tab: BrowserTab, isle: Isle) -> Reign {
   })
 }
 
-fn play_on(tab: BrowserTab, isle: Isle, play: fn() -> Reign) -> Reign {
+// Opens the game on an isle, before that isle's first tick.
+pub fn open_isle(isle: Isle) -> BrowserTab {
+  tab = open_game()
+  choose(tab, isle)
+  tab
+}
+
+// Plays the seconds from `from` to `to`, which count from the isle's first tick.
+pub fn play_seconds(tab: BrowserTab, holds: Holds, from: Int, to: Int) {
+  tab.resize(110, 80)
+  for second in from..to {
+    is_held = holds.any(((down, up)) => down <= second < up)
+    if is_held { pour_for(tab, 1s) } else { wait(1s) }
+  }
+
+  tab.resize(1280, 800)
+}
+
+fn choose(tab: BrowserTab, isle: Isle) {
   tab.click("Rules & isles")
   tab.click(css("#isle-{isle.name}"))
+}
+
+fn play_on(tab: BrowserTab, isle: Isle, play: fn() -> Reign) -> Reign {
+  choose(tab, isle)
 
   // A small scene is quicker to paint.
   tab.resize(110, 80)

@@ -81,6 +81,18 @@ pub fn news(reign: Reign) -> Text {
   }
 }
 
+// This is apart from the news, since a bargain often closes on a tick that has news of its own.
+pub fn bargain_news(reign: Reign) -> Text {
+  owner = reign.bargain?.cottage.owner else return ""
+  if reign.has_won() {
+    "The {owner} wins a balloon!"
+  } else if reign.open_bargain() is none {
+    "The {owner}’s bargain has lapsed."
+  } else {
+    "The {owner}’s bargain"
+  }
+}
+
 pub fn map_caption(reign: Reign) -> Text {
   "as it lay in year {reign.year}, under {reign.hoard.fortune().with_commas()} coins"
 }
