@@ -70,6 +70,7 @@ pub fn is_grass(color: TestColor) -> Bool {
 }
 
 pub fn is_gold(color: TestColor) -> Bool { color.r > color.g and color.r > color.b + 100 }
+pub fn is_violet(color: TestColor) -> Bool { color.b > 180 and color.g < 70 and color.r > 90 }
 pub fn is_foam(color: TestColor) -> Bool { color.a == 255 and min(color.r, color.b) > 220 }
 pub fn is_water(color: TestColor) -> Bool { color.b > color.r + 15 }
 

@@ -6,7 +6,7 @@ import ../rules/grid { Point }
 import ../rules/reign { Reign }
 import ./brush { Pen, at, fill, line, noise, oval, placed, polygon, stroke }
 import ./camera
-import ./gold
+import ./gold { surface_at }
 
 const spout_meters = 8.2
 const least_drop = 44.0
@@ -34,20 +34,6 @@ pub fn paint(pen: Pen, reign: Reign, steps: F64, is_pouring: Bool, seconds: F64)
     paint_hopper(pen)
     paint_envelope(pen)
   })
-}
-
-// The top of whatever is at a point, be it gold, ground or sea. It's blended from the nearby plots,
-// so that the mark glides.
-fn surface_at(reign: Reign, point: Point) -> Point {
-  var lift = 0.0, weights = 0.0
-  for i, plot in reign.island.plots {
-    weight = 1.3 - plot.spot.point().distance_to(point)
-    if weight <= 0.0 { continue }
-    lift += weight * (gold.top_of(reign, i).y - camera.project(plot.spot.point(), 0.0).y)
-    weights += weight
-  }
-
-  camera.project(point, 0.0).plus(at(0.0, lift / weights))
 }
 
 fn paint_mark(pen: Pen, spout: Point, mark: Point) {

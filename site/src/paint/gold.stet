@@ -105,6 +105,20 @@ pub fn top_of(reign: Reign, plot: Size) -> Point {
   camera.project(reign.island.point(plot), above_sea).plus(at(0.0, -height))
 }
 
+// The top of whatever is at a point, be it gold, ground or sea. It's blended from the nearby plots,
+// so that a mark glides over it.
+pub fn surface_at(reign: Reign, point: Point) -> Point {
+  var lift = 0.0, weights = 0.0
+  for i, plot in reign.island.plots {
+    weight = 1.3 - plot.spot.point().distance_to(point)
+    if weight <= 0.0 { continue }
+    lift += weight * (top_of(reign, i).y - camera.project(plot.spot.point(), 0.0).y)
+    weights += weight
+  }
+
+  camera.project(point, 0.0).plus(at(0.0, lift / weights))
+}
+
 // Each heap catches the sun now and then.
 pub fn paint_glint(pen: Pen, reign: Reign, plot: Size, seconds: F64) {
   size = 9.0 - 30.0 * ((seconds + 16.0 * noise(plot)).floor_mod(16.0) - 0.3).abs()

@@ -7,6 +7,7 @@ import ./effects
 import ./brush { Color, Pen, at, noise, placed }
 import ./camera
 import ./cottage
+import ./field
 import ./gold { Stacks }
 import ./land { Land }
 import ./sea
@@ -49,6 +50,8 @@ pub fn Scene.paint(edit self, pen: Pen, reign: Reign, seconds: F64) {
     @stacks.paint_heap(pen, camera.ground_at(plot, reign.pose), i, reign.hoard.heaps)
     gold.paint_glint(pen, reign, i, seconds)
   }
+
+  field.paint(pen, reign)
 }
 
 fn paint_feature(pen: Pen, reign: Reign, plot: Plot, feature: Feature, seconds: F64) {
