@@ -3,7 +3,7 @@ import browser
 import ./canvases
 import ./game
 import ./paint/balloon
-import ./paint/camera
+import ./paint/camera { is_far }
 import ./paint/effects { Effects }
 import ./paint/scene { Scene }
 import ./rules/grid { Point }
@@ -40,8 +40,6 @@ view DoorTag(cottage: Cottage) {
     <b>{words.door_height(@centimeters)}</b>
   </li>
 }
-
-fn is_far(door: Point) -> Bool { door.y < -4.0 }
 
 // A tag goes where it hides neither the door nor the gold: above a far cottage, and out to sea from
 // the others. Those hang from below the door's lowest place, so they clear it at any size.

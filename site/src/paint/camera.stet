@@ -42,5 +42,8 @@ pub fn ground_at(plot: Plot, pose: Pose) -> Point {
   project(plot.spot.point(), meters(pose.clearance(plot)))
 }
 
+// Whether a door is on the island's far side, where its tag goes above the cottage.
+pub fn is_far(door: Point) -> Bool { door.y < -4.0 }
+
 // The angle by which anything that stands on the island leans to the right.
 pub fn lean(pose: Pose) -> F64 { (meters(2 * pose.east) * meter_height / plot_width).atan() }

@@ -1,10 +1,8 @@
 // The marking on an open bargain's field. It lies over the gold, so that no heap can bury it.
 import browser
-import math { tau }
 import ../rules/grid { Point }
 import ../rules/reign { Reign }
 import ./brush { Pen, line, polygon }
-import ./camera
 import ./gold { surface_at }
 
 pub const violet = "#7a1fd6"
@@ -23,26 +21,10 @@ pub fn paint(pen: Pen, reign: Reign) {
     surface_at(reign, Point.at_bearing(middle - 24.0 + 6.0 * F64(step), farthest))
   })
 
-  pen.save()
-  spare_doors(pen, reign)
   polygon(pen, tint, left + far_end + right.reversed())
 
   // The far end has no edge, since the field goes on however far out.
   edges = left.reversed() + right
   line(pen, "#fff", 13.0, edges)
   line(pen, violet, 8.0, edges)
-  pen.restore()
-}
-
-// Keeps the paint off each door and its step.
-fn spare_doors(pen: Pen, reign: Reign) {
-  pen.begin_path()
-  pen.rect(0, 0, camera.width, camera.height)
-  for cottage in reign.island.cottages {
-    step = camera.ground_at(reign.island.plots[cottage.door], reign.pose)
-    pen.move_to(step.x + 20.0, step.y - 8.0)
-    pen.arc(step.x, step.y - 8.0, 20, 0, tau)
-  }
-
-  pen.clip(:evenodd)
 }

@@ -1,4 +1,6 @@
 // Paints one frame of the game.
+import browser
+import math { tau }
 import ../rules/grid { Spot }
 import ../rules/island { Island, Plot, centimeter }
 import ../rules/reign { Reign }
@@ -10,6 +12,7 @@ import ./cottage
 import ./field
 import ./gold { Stacks }
 import ./land { Land }
+import ./prizes
 import ./sea
 import ./village
 
@@ -51,7 +54,25 @@ pub fn Scene.paint(edit self, pen: Pen, reign: Reign, seconds: F64) {
     gold.paint_glint(pen, reign, i, seconds)
   }
 
+  // These go over the gold, but never over a door.
+  pen.save()
+  spare_doors(pen, reign)
   field.paint(pen, reign)
+  prizes.paint(pen, reign, seconds)
+  pen.restore()
+}
+
+// Keeps the paint off each door and its step.
+fn spare_doors(pen: Pen, reign: Reign) {
+  pen.begin_path()
+  pen.rect(0, 0, camera.width, camera.height)
+  for cottage in reign.island.cottages {
+    step = camera.ground_at(reign.island.plots[cottage.door], reign.pose)
+    pen.move_to(step.x + 20.0, step.y - 8.0)
+    pen.arc(step.x, step.y - 8.0, 20, 0, tau)
+  }
+
+  pen.clip(:evenodd)
 }
 
 fn paint_feature(pen: Pen, reign: Reign, plot: Plot, feature: Feature, seconds: F64) {

@@ -152,6 +152,10 @@ pub fn Reign.open_bargain(self) -> read Bargain? {
   if @phase == :collecting and not @has_won() { @bargain } else { none }
 }
 
+pub fn Reign.balloons_on(self, cottage: Cottage) -> List<Balloon> {
+  @balloons.filter(balloon => balloon.cottage.door == cottage.door)
+}
+
 spec data Calendar { year: Int, phase: Phase, ticks_left: Int }
 
 spec fn calendar(reign: Reign) -> Calendar {
