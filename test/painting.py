@@ -100,7 +100,7 @@ def are_apart(a, b):
 
 
 def check_map(tab, labels):
-    """`labels` has each cottage's name, its height, and where its door is."""
+    """`labels` has each cottage's name, its height, where its door is, and any lift."""
     tab.run('await until(() => document.querySelector("#map")); await frame(0)')
     words, doors, ends = tab.run("return [words, doors, waterline]")
     line = [
@@ -115,13 +115,17 @@ def check_map(tab, labels):
         assert min(gap(box, spot) for spot in line) > HALO + LINE, f"{text!r} is on the waterline"
 
     texts = [text for text, _ in words]
-    for name, height, door in labels:
+    assert sum(text.startswith("lift") for text in texts) == sum(len(it) == 4 for it in labels)
+    for name, height, door, *lift in labels:
+        # The lift is the last line, but is written first.
         at = texts.index(name)
-        assert texts[at + 1] == height, f"the {name}'s label says {texts[at + 1]}, not {height}"
-        (_, upper), (_, lower) = words[at : at + 2]
-        assert abs(upper[0] + upper[2] - lower[0] - lower[2]) < 6 and 10 < lower[1] - upper[1] < 25
-        for box in upper, lower:
-            assert all(are_apart(box, other) for _, other in words[:at] + words[at + 2 :]), name
+        lines = words[at : at + 2] + words[at - len(lift) : at]
+        said = [text for text, _ in lines]
+        assert said == [name, height, *lift], f"the {name}'s label says {said}"
+        for (_, upper), (_, lower) in zip(lines, lines[1:]):
+            assert abs(upper[0] + upper[2] - lower[0] - lower[2]) < 6 and 10 < lower[1] - upper[1] < 25
+        for _, box in lines:
+            assert all(are_apart(box, other[1]) for other in words if other not in lines), name
             assert math.dist(min(doors, key=lambda it: gap(box, it)), door) < 1, f"{name} has strayed"
 
 
@@ -194,9 +198,19 @@ with open_game(HELPERS) as tab:
     play_until_flood(tab, "ridge", moves)
     check_map(tab, [
         ("Shepherd", "300 cm", (578, 289)),
-        ("Mason", "108 cm", (578, 543)),
-        ("Tinker", "flooded", (222, 543)),
+        ("Mason", "108 cm", (578, 543), "lift 750"),
+        ("Tinker", "flooded", (222, 543), "lift 600"),
         ("Brewer", "175 cm", (222, 289)),
+    ])
+
+    # The Brewer wins twice, and the Tinker once before flooding.
+    seconds = "#####...#####.....###......." + "#" * 22
+    play_until_flood(tab, "ridge", "".join(2 * second for second in seconds))
+    check_map(tab, [
+        ("Shepherd", "255 cm", (578, 289)),
+        ("Mason", "139 cm", (578, 543)),
+        ("Tinker", "flooded", (222, 543), "lift 1,050"),
+        ("Brewer", "98 cm", (222, 289), "lift 1,650"),
     ])
 
 print("The labels, the tags and the heaps are drawn truly.")

@@ -97,6 +97,8 @@ pub fn map_caption(reign: Reign) -> Text {
   "as it lay in year {reign.year}, under {reign.hoard.fortune().with_commas()} coins"
 }
 
+pub fn total_lift(coins: Int) -> Text { "lift {coins.with_commas()}" }
+
 pub table epithet(fortune: Int) -> Str {
   0..=7_499       => "Duke Osric the Damp"
   7_500..=13_499  => "Duke Osric the Lopsided"

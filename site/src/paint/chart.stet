@@ -14,6 +14,7 @@ const plot_width = 21.0
 const blue = "#14587c"
 const faint_blue = "#14587c55"
 const crimson = "#b02a2a"
+const violet = "#5c14a8"
 const waterline_width = 4.0
 const ring_radius = 27.0
 const name_style = "bold 17px"
@@ -181,8 +182,11 @@ pub fn label_areas(reign: Reign) -> List<Area> {
   }
 
   cottages = island.cottages.map(cottage => cottage_area(reign, cottage))
-  labels.lay_out(room_for_labels, cottages, obstacles)
+  lines = island.cottages.map(cottage => label_lines(reign, cottage))
+  labels.lay_out(room_for_labels, cottages, lines, obstacles)
 }
+
+fn label_lines(reign: Reign, cottage: Cottage) -> Int { if reign.lift(cottage) > 0 { 3 } else { 2 } }
 
 fn cottage_area(reign: Reign, cottage: Cottage) -> Area {
   if reign.margin(cottage) <= 0 {
@@ -197,11 +201,12 @@ fn cottage_area(reign: Reign, cottage: Cottage) -> Area {
 fn paint_leaders(pen: Pen, reign: Reign, areas: [Area]) {
   for i, cottage in reign.island.cottages {
     (home, label) = (cottage_area(reign, cottage).middle(), areas[i].middle())
-    if home.distance_to(label) <= 45.0 { continue }
+    if home.distance_to(label) <= 25.0 + (label.y - areas[i].top) { continue }
 
-    // A short name is narrower than the height that's written under it.
-    across = (sheet.width_of(pen, cottage.owner, name_style) + 6.0).clamp(58.0, labels.width)
-    line(pen, ink, 1.2, [home, labels.entry(label, across, home)])
+    // A short name is narrower than the height or the lift that's written under it.
+    least = if reign.lift(cottage) > 0 { 76.0 } else { 58.0 }
+    across = (sheet.width_of(pen, cottage.owner, name_style) + 6.0).clamp(least, labels.width)
+    line(pen, ink, 1.2, [home, labels.entry(areas[i], across, home)])
   }
 }
 
@@ -217,8 +222,14 @@ fn paint_cottage(pen: Pen, reign: Reign, cottage: Cottage, label: Point) {
   // The label has the cottage's own name, and a dry door's height in centimeters, rounded up.
   claim sheet.write(text: cottage.owner) called
   claim any sheet.write(_, text) returned _ { text == true_fate(reign.margin(cottage)) }
+
+  // It has the total lift of the cottage's balloons if there are any, and no other words.
+  claim reign.lift(cottage) <= 0
+    or any sheet.write(_, text) returned _ { text == words.total_lift(reign.lift(cottage)) }
   claim before sheet.write(_, text) {
-    text == cottage.owner or text == true_fate(reign.margin(cottage))
+    text == cottage.owner
+      or text == true_fate(reign.margin(cottage))
+      or (reign.lift(cottage) > 0 and text == words.total_lift(reign.lift(cottage)))
   }
 
   door = reign.island.point(cottage.door)
@@ -233,16 +244,16 @@ fn paint_cottage(pen: Pen, reign: Reign, cottage: Cottage, label: Point) {
 
   // The letters' halo has to fit in the label's area too.
   max_width = labels.width - 6.0
-  write(
-    pen,
-    cottage.owner,
-    label.plus(at(0.0, -8.5)),
-    name_style,
-    color: color,
-    max_width: max_width,
-  )
+  down = at(0.0, labels.line_height)
+  top = label.minus(down.times(F64(label_lines(reign, cottage) - 1) / 2.0))
+  if reign.lift(cottage) > 0 {
+    lift = words.total_lift(reign.lift(cottage))
+    write(pen, lift, top.plus(down.times(2.0)), "italic 16px", color: violet, max_width: max_width)
+  }
+
+  write(pen, cottage.owner, top, name_style, color: color, max_width: max_width)
   fate = if centimeters == 0 { "flooded" } else { "{centimeters} cm" }
-  write(pen, fate, label.plus(at(0.0, 8.5)), "italic 16px", color: color, max_width: max_width)
+  write(pen, fate, top.plus(down), "italic 16px", color: color, max_width: max_width)
 }
 
 fn paint_legend(pen: Pen) {

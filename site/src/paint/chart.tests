@@ -145,7 +145,7 @@ fn is_by_a_label(reign: Reign, areas: [Area], spot: Point) -> Bool {
   any i, area in areas {
     home = on_map(reign.island.point(reign.island.cottages[i].door)).plus(at(0.0, -10.0))
     from_label = spot.minus(area.middle())
-    (from_label.x.abs() < 46.0 and from_label.y.abs() < 22.0)
+    (from_label.x.abs() < 46.0 and area.top - 2.0 < spot.y < area.bottom + 2.0)
       or distance_to([(home, area.middle())], spot) < 6.0
   }
 }

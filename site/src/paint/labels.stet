@@ -1,9 +1,12 @@
 // Finds room on the map for the cottages' labels.
 import ../rules/grid { Point }
 
-// Every label gets the same room, so that where it goes doesn't depend on the player's fonts.
+// A label's room goes only by its lines, so that where it goes doesn't depend on the player's
+// fonts.
 pub const width = 88.0
-pub const height = 40.0
+pub const line_height = 17.0
+
+pub fn height(lines: Int) -> F64 { line_height * F64(lines) + 6.0 }
 
 // The bearings to try from a cottage. Straight below it and straight above it come first.
 const bearings = List.filled_by(36, i => 5.0 * F64(i)).flat_map(turn => [180.0 + turn, turn])
@@ -31,8 +34,8 @@ fn Area.misses(self, other: Area) -> Bool {
   @right < other.left or other.right < @left or @bottom < other.top or other.bottom < @top
 }
 
-// A label's area for each cottage, as near to it as there's room.
-pub fn lay_out(room: Area, cottages: [Area], obstacles: [Area]) -> List<Area> {
+// A label's area for each cottage, as near to it as there's room. `lines` has each one's length.
+pub fn lay_out(room: Area, cottages: [Area], lines: [Int], obstacles: [Area]) -> List<Area> {
   claim result.size == cottages.size
   claim every i, label in result {
     room.holds(label)
@@ -47,9 +50,10 @@ pub fn lay_out(room: Area, cottages: [Area], obstacles: [Area]) -> List<Area> {
     // If there's no plain place, the label's leader has to show which cottage it names.
     label = nearest_area(
       cottage,
+      lines[i],
       area => fits(area, room, taken, labels) and is_plain(area, cottages, i),
     )
-      else nearest_area(cottage, area => fits(area, room, taken, labels))
+      else nearest_area(cottage, lines[i], area => fits(area, room, taken, labels))
       else panic("the sheet's corners have room for every label")
     labels.push(label)
   }
@@ -67,11 +71,11 @@ fn is_plain(label: Area, cottages: [Area], own: Size) -> Bool {
   every i, distance in distances { i == own or distance >= 2.0 * distances[own] }
 }
 
-fn nearest_area(cottage: Area, suits: fn(Area) -> Bool) -> Area? {
+fn nearest_area(cottage: Area, lines: Int, suits: fn(Area) -> Bool) -> Area? {
   for distance in 0..800 by 2 {
     for bearing in bearings {
       middle = cottage.middle().plus(Point.at_bearing(bearing, F64(distance)))
-      area = Area.around(middle, width, height)
+      area = Area.around(middle, width, height(lines))
       if suits(area) { return area }
     }
   }
@@ -80,7 +84,8 @@ fn nearest_area(cottage: Area, suits: fn(Area) -> Bool) -> Area? {
 }
 
 // Where a line from `outside` to the middle of a label meets its words, which are `across` wide.
-pub fn entry(middle: Point, across: F64, outside: Point) -> Point {
+pub fn entry(label: Area, across: F64, outside: Point) -> Point {
+  middle = label.middle()
   out = outside.minus(middle)
-  middle.toward(outside, 0.5 / max(out.x.abs() / across, out.y.abs() / height))
+  middle.toward(outside, 0.5 / max(out.x.abs() / across, out.y.abs() / (label.bottom - label.top)))
 }

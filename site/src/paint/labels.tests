@@ -23,19 +23,30 @@ test "every label is clear and by its own cottage, after short reigns and long o
   expect_clear(play_out(isle, Player.all[each(0..Player.all.size)]))
 }
 
+// With every door dry, no tilt lifts ground from 8 meters under the sea.
 test "the labels would find room even if the whole island were taken" {
+  (lines, lowest_ground) = each((2, Int.min_value()), (3, -8_000_000))
   reign = Reign(Isle.all[each(0..Isle.all.size)].island())
   island = reign.island
-  taken = island.plots.map(plot => Area.around(on_map(plot.spot.point()), 29.0, 29.0))
+  plots = island.plots.filter(plot => plot.ground > lowest_ground)
+  taken = plots.map(plot => Area.around(on_map(plot.spot.point()), 29.0, 29.0))
   cottages =
     island.cottages.map(cottage => Area.around(on_map(island.point(cottage.door)), 60.0, 60.0))
-  areas = lay_out(chart.room_for_labels, cottages, taken + [sheet.compass_area])
+  areas = lay_out(
+    chart.room_for_labels,
+    cottages,
+    List.filled(cottages.size, lines),
+    taken + [sheet.compass_area],
+  )
   expect areas.size == cottages.size
 }
 
 test "a leader stops at its label's words" {
-  expect entry(at(100.0, 100.0), 60.0, at(100.0, 180.0)) == at(100.0, 120.0)
-  expect entry(at(100.0, 100.0), 60.0, at(40.0, 90.0)) == at(70.0, 95.0)
+  (short, tall) =
+    (Area.around(at(100.0, 100.0), 88.0, 40.0), Area.around(at(100.0, 100.0), 88.0, 57.0))
+  expect entry(short, 60.0, at(100.0, 180.0)) == at(100.0, 120.0)
+  expect entry(short, 60.0, at(40.0, 90.0)) == at(70.0, 95.0)
+  expect entry(tall, 60.0, at(100.0, 214.0)) == at(100.0, 128.5)
 }
 
 fn expect_clear(reign: Reign) {
@@ -43,6 +54,10 @@ fn expect_clear(reign: Reign) {
   doors = island.cottages.map(cottage => on_map(island.point(cottage.door)))
   expect areas.size == doors.size
   for i, area in areas {
+    // A cottage with a balloon needs a third line.
+    has_lift = reign.balloons.any(balloon => balloon.cottage.owner == island.cottages[i].owner)
+    expect (area.bottom - area.top).is_near(if has_lift { 57.0 } else { 40.0 }, 0.001)
+
     // The frame's inner line is at 20, the caption ends at 81, and the legend begins at 745.
     expect 21.0 < area.left and area.right < 779.0 and 81.0 < area.top and area.bottom < 745.0
     expect gap(area, at(712.0, 108.0)) > 46.0 and gap(area, at(712.0, 50.0)) > 12.0
@@ -63,7 +78,7 @@ fn expect_clear(reign: Reign) {
       if j == i { continue }
 
       apart = area.middle().minus(areas[j].middle())
-      expect apart.x.abs() > width or apart.y.abs() > height
+      expect apart.x.abs() > width or area.bottom < areas[j].top or areas[j].bottom < area.top
 
       // Its own cottage is much the nearest, and the way there passes no other cottage or label.
       door_level = area.middle().plus(at(0.0, 10.0))

@@ -156,6 +156,13 @@ pub fn Reign.balloons_on(self, cottage: Cottage) -> List<Balloon> {
   @balloons.filter(balloon => balloon.cottage.door == cottage.door)
 }
 
+// The coins that a cottage's balloons lift between them.
+pub fn Reign.lift(self, cottage: Cottage) -> Int {
+  claim result == @balloons.sum(it => if it.cottage.door == cottage.door { it.lift } else { 0 })
+
+  @balloons_on(cottage).sum(balloon => balloon.lift)
+}
+
 spec data Calendar { year: Int, phase: Phase, ticks_left: Int }
 
 spec fn calendar(reign: Reign) -> Calendar {
