@@ -160,3 +160,10 @@ main.light {
     font-size: 0.9rem;
   }
 }
+
+/* In a narrow ledger, a balloon's lift goes under its winner, and then the figures shrink. */
+.ledger td:last-child { white-space: normal; }
+
+@container (width < 20rem) {
+  .ledger :is(th, td) { padding-inline: 0.15rem; font-size: 0.78rem; }
+}

@@ -24,6 +24,7 @@ section {
   gap: 0.7rem;
   width: min(100%, 27rem);
   padding: 1.1rem 1.3rem;
+  container-type: inline-size;
   --fortune: #94600f;
 }
 

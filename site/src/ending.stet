@@ -47,9 +47,9 @@ pub view Ending() {
 view Ledger() {
   live columns = [
     ("year", "Year"), ("poured", "Poured"), ("lost", "Lost"), ("fortune", "Fortune"),
-    ("centimeters_sunk", "Sunk"),
+    ("centimeters_sunk", "Sunk"), ("winner", "Balloon"),
   ].map(((field, label)) => data_table.column(field, label, sortable: false, numeric: true))
-  live entries = ledger.entries(game.reign.reckonings)
+  live entries = ledger.entries(game.reign.reckonings, game.reign.balloons)
   live table = data_table.table(@entries, entry => "{entry.year}", @columns)
 
   <data_table.Table table={@table} label="The ledger" cards={false} class="ledger">
@@ -59,6 +59,11 @@ view Ledger() {
         "poured" => "{entry.poured.with_commas()}"
         "lost" => "{entry.lost.with_commas()}"
         "fortune" => "{entry.fortune.with_commas()}"
+        "winner" => if entry.winner is some(owner) {
+          "{owner} {entry.lift.with_commas()}"
+        } else {
+          "–"
+        }
         else => "{entry.centimeters_sunk} cm"
       }
     }

@@ -1,5 +1,5 @@
 import test_tabs { css, wait }
-import ./tabs { accounts, fits, flood, open_game, text_of, window_sizes }
+import ./tabs { accounts, fits, flood, open_game, open_isle, play_seconds, text_of, window_sizes }
 
 with test_tabs
 
@@ -14,10 +14,10 @@ test "a flood brings up the final map, which can be saved, and then a new reign 
 
   // A thousand coins sink it 5 cm, but it's still settling at the end of each year.
   expect tab.texts(css("tbody tr")) == [
-    "1 1,000 0 1,000 4 cm",
-    "2 1,500 0 2,500 12 cm",
-    "3 2,000 0 4,500 22 cm",
-    "4 2,500 0 7,000 32 cm",
+    "1 1,000 0 1,000 4 cm –",
+    "2 1,500 0 2,500 12 cm –",
+    "3 2,000 0 4,500 22 cm –",
+    "4 2,500 0 7,000 32 cm –",
   ]
 
   // A player who's still tapping doesn't skip the map, or pour into the next reign.
@@ -48,6 +48,30 @@ test "lost coins are in the ledger, and not in the fortune or the record" {
   expect tab.texts(css("tbody tr > :nth-child(2)")).sum(number) == totals[2]
   expect tab.texts(css("tbody tr > :nth-child(3)")).sum(number) == totals[1]
   expect text_of(tab, "#isle-cove small") == "Best: {totals[0].with_commas()}"
+}
+
+test "the ledger names each year's winner and lift, and fits a phone" {
+  set_time_limit(240s)
+  tab = open_isle(:ridge)
+  play_seconds(tab, [(0, 5), (8, 13), (18, 21), (28, 100)], 0, 54)
+  expect accounts(tab)[..2] == ["14,515", "545"]
+  expect tab.texts(css("tbody tr > :last-child"))
+    == ["–", "–", "–", "Brewer 750", "Brewer 900", "Tinker 1,050", "–"]
+
+  for (width, height) in [(320, 553), (375, 667), (568, 320), (667, 375), (1280, 800)] {
+    tab.resize(width, height)
+    (table, ledger) = (tab.bounding_box(css("table")), tab.bounding_box(css(".ledger")))
+    expect table.width <= ledger.width + 0.5 and not tab.overflows_horizontally(css("html"))
+  }
+}
+
+test "a reign that the duke finishes has a dash for every year" {
+  set_time_limit(240s)
+  tab = open_isle(:ridge)
+  play_seconds(tab, [(0, 4)], 0, 50)
+  expect text_of(tab, "#fate")
+    == "In year 3 the sea reached the Brewer’s door, and his reign was over."
+  expect accounts(tab)[..2] == ["4,440", "0"] and text_of(tab, "tbody tr > :last-child") == "–|–|–"
 }
 
 fn number(text: Text) -> Int { text.replace(",", "").to_int() else panic("not a number") }

@@ -1,13 +1,24 @@
 // A reign's accounts, year by year.
 import fields
+import ./balance { Balloon }
 import ./island { centimeter }
 import ./reign { Reckoning, Reign }
 
-// `poured` and `lost` are for that year alone, and the rest is how things stood at its end.
-pub data Entry { year: Int, poured: Int, lost: Int, fortune: Int, centimeters_sunk: Int }
+// `poured`, `lost` and the balloon's `winner` and `lift` are for that year alone, and the rest is
+// how things stood at its end.
+pub data Entry {
+  year: Int,
+  poured: Int,
+  lost: Int,
+  fortune: Int,
+  centimeters_sunk: Int,
+  winner: Text? = none,
+  lift: Int = 0,
+}
+
 pub Entry is fields.Fields
 
-pub fn entries(reckonings: [Reckoning]) -> List<Entry> {
+pub fn entries(reckonings: [Reckoning], balloons: [Balloon]) -> List<Entry> {
   claim result.size == reckonings.size
   claim if reckonings.last() is some(last) {
     result.sum(entry => entry.lost) == last.lost
@@ -25,14 +36,27 @@ pub fn entries(reckonings: [Reckoning]) -> List<Entry> {
       and entry.centimeters_sunk == now.pose.depth / centimeter
   }
 
+  claim every entry in result {
+    if entry.winner is some(owner) {
+      any won in balloons {
+        won.year == entry.year and won.cottage.owner == owner and won.lift == entry.lift
+      }
+    } else {
+      every won in balloons { won.year != entry.year }
+    }
+  }
+
   var ledger = List<Entry>(), fortune = 0, lost = 0
   for now in reckonings {
+    won = balloons.first_where(balloon => balloon.year == now.year)
     ledger.push(Entry {
       year: now.year,
       poured: now.fortune + now.lost - fortune - lost,
       lost: now.lost - lost,
       fortune: now.fortune,
       centimeters_sunk: now.pose.depth / centimeter,
+      winner: won?.cottage.owner,
+      lift: won?.lift else 0,
     })
 
     (fortune, lost) = (now.fortune, now.lost)
@@ -44,7 +68,7 @@ pub fn entries(reckonings: [Reckoning]) -> List<Entry> {
 // An ended reign's ledger has each of its years, and accounts for every coin that was poured.
 pub proof fn balances(reign: Reign) {
   require reign.phase == :ended
-  claim if entries(reign.reckonings) returns ledger {
+  claim if entries(reign.reckonings, reign.balloons) returns ledger {
     ledger.size == reign.year
       and ledger.sum(entry => entry.poured) == reign.hoard.poured
       and ledger.sum(entry => entry.lost) == reign.hoard.lost
