@@ -64,6 +64,17 @@ pub view Menu() {
       </ul>
       <button class="primary" on.click={game.resume()}>"Carry on"</button>
       <IslePicker/>
+      // These come after the buttons, so that they don't push those off a phone's screen.
+      <ul aria-label="Bargains">
+        <li>
+          <b>"The lowest cottager bargains"</b>
+          " each year from the second. Add three tenths of the deposit to their violet field by the time you’ve paid or the clock runs out. Coins that slide out count against you, but failing costs nothing."
+        </li>
+        <li>
+          <b>"Win, and a balloon lifts that cottage"</b>
+          " all reign, by as much as those coins would weigh on its doorstep. You keep the coins, but the far side goes down."
+        </li>
+      </ul>
       <shortcuts.Sheet class="wide-only" commands={@commands}/>
     </div>
   </dialog.Dialog>

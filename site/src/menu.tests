@@ -1,5 +1,5 @@
 import test_tabs { css, role, wait }
-import ./tabs { accounts, open_game, pour_for, text_of }
+import ./tabs { accounts, fits, open_game, pour_for, text_of }
 
 with test_tabs
 
@@ -55,4 +55,13 @@ test "muting is remembered" {
   expect tab.is_visible("Unmute")
   tab.press("m")
   expect tab.is_visible("Mute")
+}
+
+test "the rules explain bargains, and still leave the way back in view on a phone" {
+  tab = open_game()
+  tab.click("Rules & isles")
+  expect tab.has_text(role(:dialog), "Add three tenths of the deposit to their violet field")
+  expect tab.has_text(role(:dialog), "Win, and a balloon lifts that cottage")
+  tab.resize(375, 667)
+  expect fits(tab.bounding_box("Carry on"), 375, 667)
 }
