@@ -186,7 +186,9 @@ pub fn label_areas(reign: Reign) -> List<Area> {
   labels.lay_out(room_for_labels, cottages, lines, obstacles)
 }
 
-fn label_lines(reign: Reign, cottage: Cottage) -> Int { if reign.lift(cottage) > 0 { 3 } else { 2 } }
+fn label_lines(reign: Reign, cottage: Cottage) -> Int {
+  if reign.lift(cottage) > 0 { 3 } else { 2 }
+}
 
 fn cottage_area(reign: Reign, cottage: Cottage) -> Area {
   if reign.margin(cottage) <= 0 {

@@ -67,6 +67,23 @@ fn Pose.load(edit self, spot: Spot, coins: Int) {
   @south += coins * tippiness * 3 * spot.row
 }
 
+// A prize is never a trap for its own cottager: whatever else is aboard, it leaves that door
+// higher.
+pub proof fn lifts_its_own_door(
+  plots: [Plot],
+  heaps: [Int],
+  before: [Balloon],
+  after: [Balloon],
+  won: Balloon,
+) {
+  require heaps.size == plots.size and won.lift > 0 and identical(after, before + [won])
+  require every balloon in after { balloon.cottage.door < plots.size }
+  claim if resting_pose(plots, heaps, before) returns low
+      and resting_pose(plots, heaps, after) returns high {
+    above_sea(high, plots[won.cottage.door]) > above_sea(low, plots[won.cottage.door])
+  }
+}
+
 // Whether a value has come nearer to its goal without passing it, or has stayed on it.
 pub spec fn has_approached(before: Int, after: Int, goal: Int) -> Bool {
   before < after <= goal or goal <= after < before or (before == goal and after == goal)

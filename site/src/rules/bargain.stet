@@ -20,7 +20,13 @@ fn is_in_field(spot: Spot, door: Spot) -> Bool {
 
   along = spot.column * door.column + 3 * spot.row * door.row
   across = spot.column * door.row - spot.row * door.column
+  prove dot(spot, spot) * dot(door, door) == along * along + 3 * across * across
+  proof squares_keep_order(along, across)
   3 * across.abs() <= along
+}
+
+proof fn squares_keep_order(along: Int, across: Int) {
+  claim (3 * across.abs() <= along) == (along >= 0 and along * along >= 9 * across * across)
 }
 
 pub spec fn field_coins(plots: [Plot], heaps: [Int], door: Int) -> Int {

@@ -48,6 +48,9 @@ pub fn entries(reckonings: [Reckoning], balloons: [Balloon]) -> List<Entry> {
 
   var ledger = List<Entry>(), fortune = 0, lost = 0
   for now in reckonings {
+    invariant ledger.sum(entry => entry.lost) == lost
+    invariant ledger.sum(entry => entry.poured) == fortune + lost
+
     won = balloons.first_where(balloon => balloon.year == now.year)
     ledger.push(Entry {
       year: now.year,

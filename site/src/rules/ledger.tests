@@ -1,5 +1,4 @@
 import ./balance { Pose }
-import ./isles { Isle }
 import ./players { play_holds }
 
 test "each entry has only its own year's pouring and losses" {
