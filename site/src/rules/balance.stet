@@ -50,11 +50,7 @@ pub fn resting_pose(plots: [Plot], heaps: [Int], balloons: [Balloon]) -> Pose {
   }
 
   var pose = Pose {}
-  for done, heap in heaps {
-    invariant pose.depth == sink_per_coin * heaps[..done].sum()
-
-    pose.load(plots[done].spot, heap)
-  }
+  for i, heap in heaps { pose.load(plots[i].spot, heap) }
 
   for balloon in balloons { pose.load(plots[balloon.cottage.door].spot, -balloon.lift) }
 

@@ -20,6 +20,8 @@ fn is_in_field(spot: Spot, door: Spot) -> Bool {
 
   along = spot.column * door.column + 3 * spot.row * door.row
   across = spot.column * door.row - spot.row * door.column
+
+  // This is Pythagoras, in columns and rows.
   prove dot(spot, spot) * dot(door, door) == along * along + 3 * across * across
   proof squares_keep_order(along, across)
   3 * across.abs() <= along
