@@ -1,6 +1,6 @@
 #!/usr/bin/env python3
 """A page test can read a canvas's pixels, but not its words, and can't tell one stack of coins from
-those behind it. Nor can it see a style. So this listens to what the built page draws.
+those behind it. Nor can it see a style or hear a note. So this listens to the built page.
 
 To run it alone, run it from the project's top, after `stet build`."""
 import math
@@ -50,6 +50,14 @@ new MutationObserver(() => {
     looks[look] = look;
   }
 }).observe(document, { subtree: true, attributeFilter: ["class"] });
+
+// The pitch of each note that's played.
+const notes = [];
+const setValue = AudioParam.prototype.setValueAtTime;
+AudioParam.prototype.setValueAtTime = function (value, time) {
+  notes.push(value);
+  return setValue.call(this, value, time);
+};
 
 async function choose(isle) {
   document.querySelector(".tools button")?.click();
@@ -170,6 +178,8 @@ def check_tags(tab):
 
 with open_game(HELPERS) as tab:
     hold_until_flood(tab, "cove")
+    tags = tab.run('return [...document.querySelectorAll(".door")].map(tag => tag.textContent)')
+    assert tags[4:] == ["Potter Flooded", "Hermit 7 cm"], tags
     check_tags(tab)
     check_heaps(tab)
     check_map(tab, [
@@ -204,6 +214,7 @@ with open_game(HELPERS) as tab:
     ])
 
     # The Brewer wins twice, and the Tinker once before flooding.
+    tab.run("notes.length = 0")
     seconds = "#####...#####.....###......." + "#" * 22
     play_until_flood(tab, "ridge", "".join(2 * second for second in seconds))
     check_map(tab, [
@@ -212,5 +223,7 @@ with open_game(HELPERS) as tab:
         ("Tinker", "flooded", (222, 543), "lift 1,050"),
         ("Brewer", "98 cm", (222, 289), "lift 1,650"),
     ])
+    cheers = tab.run("return notes").count(880)
+    assert cheers == 3, f"three wins were cheered {cheers} times"
 
-print("The labels, the tags and the heaps are drawn truly.")
+print("The labels, the tags and the heaps are drawn truly, and each win is cheered.")

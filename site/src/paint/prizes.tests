@@ -47,6 +47,9 @@ test "the Fisher's one balloon is drawn, and a new reign has none" with test_tab
   tab.click("Give it up")
   wait(1s)
   expect seen(tab, Reign(Isle.holm.island()), 2, over_roof) == [false, false]
+
+  // Nor is the Fisher's field tinted.
+  expect scene_at(tab, 540.0, 560.0).b < 110
 }
 
 test "the Brewer's two balloons and the Tinker's one are in view, on a phone too" with test_tabs {
