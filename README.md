@@ -21,6 +21,7 @@ Heaps aren't drawn to the ground's scale. In the scene they're a third taller, a
 - **The field** is every plot whose middle is within 30 degrees of the line from the keep through that door, edges included, however far out. Its gain is the coins that lie in it now, less those that lay there as the year began. The page shows a gain below 0 as 0, but the shortfall still has to be made up.
 - **Winning.** The first tick that ends with the gain at or above the price wins. The tick that pays the deposit counts, and so does the last of the 15 seconds. Otherwise the bargain lapses then, at no cost. Nothing is won while overdue, during a feast, or on the tick of a flood. The coins stay where they lie, and count toward the deposit and the fortune.
 - **The balloon** stays on that cottage for the rest of the reign, and a cottage may win several. From the next tick, it lifts as much as the price in coins would weigh on the doorstep. That raises its own side and lowers the far one, which can flood.
+- **On the page.** While a bargain is open, its field is tinted and edged in violet. The edges are straight lines over the ground, so a coin that's aimed right at one may land on either side. A card under the accounts names the cottager and shows the gain. It then tells of the win or the lapse until the next year, and a flood makes an open bargain lapse. On a narrow phone, the card takes the title's place.
 - **The record.** On the final map, a cottage's label has its balloons' total lift. The ledger gives each year's winner and lift, or a dash.
 
 ## Running it
@@ -39,17 +40,17 @@ It's written in Stet, whose pages are experimental. It has been tried only in Ch
 The rules are in site/src/rules. Coins and heights are whole numbers. The proofs are about calls that return, and don't rule out a panic. They stop short of the floating-point sums that turn plots into places on the screen, and of the canvas itself.
 
 **Every coin poured is on the island or counted as lost at sea.**
-- Proved: coins poured always equal the heaps plus the losses, and no heap is negative. In each tick, the coins land on the open plot nearest the chute's aim, the heaps slide, and the sea takes just the heaps that are on wet ground or the island's rim. No other coin moves, and none is left on wet or built-on ground.
+- Proved: coins poured always equal the heaps plus the losses, and no heap is negative. In each tick, the coins land on the open plot nearest the chute's aim, the heaps slide, and the sea takes just the heaps that are on wet ground or the island's rim. No other coin moves, whatever becomes of a bargain, and none is left on wet or built-on ground.
 - Only tested: the chute's course, measuring the distance to a plot, that the keep and the doorsteps count as built on, and that the page shows the accounts and marks the chute's aim.
 
-**Tilt and depth follow from where the weight lies.**
-- Proved: at rest, the sea's height at any spot is the sum of each coin's weight and leverage. A reign starts level. On every tick, the depth and both tilts move toward that rest, and never past it.
+**Tilt and depth follow from the gold and the balloons alone.**
+- Proved: at rest, the sea's height at any spot is the sum of each coin's weight and leverage, less what each balloon's lift would weigh on its doorstep. So a balloon always leaves its own door higher at rest, and a bargain that isn't won changes nothing. A reign starts level. On every tick, the depth and both tilts move toward that rest, and never past it.
 - Only tested: how soon they get there, that equal leverage on opposite sides cancels, that the island tilts as easily in every direction, and that the spirit level reads the right way.
 
 **A cottage floods only when the drawn waterline reaches its door.**
 - Proved: the reign is over exactly when some door is at or below the sea, and a door's height rounds to 0 cm only then. Each door is a corner of a triangle of ground. The waterline crosses every side of a triangle that runs from wet to dry, at sea level, and never touches a dry corner. So the reign is over exactly when the line is on a door or has passed it.
 - Proved of the painting: every height that goes into the land, the shallows and the waterline is measured at the reign's present tilt and depth, and they're painted again whenever those change. Where those heights end up on the canvas is only tested.
-- Only tested: that the triangles leave no gap, how far past a door the line gets in the last tick, and that it's the open sea's line and not a puddle's. Twenty-six scripted reigns each end with it within a twentieth of a plot of the door. Fourteen are also played on the page, each flooding a different door, and the pixels at all fifteen doors are read in the scene and on the map. No scripted player floods the Salter first, so that door's pixels are only read while it's dry.
+- Only tested: that the triangles leave no gap, how far past a door the line gets in the last tick, and that it's the open sea's line and not a puddle's. Twenty-nine scripted reigns each end with it within a twentieth of a plot of the door. Fourteen are also played on the page, each flooding a different door, and the pixels at all fifteen doors are read in the scene and on the map. No scripted player floods the Salter first, so that door's pixels are only read while it's dry.
 
 **Heaps slide downhill.**
 - Proved: a heap slips exactly when its top is too far above that of a neighbor that isn't built on. Its coins go to the lowest such neighbor, which is one plot away, and one slip never lifts that neighbor above the heap that it came from.
@@ -60,14 +61,19 @@ The rules are in site/src/rules. Coins and heights are whole numbers. The proofs
 - Proved of the calendar: it waits for the first pour. Paying brings a feast, and then the next year. A deposit is overdue just when the year's time has run out with coins still owed.
 - Only tested: the lengths of a year and a feast, that the page keeps time and shows the demand, and that a scripted player who counterweights beats ones who idle, hold or tap.
 
+**A balloon is won exactly when its field gains the price in time, once a year at most, and is kept all reign.**
+- Proved: each year from the second has one bargain, for three tenths of its deposit, from the cottage whose door is lowest as it begins. A tie goes to the first in the isle's list. The gain counts just the plots within 30 degrees of that door, from the year's start.
+- Proved: a tick adds a balloon just when it began with the deposit due but not overdue, ends with every door dry and the gain at or above the price, and the year has won none yet. That balloon is the bargainer's, and lifts the price. No balloon is ever changed or taken away, and a new reign has none.
+- Only tested: that each isle lists its cottages clockwise from north, and all that the page shows of a bargain: the card, the field's marking, the balloons, and that a note sounds for each win. A slow model also referees 60 reigns, tick by tick.
+
 **The final map shows the fortune and the waterline that ended the reign.**
-- Proved: each year has one reckoning, with the fortune, losses, tilt and depth at its end, and it's never rewritten. The last is how things stood at the flood. Each row of the ledger follows from those, and the rows add up to all the coins that were poured and lost. The map writes its caption, traces each year's shore, and traces the flood's last.
+- Proved: each year has one reckoning, with the fortune, losses, tilt and depth at its end, and it's never rewritten. The last is how things stood at the flood. Each row of the ledger follows from those, and the rows add up to all the coins that were poured and lost. A row names a winner and a lift just when that year won that balloon. The map writes its caption, traces each year's shore, and traces the flood's last.
 - Only tested: the caption's words and fortune, the ledger's table, and what the tracing puts on the canvas. On fourteen maps, tests read the last waterline all the way round, except under the cottages. In 108 reigns it stays between the caption and the legend. On one map of each isle, tests read where the heaps are, their sizes, and ten points of each year's shore.
 
 **Every label on the map can be read, and gives its own cottage's name and true height.**
-- Proved: every cottage is painted with a label, which has its own name. It says "flooded" exactly when its door is wet, and otherwise gives the door's height in centimeters, rounded up.
+- Proved: every cottage is painted with a label, which has its own name. It says "flooded" exactly when its door is wet, and otherwise gives the door's height in centimeters, rounded up. It has the total lift just when the cottage has some.
 - Checked on every call: each label's area is inside the room that's given for labels, and misses the other labels and the areas that are given for the cottages and the obstacles. The search takes only such a place, which is proved, and would panic if there were none.
-- Only tested: that those areas really cover the last waterline, the gold, the cottages, the keep and the compass, that the room leaves out the frame, the heading and the legend, and that each label is much nearer its own cottage than any other. That's measured in 121 reigns. There's room even if the whole island is taken. On one map of each isle, test/painting.py reads back the words that are drawn, and where. Nothing reads back the lines that lead to labels.
+- Only tested: the words for a lift, and that those areas really cover the last waterline, the gold, the cottages, the keep and the compass, that the room leaves out the frame, the heading and the legend, and that each label is much nearer its own cottage than any other. That's measured in 124 reigns. There's room even if the whole island is taken, or with a lift in every label, all of it that could ever be dry. On four maps, which cover every isle, test/painting.py reads back the words that are drawn, and where. Nothing reads back the lines that lead to labels.
 
 **A larger heap looks taller in the scene.**
 - Proved: painting a heap asks for at least one stack of coins, and each has a layer for every 14 coins, give or take two, up to 44 layers. That takes for granted that the noise which makes stacks uneven is between 0 and 1.
@@ -81,7 +87,9 @@ Two more things are checked at run time, by a panic: that a reign starts with ev
 
 These are only tested:
 - The controls, pausing and the saved records. The chute pours while anything holds it, and once for a tap that falls between two ticks.
-- The layout, at 184 window sizes from a small phone's up. No panel covers a door or its tag as a reign begins or at five of the floods, and the whole final map is in view. In a smaller window, the panels may cover the island.
+- The layout, at 184 window sizes from a small phone's up. No panel covers a door or its tag as a reign begins, during a bargain or at five of the floods, and the whole final map is in view. The bargain's card covers neither the chute's aim nor another panel. In a smaller window, the panels may cover the island.
+- That balloons float clear of the doors and of each other, in 39 reigns, and that no tag or panel covers the three of one reign, at five window sizes. The duke's balloon and the chute's mark are painted over them.
+- That a tag stays readable as its colors change, and that a flooded one looks like no other.
 - That the water off a raised side fades smoothly into the sea, at fifteen floods.
 - That the scene and the map are painted again if the browser's graphics restart, by the script in slow/.
 
@@ -91,9 +99,9 @@ The sounds run during the tests, but nothing checks how they sound. On a touch s
 
 | In site/src | |
 |-|-|
-| rules/ | The island, the hoard, balance, slides, the waterline and the reign. It has no vars or views |
-| paint/ | The scene and the final map. labels.stet finds room for the map's labels |
+| rules/ | The island, the hoard, balance, slides, bargains, the waterline and the reign. It has no vars or views |
+| paint/ | The scene and the final map. labels.stet finds room for the map's labels. balloon.stet is the duke's, and prizes.stet has the cottagers' |
 | game.stet, saved.stet | The page's state, and what's kept between visits |
 | The rest | The views, their words and the sounds |
 
-The page uses Stet's look, icons, dialog, shortcuts, tooltips and data table. It leaves three parts that might have fitted. Toasts stay for a set time, whereas the news line has to follow the game's phase, and stop with it. Shortcuts hear only a key going down, so Space, which has to be held, has its own handlers. The dialog's ready-made `confirm` can't hold back its button or hear a held key, so the question is drawn in its `AlertDialog`.
+The page uses Stet's look, icons, dialog, shortcuts, tooltips and data table. It leaves three parts that might have fitted. Toasts stay for a set time, whereas the news line and the bargain's card have to follow the game's phase, and stop with it. Shortcuts hear only a key going down, so Space, which has to be held, has its own handlers. The dialog's ready-made `confirm` can't hold back its button or hear a held key, so the question is drawn in its `AlertDialog`.
