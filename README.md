@@ -2,7 +2,7 @@
 
 A one-button game on a 2D canvas. Duke Osric keeps his gold on an island that floats, and a balloon circles overhead with the taxes. Pile up all that you can before the sea reaches a cottage door.
 
-- **Hold Space, or press anywhere,** to pour where the chute points. P pauses and M mutes.
+- **Hold Space, or press anywhere,** to pour where the chute points. Z takes back a slip of the finger, once a year. P pauses and M mutes.
 - Gold sinks its own side and lifts the other. Each cottage's tag gives its door's height above the sea, or says "Flooded".
 - Heaps slide downhill. Coins that reach the water are lost, and have to be paid again. All water at sea level is the sea, a cut-off lagoon too.
 - The first year demands 1,000 coins, and each year 500 more. You have 15 seconds, and then the duke all but stops the chute and pours the rest himself.
@@ -23,6 +23,16 @@ Heaps aren't drawn to the ground's scale. In the scene they're a third taller, a
 - **The balloon** stays on that cottage for the rest of the reign, and a cottage may win several. From the next tick, it lifts as much as the price in coins would weigh on the doorstep. That raises its own side and lowers the far one, which can flood.
 - **On the page.** While a bargain is open, its field is tinted and edged in violet. The edges are straight lines over the ground, so a coin that's aimed right at one may land on either side. A card under the accounts names the cottager and shows the gain. It then tells of the win or the lapse until the next year, and a flood makes an open bargain lapse. On a narrow phone, the card takes the title's place.
 - **The record.** On the final map, a cottage's label has its balloons' total lift. The ledger gives each year's winner and lift, or a dash.
+
+## Taking back a pour
+
+- **What can be taken back.** A pour is an unbroken run of ticks in which you let coins out, and there are 30 ticks in a second. Once a year, Z or the "Take back" button takes back your last one, if it ran for 30 ticks at most and won no balloon. Unused turns don't carry over.
+- **When.** The chance lasts from when you let go until 60 more ticks have passed. Paying the deposit, falling overdue or a flood ends it sooner, and a pause keeps it for when you carry on. At any other time Z does nothing, and doesn't use up the turn.
+- **What happens.** The coins leave the island, the fortune and "Poured" at once, and are owed again. The bargain's gain follows, and the island answers at its usual pace. The clock and the chute don't go back, even for a reign's first pour.
+- **Coins that have slid** come back from wherever they now lie. A pour's coins count as the top of each heap, so they're the first to slip off it. No older coin is taken, or put back where it was.
+- **Coins that the sea has taken** stay lost, so fewer may come back than were let out. If it has taken them all, Z does nothing, and the turn is kept.
+- **A pour has won a balloon** if any of its coins lie in the field as the balloon is won, even if they slid there after you let go.
+- **On the page.** The button looks ready only while it would work, and pressing it never pours. The page says how many coins came back, until the next year.
 
 ## Running it
 
