@@ -37,7 +37,7 @@ pub spec fn field_coins(plots: [Plot], heaps: [Int], door: Int) -> Int {
   })
 }
 
-fn count_field(plots: [Plot], heaps: [Int], door: Size) -> Int {
+pub fn count_field(plots: [Plot], heaps: [Int], door: Size) -> Int {
   require heaps.size == plots.size and door < plots.size
   claim result == field_coins(plots, heaps, door)
 

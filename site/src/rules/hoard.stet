@@ -32,6 +32,20 @@ pub fn Hoard.pour(edit self, plot: Size, coins: Int) {
   @poured += coins
 }
 
+// Sends coins back up the chute, as if they'd never been poured. `coins` has a number for each
+// plot.
+pub fn Hoard.take_back(edit self, coins: [Int]) {
+  require coins.size == @heaps.size and every i, taken in coins { 0 <= taken <= @heaps[i] }
+  claim @poured == old @poured - coins.sum() and @lost == old @lost
+  claim @heaps.size == old @heaps.size
+  claim every i in 0..@heaps.size { @heaps[i] == (old @heaps)[i] - coins[i] }
+
+  for i, taken in coins {
+    @heaps[i] -= taken
+    @poured -= taken
+  }
+}
+
 pub fn Hoard.shift(edit self, from: Size, to: Size, coins: Int) {
   require from < @heaps.size and to < @heaps.size and 0 <= coins <= @heaps[from]
   claim @poured == old @poured and @lost == old @lost

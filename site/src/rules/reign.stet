@@ -1,9 +1,11 @@
-// One whole game. It moves in ticks, and its only input is whether the button is held.
+// One whole game. It moves in ticks, whose only input is whether the button is held. Between them,
+// a pour may be taken back.
 import ./balance { Balloon, Pose, above_sea, has_settled, resting_pose }
-import ./bargain { Bargain, field_coins, is_lowest, offer }
+import ./bargain { Bargain, count_field, field_coins, is_lowest, offer }
 import ./chute
 import ./hoard { Hoard }
 import ./island { Cottage, Island }
+import ./pour { Pour }
 import ./shore { is_at, is_out_at_sea, waterline }
 import ./slides { Loss, Slip, are_slips_of, is_safe, net_gain }
 
@@ -13,6 +15,10 @@ const feast_ticks = 75
 
 // A year's deposit takes this many ticks to pour, so a larger one also comes out faster.
 const pouring_ticks = 100
+
+// A pour can be taken back if it ran for no longer than this, and until this long after it.
+const longest_slip_ticks = 30
+const chance_ticks = 60
 
 // The calendar waits for the first pour. If a year's time runs out, the deposit is overdue, and the
 // duke all but stops the chute and pours the rest himself. A feast lets the island settle before
@@ -59,6 +65,10 @@ pub type Reign {
   // This year's bargain, which is kept after it has closed.
   pub readonly bargain: Bargain? = none,
   pub readonly balloons: List<Balloon> = [],
+  // The player's last pour, until it's taken back or the year's collecting stops.
+  pub readonly last_pour: Pour? = none,
+  // The coins that have been taken back this year. The year's turn is unused while this is 0.
+  pub readonly taken_back: Int = 0,
 }
   claim @year >= 1
   claim @demanded == range_list(1, @year + 1).sum(year => deposit(year))
@@ -288,11 +298,16 @@ pub fn Reign.tick(edit self, is_held: Bool) -> ignorable Events {
   @pose = @pose.settled_toward(resting_pose(@island.plots, @hoard.heaps, @balloons))
   @chute_steps += @phase.speed
   if poured != 0 {
-    @hoard.pour(@island.open_plot_near(chute.aim(F64(@chute_steps))), poured)
+    plot = @island.open_plot_near(chute.aim(F64(@chute_steps)))
+    @hoard.pour(plot, poured)
+    @add_to_pour(plot, poured)
+  } else if edit @last_pour is some(pour) {
+    pour.ticks_since += 1
   }
 
   slips = slides.slide(@island.plots, @pose, edit @hoard)
   losses = slides.wash(@island.plots, @pose, edit @hoard)
+  if edit @last_pour is some(pour) { pour.follow(@island.plots, @pose, slips) }
 
   if has_wet_door(@island, @pose) {
     @phase = :ended
@@ -303,7 +318,25 @@ pub fn Reign.tick(edit self, is_held: Bool) -> ignorable Events {
     @keep_calendar()
   }
 
+  if @phase != :collecting { @last_pour = none }
+
   Events { poured, slips, losses }
+}
+
+// There's nothing to take back if the sea has had the whole pour.
+pub fn Reign.can_take_back(self, is_held: Bool) -> Bool {
+  pour = @last_pour else return false
+  is_in_time = not is_held and pour.ticks_since <= chance_ticks
+  is_a_slip = pour.ticks <= longest_slip_ticks and not pour.has_won
+  @taken_back == 0 and is_in_time and is_a_slip and pour.coins.fortune() > 0
+}
+
+// Takes back what's left of the last pour, if that's allowed.
+pub fn Reign.take_back(edit self, is_held: Bool) {
+  if @can_take_back(is_held) and @last_pour.take() is some(pour) {
+    @hoard.take_back(pour.coins.heaps)
+    @taken_back = pour.coins.fortune()
+  }
 }
 
 // How many coins come down the chute in a tick.
@@ -312,10 +345,25 @@ pub fn Reign.flow(self, is_held: Bool) -> Int {
   if is_open { deposit_for(@year) / pouring_ticks } else { 0 }
 }
 
+// These coins carry on the last pour if it ran in the tick before, and otherwise begin a new one.
+fn Reign.add_to_pour(edit self, plot: Size, coins: Int) {
+  if @last_pour?.ticks_since != 0 { @last_pour = Pour { coins: Hoard(@island.plots.size) } }
+  if edit @last_pour is some(pour) {
+    pour.coins.pour(plot, coins)
+    pour.ticks += 1
+  }
+}
+
 fn Reign.judge_bargain(edit self) {
   offered = @open_bargain() else return
   if offered.gain(@island.plots, @hoard.heaps) >= offered.price {
+    door = offered.cottage.door
     @balloons.push(Balloon { year: @year, cottage: offered.cottage, lift: offered.price })
+
+    // The last pour has a part in the win if any of its coins lie in the field.
+    if edit @last_pour is some(pour) {
+      pour.has_won = count_field(@island.plots, pour.coins.heaps, door) > 0
+    }
   }
 }
 
@@ -329,6 +377,7 @@ fn Reign.keep_calendar(edit self) {
     :feasting if @ticks_left == 0 => {
       @reckonings.push(reckon(@year, @hoard, @pose))
       @year += 1
+      @taken_back = 0
       @demanded += deposit_for(@year)
       @bargain = offer(@island, @pose, @hoard.heaps, deposit_for(@year))
       (@phase, @ticks_left) = (Phase.collecting, year_ticks)
