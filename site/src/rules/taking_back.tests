@@ -1,7 +1,10 @@
+import random
 import ./balance { Pose }
+import ./chute
 import ./isles { Isle }
 import ./ledger
-import ./reign { Phase, Reign }
+import ./players { Player }
+import ./reign { Events, Phase, Reign }
 
 // Plays until `ticks` have passed. The holds and the presses of Z are counted in ticks too.
 fn play(holds: [(Int, Int)], presses: [Int], ticks: Int, isle: Isle = :holm) -> Reign {
@@ -90,6 +93,56 @@ test "a pour that comes after the year's balloon can be taken back, and the ball
   expect reign.has_won() and accounts(reign) == [1705, 0, 1705, 30]
 }
 
+test "a pour whose coins slide in and win after it's over can't be taken back" {
+  holds = [(60, 235), (265, 325), (380, 385), (440, 550), (570, 575), (615, 655), (660, 665)]
+  (before, won) = (play(holds, [], 666, isle: :ridge), play(holds, [], 667, isle: :ridge))
+  expect not before.has_won() and before.can_take_back(false)
+  expect won.has_won() and not won.can_take_back(false)
+}
+
+test "a balloon that older coins win doesn't spoil a pour that lies outside the field" {
+  holds = [(120, 295), (315, 355), (380, 385)]
+  expect not play(holds, [], 388, isle: :ridge).has_won()
+  reign = play(holds, [389], 389, isle: :ridge)
+  expect reign.has_won() and reign.taken_back == 75
+}
+
+fn in_ticks(holds: [(Int, Int)]) -> List<(Int, Int)> {
+  holds.map(((from, to)) => (30 * from, 30 * to))
+}
+
+test "late in a reign, the coins that have slid come back, and those in the sea stay lost" {
+  long = in_ticks([(1, 7), (8, 14), (18, 19), (21, 22), (23, 24), (26, 32), (34, 35)])
+  short = in_ticks([(2, 6), (7, 9), (10, 21), (23, 30), (31, 32)])
+  (isle, holds, tick, lost) =
+    each((Isle.holm, long, 1080, 53), (Isle.ridge, long, 1080, 25), (Isle.cove, short, 990, 499))
+
+  kept = play(holds, [], tick, isle: isle).hoard
+  coins = 900 - lost
+  expect accounts(play(holds, [tick], tick, isle: isle))
+    == [kept.fortune() - coins, kept.lost, kept.poured - coins, coins]
+}
+
+test "a pour that the sea has had all of doesn't use up the turn" {
+  holds = [
+    (120, 300), (355, 405), (410, 430), (540, 660), (725, 775), (795, 800), (820, 825), (860, 865),
+    (905, 1235), (1245, 1255), (1305, 1355),
+  ].list() + [1400, 1410, 1420, 1430, 1440, 1450, 1460].map(from => (from, from + 5))
+  expect play(holds, [], 1479, isle: :cove).can_take_back(false)
+
+  var reign = play(holds, [1480], 1480, isle: :cove)
+  expect reign == play(holds, [], 1480, isle: :cove) and not reign.can_take_back(false)
+  reign.tick(true)
+  expect reign.can_take_back(false)
+}
+
+test "a flood ends the chance" {
+  holds = in_ticks([(0, 2), (3, 4), (7, 10), (13, 15), (17, 30), (31, 34), (35, 37), (39, 40)])
+  expect play(holds, [], 1203, isle: :ridge).can_take_back(false)
+  reign = play(holds, [1204], 1204, isle: :ridge)
+  expect reign.phase == :ended and reign == play(holds, [], 1204, isle: :ridge)
+}
+
 test "the ledger leaves out the coins that came back" {
   reign = play([(0, 30), (90, 3000)], [60], 3000)
   expect reign.phase == :ended and reign.year == 5 and accounts(reign) == [9232, 168, 9400, 0]
@@ -98,4 +151,77 @@ test "the ledger leaves out the coins that came back" {
   entries = ledger.entries(reign.reckonings, reign.balloons)
   expect entries[0].poured == 1000
   expect entries.map(entry => entry.winner else "") == ["", "", "Miller", "Cooper", ""]
+}
+
+// A slow model of taking back. It keeps the ticks in which the player poured, and the plot of each
+// single coin from the last run of them.
+type Clerk {
+  now: Int = 0,
+  run: List<Int> = [],
+  places: List<Int> = [],
+  is_spoiled: Bool = false,
+  years_used: List<Int> = [],
+}
+
+fn Clerk.watch(edit self, before: Reign, events: Events, after: Reign) {
+  @now += 1
+  if events.poured > 0 and before.phase != :overdue {
+    if @run.last() != @now - 1 { self = Clerk { now: @now, years_used: @years_used } }
+    @run.push(@now)
+    @places.grow_by(events.poured, after.island.open_plot_near(chute.aim(F64(after.chute_steps))))
+  }
+
+  var slips = copy events.slips
+  for edit place in @places {
+    slip = slips.find_where(it => it.from == place and it.coins > 0) else continue
+    slips[slip].coins -= 1
+    place = slips[slip].to
+  }
+
+  @places.retain(place => not events.losses.any(loss => loss.plot == place))
+  if after.phase is :feasting | :overdue | :ended { @is_spoiled = true }
+  for won in after.balloons[before.balloons.size..] {
+    for place in @places {
+      apart = after.island.point(place).bearing() - after.island.point(won.cottage.door).bearing()
+      if apart.abs() < 30.000001 or apart.abs() > 329.999999 { @is_spoiled = true }
+    }
+  }
+}
+
+fn Clerk.allows(self, year: Int, is_held: Bool) -> Bool {
+  last = @run.last() else return false
+  if is_held or @is_spoiled or @years_used.has(year) or @places.is_empty() { return false }
+  @run.size <= 30 and @now <= last + 60
+}
+
+test "all through a reign, just the coins that a slow model says come back, and just when" {
+  set_time_limit(120s)
+  var reign = Reign(Isle.all[each(0..Isle.all.size)].island()), clerk = Clerk {}
+  player = each(Player.tapping, Player.careful, Player.gambling)
+  var dice = random.new(each(0..3)), hesitates = false
+  while reign.phase != :ended {
+    if dice.below(if hesitates { 12 } else { 25 }) == 0 { hesitates = not hesitates }
+    is_held = player.holds(reign) and not hesitates
+    is_allowed = clerk.allows(reign.year, is_held)
+    expect reign.can_take_back(is_held) == is_allowed
+
+    if dice.below(50) == 0 {
+      var heaps = copy reign.hoard.heaps
+      lost = reign.hoard.lost
+      reign.take_back(is_held)
+      if is_allowed {
+        for place in clerk.places { heaps[place] -= 1 }
+        clerk.years_used.push(reign.year)
+        expect reign.taken_back == clerk.places.size
+      }
+
+      expect reign.hoard.heaps == heaps and reign.hoard.lost == lost
+    }
+
+    before = copy reign
+    events = reign.tick(is_held)
+    clerk.watch(before, events, reign)
+  }
+
+  expect not reign.can_take_back(false) and clerk.years_used.any(year => year >= 4)
 }
