@@ -6,6 +6,9 @@ import ./saved
 // After a longer gap between frames, the game slows down and doesn't jump.
 const longest_frame_seconds = 0.25
 
+// The news tells of the coins that came back for this long.
+const telling_ticks = 3 * ticks_per_second
+
 // Something that can hold the chute open. Several may at once, and it shuts when the last lets go.
 pub type Grip = key(Text) | pointer(Int)
 
@@ -25,8 +28,16 @@ var was_opened = false
 // The part of a tick that has passed since the last whole one.
 var spare_ticks = 0.0
 
+var ticks_since_taking_back = 0
+
 pub live is_held = not @grips.is_empty()
 pub live is_pouring = not @is_paused and @reign.flow(@is_held) > 0
+
+// Whether the button counts as held in the next tick.
+live is_pressed = @is_held or @was_opened
+
+pub live can_take_back = not @is_paused and @reign.can_take_back(@is_pressed)
+pub live has_just_taken_back = @reign.taken_back > 0 and @ticks_since_taking_back < telling_ticks
 
 // The flood stays on the screen for a moment, so that the player sees where it happened.
 task finish_reign {
@@ -85,6 +96,12 @@ pub fn let_go_of_all() {
   @was_opened = false
 }
 
+pub fn take_back() {
+  if not @can_take_back { return }
+  @reign.take_back(@is_pressed)
+  @ticks_since_taking_back = 0
+}
+
 // Moves the game on, and returns what happened in each tick.
 pub fn advance(seconds: F64) -> List<Events> {
   if @is_paused { return [] }
@@ -93,8 +110,9 @@ pub fn advance(seconds: F64) -> List<Events> {
   @spare_ticks += min(seconds, longest_frame_seconds) * F64(ticks_per_second)
   while @spare_ticks >= 1.0 {
     @spare_ticks -= 1.0
-    happened.push(@reign.tick(@is_held or @was_opened))
+    happened.push(@reign.tick(@is_pressed))
     @was_opened = false
+    @ticks_since_taking_back += 1
   }
 
   happened

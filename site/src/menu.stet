@@ -8,9 +8,10 @@ import ./isle_picker { IslePicker }
 import ./saved
 import ./sound { MuteButton }
 
-type Action = pause | mute
+type Action = take_back | pause | mute
 
 live commands = [
+  Command { id: Action.take_back, label: "Take back your last pour", keys: "z" },
   Command { id: Action.pause, label: "Pause or carry on", keys: "p" },
   Command { id: Action.mute, label: "Mute or unmute", keys: "m" },
 ]
@@ -21,6 +22,7 @@ pub fn press_key(event: KeyEvent) {
   if event.repeat { return }
   chosen = @listener.press(event, @commands) else return
   match chosen {
+    :take_back => game.take_back()
     :pause => if game.is_paused { game.resume() } else { game.pause() }
     :mute => saved.toggle_sound()
   }

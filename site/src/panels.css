@@ -80,5 +80,5 @@
   animation: arrive 250ms ease-out;
 
   &.news-feasting { background: var(--gold); color: var(--ink); }
-  &:is(.news-collecting, .news-overdue, .news-ended) { background: var(--crimson); }
+  &:is(.news-collecting, .news-overdue, .news-ended):not(.calm) { background: var(--crimson); }
 }

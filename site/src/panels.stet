@@ -74,11 +74,12 @@ pub view Level() {
 }
 
 pub view News() {
-  live news = words.news(game.reign)
+  live usual = words.news(game.reign)
+  live news = if game.has_just_taken_back { words.came_back(game.reign) } else { @usual }
 
   <div class="news" role="status">
     if not @news.is_empty() {
-      <p key={@news} class="news-{game.reign.phase.name}">{@news}</p>
+      <p key={@news} class="news-{game.reign.phase.name}" class.calm={@usual.is_empty()}>{@news}</p>
     }
   </div>
 }

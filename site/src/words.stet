@@ -67,10 +67,12 @@ pub fn advice(reign: Reign) -> Text {
   "The {lowest.owner}’s door is lowest. Gold in the {opposite} {lift} it."
 }
 
+fn is_running_out(reign: Reign) -> Bool { seconds_left(reign) <= 4 }
+
 pub fn news(reign: Reign) -> Text {
   match reign.phase {
     :waiting => "Hold Space or press anywhere to pour. Keep every door dry."
-    :collecting => if seconds_left(reign) <= 4 {
+    :collecting => if is_running_out(reign) {
       "Hurry! The duke is reaching for the lever."
     } else {
       ""
@@ -78,6 +80,17 @@ pub fn news(reign: Reign) -> Text {
     :overdue => "Too slow! The duke pours the rest himself."
     :feasting => "Paid! Next year the duke wants {deposit_for(reign.year + 1).with_commas()}."
     :ended => "The sea is at {flooded_doors(reign)}!"
+  }
+}
+
+// The news just after a pour is taken back. Other news is cut short to share its line.
+pub fn came_back(reign: Reign) -> Text {
+  coins = "{reign.taken_back.with_commas()} {if reign.taken_back == 1 { "coin" } else { "coins" }}"
+  match reign.phase {
+    :collecting => "{coins} came back.{if is_running_out(reign) { " Hurry!" } else { "" }}"
+    :overdue => "{coins} came back. Too slow!"
+    :feasting => "{coins} came back. Paid!"
+    :waiting | :ended => news(reign)
   }
 }
 
