@@ -48,6 +48,7 @@ main.light {
   --panels-above: 12rem;
   --panels-below: 11rem;
   --panels-beside: 17.4rem;
+  --zoom: 1;
   position: relative;
   display: grid;
   grid-template:
@@ -62,6 +63,7 @@ main.light {
   padding: 1rem 1.4rem 1.4rem;
 
   & > * { position: relative; pointer-events: none; }
+  & > :not(.sea) { zoom: var(--zoom); }
   & > .sea { position: absolute; inset: 0; pointer-events: auto; }
   & > h1 { grid-area: title; align-self: center; font-size: 1.55rem; white-space: nowrap; }
   & > .tools { grid-area: tools; justify-self: end; pointer-events: auto; }
@@ -71,6 +73,7 @@ main.light {
   & > .bargain { grid-area: accounts; place-self: end; width: 12rem; max-width: 100%; }
   & > .level { grid-area: level; align-self: end; max-width: 21rem; }
   & > .lever { grid-area: lever; place-self: end; margin-bottom: 0.5rem; pointer-events: auto; }
+  & > .take-back { grid-area: lever; position: absolute; right: 0; bottom: 8.7rem; pointer-events: auto; }
 }
 
 /* On an upright screen, the panels go above and below the island. */
@@ -123,19 +126,16 @@ main.light {
 /* The panels shrink and grow with the corners that they have to fit in. */
 @media (orientation: portrait) and (max-height: 45rem) {
   /* The narrower the window, the more lines the news and the advice take. */
-  .play { --panels-above: 9.2rem; --panels-below: clamp(8.5rem, 18rem - 40vw, 10rem); }
-  .play > :not(.sea) { zoom: 0.75; }
+  .play { --panels-above: 9.2rem; --panels-below: clamp(8.5rem, 18rem - 40vw, 10rem); --zoom: 0.75; }
 }
 
 @media (orientation: landscape) and ((max-width: 70rem) or (max-height: 37rem)) {
-  .play { --panels-above: 10rem; --panels-beside: 14.6rem; }
-  .play > :not(.sea) { zoom: 0.82; }
+  .play { --panels-above: 10rem; --panels-beside: 14.6rem; --zoom: 0.82; }
   .play > .level { max-width: 19rem; }
 }
 
 @media (orientation: landscape) and ((max-width: 56rem) or (max-height: 34rem)) {
-  .play { --panels-above: 8.2rem; --panels-beside: 10.8rem; padding: 0.6rem; }
-  .play > :not(.sea) { zoom: 0.68; }
+  .play { --panels-above: 8.2rem; --panels-beside: 10.8rem; --zoom: 0.68; padding: 0.6rem; }
   .play > .demand { width: 15rem; }
   .play > .level { gap: 0.5rem; max-width: 17.5rem; }
   .play > .level svg { width: 3rem; }
@@ -143,8 +143,7 @@ main.light {
 }
 
 @media (min-width: 100rem) and (min-height: 56rem) {
-  .play { --panels-above: 14.5rem; --panels-below: 13.5rem; --panels-beside: 21.4rem; }
-  .play > :not(.sea) { zoom: 1.25; }
+  .play { --panels-above: 14.5rem; --panels-below: 13.5rem; --panels-beside: 21.4rem; --zoom: 1.25; }
 }
 
 .ledger {

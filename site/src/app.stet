@@ -1,4 +1,4 @@
-import ./controls { PourButton, PourSurface }
+import ./controls { PourButton, PourSurface, TakeBackButton }
 import ./ending { Ending }
 import ./game
 import ./giving_up { Question }
@@ -33,5 +33,6 @@ view Play() {
     if game.reign.bargain is not none { <Offer/> }
     <Level/>
     <PourButton/>
+    <TakeBackButton/>
   </div>
 }

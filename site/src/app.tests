@@ -40,7 +40,7 @@ test "no panel covers a door's tag, on a phone, a tablet or a desktop" {
   ] {
     tab.resize(width, height)
     expect not tab.overflows_horizontally(css("html"))
-    panels = tab.bounding_boxes(css(".demand, .accounts, .level, .lever, .news p"))
+    panels = tab.bounding_boxes(css(".demand, .accounts, .level, .lever, .take-back, .news p"))
     for tag in tab.bounding_boxes(css(".door")) {
       expect tag.x >= 0.0 and tag.x + tag.width <= F64(width)
       expect not panels.any(panel => panel.overlaps(tag))

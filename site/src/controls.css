@@ -1,4 +1,4 @@
-.surface {
+.surface, .take-back {
   touch-action: none;
   user-select: none;
   -webkit-user-select: none;
@@ -36,5 +36,40 @@
   &:focus-visible {
     outline: 3px solid white;
     outline-offset: 3px;
+  }
+}
+
+/* It's a finger's height however far the panels shrink. Its look changes at once, since the chance
+   is so short. */
+.take-back {
+  display: flex;
+  align-items: center;
+  justify-content: center;
+  gap: 0.3rem;
+  width: 7.5rem;
+  max-width: 100%;
+  height: calc(2.75rem / var(--zoom));
+  padding: 0;
+  border-radius: 0.8rem;
+  background: var(--parchment);
+  box-shadow: inset 0 0 0 0.2rem var(--gold), 0 0 1rem #ffd34d99;
+  color: var(--ink);
+  font-size: 1rem;
+  font-weight: 700;
+  white-space: nowrap;
+  transition: none;
+
+  &[aria-disabled="true"] {
+    background: #082c4466;
+    box-shadow: none;
+    color: #fff8e6a6;
+    font-weight: 400;
+    opacity: 1;
+    cursor: default;
+  }
+
+  &:focus-visible {
+    outline: 3px solid white;
+    outline-offset: 2px;
   }
 }

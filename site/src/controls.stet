@@ -1,4 +1,6 @@
-// The ways to hold the chute open: Space, the button, or a press anywhere on the scene.
+// The ways to hold the chute open: Space, the button, or a press anywhere on the scene. Also the
+// button that takes a pour back.
+import icons { Icon }
 import ./game
 
 // A key that's let go in another window is never reported, and the duke shouldn't pour unwatched.
@@ -55,4 +57,25 @@ pub view PourButton() {
       "pour"
     </button>
   </PourSurface>
+}
+
+// A click doesn't give this the focus, so that Space goes on pouring afterward. It's never really
+// disabled, since a press on it mustn't reach the sea behind it.
+pub view TakeBackButton() {
+  <button
+    class="plain take-back"
+    aria-disabled={not game.can_take_back}
+    aria-keyshortcuts="Z"
+    on.click={game.take_back()}
+    on.mousedown.prevent={}
+    on.contextmenu.prevent={}
+    on.keydown={keep_space(event)}
+  >
+    <Icon name={icons.undo_2}/>"Take back"
+  </button>
+}
+
+// Once Tab has brought the focus here, Space presses the button and doesn't pour.
+fn keep_space(event: KeyEvent) {
+  if event.key == " " { event.stop_propagation() }
 }

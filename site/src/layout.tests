@@ -57,6 +57,26 @@ test "a bargain covers neither the chute's aim nor another panel, whether it's o
   expect crowded == []
 }
 
+test "the button that takes back fits a thumb, and covers neither the chute's aim nor a panel" {
+  set_time_limit(240s)
+  tab = open_isle(:ridge)
+
+  // The news is longest as a reign begins, and the bargain's card comes later.
+  play_seconds(tab, [(4, 8)], 0, each(0, 10))
+  var crowded = List<(Int, Int)>()
+  for (width, height) in window_sizes() {
+    tab.resize(width, height)
+    button = tab.bounding_box("Take back")
+    others =
+      tab.bounding_boxes(css(".tools, .demand, .accounts, .bargain, .level, .lever, .news p"))
+    covers = (others + aim_boxes(tab.bounding_box(css("#scene")))).any(it => it.overlaps(button))
+    is_handy = min(button.width, button.height) > 43.9 and button.y > F64(height) / 2.0
+    if covers or not is_handy { crowded.push((width, height)) }
+  }
+
+  expect crowded == []
+}
+
 test "a window that's too small for the panels still shows the island" {
   tab = open_game()
   for (width, height) in [(400, 300), (320, 256), (300, 320), (600, 110)] {
@@ -71,8 +91,9 @@ fn hidden_things(tab: BrowserTab, reign: Reign) -> List<Text> {
     tab.resize(width, height)
     scene = tab.bounding_box(css("#scene"))
     tags = tab.bounding_boxes(css(".door"))
-    panels =
-      tab.bounding_boxes(css("h1, .tools, .demand, .accounts, .bargain, .level, .lever, .news p"))
+    panels = tab.bounding_boxes(
+      css("h1, .tools, .demand, .accounts, .bargain, .level, .lever, .take-back, .news p")
+    )
     expect scene.width >= 0.6 * F64(min(width, height))
 
     size = "{width}×{height}"

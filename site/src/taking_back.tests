@@ -14,6 +14,17 @@ fn after_a_slip() -> BrowserTab {
   tab
 }
 
+fn looks_ready(tab: BrowserTab) -> Bool {
+  tab.attribute(css(".take-back"), "aria-disabled") != "true"
+}
+
+// A finger goes down on the button for long enough to pour, if it could.
+fn touch_button(tab: BrowserTab) {
+  tab.finger_down(css(".take-back"), 40.0, 20.0)
+  wait(250ms)
+  tab.finger_up()
+}
+
 // Whether there's gold by each of three places that the first second's coins land on.
 fn gold(tab: BrowserTab) -> List<Bool> {
   places = [30.0, 90.0, 150.0].map(steps => in_scene(chute.aim(steps), 2_700_000))
@@ -50,6 +61,7 @@ test "the year's turn is used once, and a new reign has its own" {
   wait(1s)
   pour_for(tab, 500ms)
   wait(500ms)
+  expect not looks_ready(tab)
   tab.press("z")
   expect accounts(tab) == ["150", "0", "150"]
 
@@ -70,13 +82,54 @@ test "Z works from letting go until 60 more ticks have passed" {
   tab = open_isle(:holm)
   tab.key_down("space")
   wait(500ms)
+  expect not looks_ready(tab)
   tab.press("z")
   wait(500ms)
   tab.key_up("space")
   wait(time)
-  expect accounts(tab)[0] == "300"
+  expect accounts(tab)[0] == "300" and looks_ready(tab) == (fortune == "0")
   tab.press("z")
   expect accounts(tab)[0] == fortune
+}
+
+test "on a phone, the button takes back the last pour alone, and never pours" {
+  set_time_limit(120s)
+  tab = open_isle(:holm)
+  tab.resize(375, 667)
+  touch_button(tab)
+  wait(250ms)
+  expect not looks_ready(tab) and text_of(tab, "#time") == "15 seconds left"
+  expect accounts(tab) == ["0", "0", "0"]
+
+  pour_for(tab, 1s)
+  wait(1s)
+  pour_for(tab, 500ms)
+  wait(250ms)
+  expect looks_ready(tab)
+  touch_button(tab)
+  expect text_of(tab, ".news") == "150 coins came back." and not looks_ready(tab)
+  wait(500ms)
+  tab.press("z")
+  touch_button(tab)
+  wait(250ms)
+  expect accounts(tab) == ["300", "0", "300"] and text_of(tab, "#owed b") == "700"
+}
+
+test "Space pours after a click on the button, but presses it once Tab has reached it" {
+  set_time_limit(120s)
+  tab = after_a_slip()
+  way = each("click", "space", "enter")
+  if way == "click" {
+    tab.click("Take back")
+  } else {
+    tab.press_in("Hold to pour", "tab")
+    tab.press(way)
+  }
+
+  wait(500ms)
+  expect accounts(tab) == ["0", "0", "0"]
+  pour_for(tab, 500ms)
+  expect accounts(tab)[2] == (if way == "click" { "150" } else { "0" })
 }
 
 test "Z does nothing during a pause, which keeps the chance" {
@@ -87,6 +140,7 @@ test "Z does nothing during a pause, which keeps the chance" {
   wait(1m)
   tab.press("z")
   expect tab.is_visible(role(:dialog, "Paused")) and accounts(tab) == ["300", "0", "300"]
+  expect not looks_ready(tab)
   tab.press("p")
   wait(500ms)
   tab.press("z")

@@ -65,7 +65,9 @@ test "the Brewer's two balloons and the Tinker's one are in view, on a phone too
   for (width, height) in [(320, 553), (375, 667), (667, 375), (768, 1024), (1280, 800)] {
     tab.resize(width, height)
     scene = tab.bounding_box(css("#scene"))
-    covers = tab.bounding_boxes(css(".door, .demand, .accounts, .bargain, .level, .lever, .news p"))
+    covers = tab.bounding_boxes(
+      css(".door, .demand, .accounts, .bargain, .level, .lever, .take-back, .news p")
+    )
     for middle in reign.island.cottages.flat_map(cottage => places(reign, cottage)) {
       corner = middle.minus(at(10.0, 10.0)).times(scene.width / 1100.0)
       across = 20.0 * scene.width / 1100.0
