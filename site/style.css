@@ -70,7 +70,7 @@ main.light {
   & > .demand { grid-area: demand; width: 16rem; max-width: 100%; }
   & > .news { grid-area: news; }
   & > .accounts { grid-area: accounts; justify-self: end; width: 12rem; max-width: 100%; }
-  & > .bargain { grid-area: accounts; place-self: end; width: 12rem; max-width: 100%; }
+  & > .bargain { grid-area: accounts; place-self: end; width: 12rem; max-width: 100%; margin-bottom: -0.4rem; }
   & > .level { grid-area: level; align-self: end; max-width: 21rem; }
   & > .lever { grid-area: lever; place-self: end; margin-bottom: 0.5rem; pointer-events: auto; }
   & > .take-back { grid-area: lever; position: absolute; right: 0; bottom: 8.7rem; pointer-events: auto; }
@@ -99,7 +99,7 @@ main.light {
     & .accounts .fortune { flex-direction: column; align-items: end; gap: 0; }
 
     /* There's no room under the accounts, so the bargain takes the title's place. */
-    & > .bargain { grid-area: title; place-self: center start; width: 16rem; }
+    & > .bargain { grid-area: title; place-self: center start; width: 16rem; margin-block: -0.2rem; }
     &:has(.bargain) > h1 { opacity: 0; }
   }
 }

@@ -37,7 +37,7 @@ test "every door and its tag are in view while a bargain is open, and the duke s
 }
 
 // The Shepherd has the longest name.
-test "a bargain covers neither the chute's aim nor another panel, whether it's open or closed" {
+test "a bargain has room for its words, and covers no aim or panel, whether it's open or closed" {
   set_time_limit(240s)
   (seconds, offer) =
     each((10, "The Shepherd’s bargain"), (26, "The Shepherd’s bargain has lapsed."))
@@ -51,7 +51,10 @@ test "a bargain covers neither the chute's aim nor another panel, whether it's o
     bargain = tab.bounding_box(css(".bargain"))
     others = tab.bounding_boxes(css(".tools, .demand, .accounts, .level, .lever, .news p"))
     covers = (others + aim_boxes(tab.bounding_box(css("#scene")))).any(it => it.overlaps(bargain))
-    if covers or tab.overflows_horizontally(css(".bargain")) { crowded.push((width, height)) }
+    is_cramped = tab.bounding_box(css("#offer")).y - bargain.y < 4.0
+    if covers or is_cramped or tab.overflows_horizontally(css(".bargain")) {
+      crowded.push((width, height))
+    }
   }
 
   expect crowded == []

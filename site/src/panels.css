@@ -28,7 +28,7 @@
   display: grid;
   align-content: center;
   min-height: 2.4rem;
-  padding: 0.1rem 0.4rem 0.2rem;
+  padding: 0.4rem 0.4rem 0.3rem;
   border-radius: 0.5rem;
   background: #082c44d9;
   font-size: 0.9rem;
