@@ -63,11 +63,6 @@ pub view Menu() {
         </li>
         <li><b>"Heaps slide downhill."</b> " Coins that reach the sea must be paid again."</li>
         <li><b>"Each year he wants more."</b> " Dawdle, and he dumps the rest in one heap."</li>
-      </ul>
-      <button class="primary" on.click={game.resume()}>"Carry on"</button>
-      <IslePicker/>
-      // These come after the buttons, so that they don't push those off a phone's screen.
-      <ul aria-label="Bargains">
         <li>
           <b>"The lowest cottager bargains"</b>
           " each year from the second. Add three tenths of the deposit to their violet field by the time you’ve paid or the clock runs out. Coins that slide out count against you, but failing costs nothing."
@@ -78,6 +73,12 @@ pub view Menu() {
         </li>
       </ul>
       <shortcuts.Sheet class="wide-only" commands={@commands}/>
+      <div class="choices">
+        <IslePicker/>
+        <div class="way-back">
+          <button class="primary" on.click={game.resume()}>"Carry on"</button>
+        </div>
+      </div>
     </div>
   </dialog.Dialog>
 }

@@ -57,11 +57,24 @@ test "muting is remembered" {
   expect tab.is_visible("Mute")
 }
 
-test "the rules explain bargains, and still leave the way back in view on a phone" {
+test "the rules are together, bargains too, and leave the way back in view on a phone" {
+  set_time_limit(120s)
   tab = open_game()
   tab.click("Rules & isles")
   expect tab.has_text(role(:dialog), "Add three tenths of the deposit to their violet field")
   expect tab.has_text(role(:dialog), "Win, and a balloon lifts that cottage")
-  tab.resize(375, 667)
-  expect fits(tab.bounding_box("Carry on"), 375, 667)
+  expect tab.count(css("dialog ul")) == 1
+  for (width, height) in [(375, 667), (320, 450), (320, 553), (390, 800), (568, 320), (667, 375)] {
+    tab.resize(width, height)
+    for distance in [-2000.0, 2000.0] {
+      tab.scroll_by(css("dialog"), 0.0, distance)
+      wait(250ms)
+      expect fits(tab.bounding_box("Carry on"), width, height)
+    }
+
+    // At the end of the rules, the last of them and the isles are all clear of what's below them.
+    (rules, isles) = (tab.bounding_box(css("dialog ul")), tab.bounding_box(css("fieldset")))
+    expect fits(isles, width, height) and rules.y + rules.height <= isles.y
+    expect isles.y + isles.height <= tab.bounding_box("Carry on").y
+  }
 }
