@@ -168,7 +168,14 @@ const keys = ["space", "enter", "tab", "escape", "p"]
 test "no flurry of taps and keys loses a reign" {
   set_time_limit(120s)
   var dice = random.new(each(0..8))
-  tab = paused_reign(width: 390, height: 800)
+  tab = open_game()
+  tab.resize(390, 800)
+
+  // The year's take-back is used up first, so that only losing the reign could lower "Poured".
+  pour_for(tab, 250ms)
+  tab.press("z")
+  pour_for(tab, 1s)
+  tab.click("Pause")
   tab.tap(css("#isle-{Isle.all[dice.below(Isle.all.size)].name}"))
   for _ in 0..16 {
     for _ in 0..dice.below(3) { tab.press(keys[dice.below(keys.size)]) }
