@@ -64,6 +64,10 @@ pub view Menu() {
         <li><b>"Heaps slide downhill."</b> " Coins that reach the sea must be paid again."</li>
         <li><b>"Each year he wants more."</b> " Dawdle, and he dumps the rest in one heap."</li>
         <li>
+          <b>"Once a year, Z or “Take back”"</b>
+          " undoes your last pour, if it ran for a second at most and won no balloon. You have two seconds from letting go, unless you’ve paid or fallen overdue. You owe those coins again, and any that the sea took stay lost."
+        </li>
+        <li>
           <b>"The lowest cottager bargains"</b>
           " each year from the second. Add three tenths of the deposit to their violet field by the time you’ve paid or the clock runs out. Coins that slide out count against you, but failing costs nothing."
         </li>
