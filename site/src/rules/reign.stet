@@ -5,7 +5,7 @@ import ./bargain { Bargain, count_field, field_coins, is_lowest, offer }
 import ./chute
 import ./hoard { Hoard }
 import ./island { Cottage, Island }
-import ./pour { Pour }
+import ./pour { Pour, add_to_pour, is_among, net_share, stays_among }
 import ./shore { is_at, is_out_at_sea, waterline }
 import ./slides { Loss, Slip, are_slips_of, is_safe, net_gain }
 
@@ -104,6 +104,13 @@ pub type Reign {
       and (every earlier in @balloons[..i] { earlier.year < balloon.year })
       and 10 * balloon.lift == 3 * deposit(balloon.year)
       and balloon.cottage.door < @island.plots.size
+  }
+  // The last pour is this year's, and its coins are really in the island's heaps.
+  claim if @last_pour is some(pour) {
+    @phase == :collecting
+      and 100 * pour.coins.poured == pour.ticks * deposit(@year)
+      and pour.ticks_since >= 0
+      and is_among(pour.coins.heaps, @hoard.heaps)
   }
 
 spec fn is_true_to(reckoning: Reckoning, hoard: Hoard, pose: Pose) -> Bool {
@@ -213,6 +220,12 @@ spec fn prize(offered: Bargain, year: Int) -> Balloon {
   Balloon { year, cottage: offered.cottage, lift: offered.price }
 }
 
+// The pour that a tick which lets out `poured` coins adds to or follows, unless it begins a new
+// one.
+spec fn carried_on(last: Pour?, poured: Int) -> Pour? {
+  if last is some(pour) and (poured == 0 or pour.ticks_since == 0) { last } else { none }
+}
+
 pub fn Reign.tick(edit self, is_held: Bool) -> ignorable Events {
   claim if old @phase == :ended { identical(self, old self) }
   claim identical(@island, old @island)
@@ -291,6 +304,48 @@ pub fn Reign.tick(edit self, is_held: Bool) -> ignorable Events {
   // Nothing is lost but what the sea is seen to take.
   claim @hoard.lost == old @hoard.lost + result.losses.sum(loss => loss.coins)
 
+  // Only a new year brings a new turn to take a pour back.
+  claim @taken_back == (if @year == old @year { old @taken_back } else { 0 })
+
+  // A pour is an unbroken run of ticks that let coins out. Paying, falling overdue or a flood
+  // leaves none to take back.
+  claim (@last_pour is none)
+    == (@phase != :collecting or (old @last_pour is none and result.poured == 0))
+  claim if @last_pour is some(pour) {
+    was = carried_on(old @last_pour, result.poured)
+    pour.coins.poured == (was?.coins.poured else 0) + result.poured
+      and pour.ticks == (was?.ticks else 0) + (if result.poured == 0 { 0 } else { 1 })
+      and pour.ticks_since == (if result.poured == 0 { (was?.ticks_since else 0) + 1 } else { 0 })
+  }
+
+  // Its coins land under the chute, slip first, and are lost with the heaps that they're in.
+  claim if @last_pour is some(pour) {
+    lay = if carried_on(old @last_pour, result.poured) is some(was) {
+      was.coins.heaps[..]
+    } else {
+      range_list(0, @island.plots.size).map(_ => 0)
+    }
+
+    landed = if result.poured == 0 {
+      lay
+    } else {
+      with_coins(lay, @island.open_plot_near(chute.aim(F64(@chute_steps))), result.poured)
+    }
+
+    every i, plot in @island.plots {
+      pour.coins.heaps[i]
+        == (if is_safe(plot, @pose) { landed[i] + net_share(result.slips, landed, i) } else { 0 })
+    }
+  }
+
+  // It has won a balloon once one is won with any of its coins in the field.
+  claim if @last_pour is some(pour) {
+    wins_now = @balloons.size > (old @balloons).size
+      and @bargain is some(offered)
+      and field_coins(@island.plots, pour.coins.heaps, offered.cottage.door) > 0
+    pour.has_won == (wins_now or (carried_on(old @last_pour, result.poured)?.has_won else false))
+  }
+
   if @phase == :ended { return Events {} }
   if @phase == :waiting and is_held { @phase = :collecting }
 
@@ -300,17 +355,24 @@ pub fn Reign.tick(edit self, is_held: Bool) -> ignorable Events {
   if poured != 0 {
     plot = @island.open_plot_near(chute.aim(F64(@chute_steps)))
     @hoard.pour(plot, poured)
-    @add_to_pour(plot, poured)
+    if @phase == :collecting {
+      add_to_pour(edit @last_pour, @island.plots.size, plot, poured)
+    }
   } else if edit @last_pour is some(pour) {
     pour.ticks_since += 1
   }
 
+  spec unslid = @hoard.heaps
   slips = slides.slide(@island.plots, @pose, edit @hoard)
   losses = slides.wash(@island.plots, @pose, edit @hoard)
-  if edit @last_pour is some(pour) { pour.follow(@island.plots, @pose, slips) }
+  if edit @last_pour is some(pour) {
+    proof stays_among(@island.plots, @pose, pour.coins.heaps, unslid, slips)
+    pour.follow(@island.plots, @pose, slips)
+  }
 
   if has_wet_door(@island, @pose) {
     @phase = :ended
+    @last_pour = none
     @reckonings.push(reckon(@year, @hoard, @pose))
   } else {
     // The bargain comes first, so that the tick that closes it can still win it.
@@ -318,13 +380,23 @@ pub fn Reign.tick(edit self, is_held: Bool) -> ignorable Events {
     @keep_calendar()
   }
 
-  if @phase != :collecting { @last_pour = none }
-
   Events { poured, slips, losses }
+}
+
+spec fn may_take_back(reign: Reign, is_held: Bool) -> Bool {
+  reign.taken_back == 0
+    and not is_held
+    and reign.last_pour is some(pour)
+    and pour.ticks <= 30
+    and pour.ticks_since <= 60
+    and not pour.has_won
+    and pour.coins.heaps.sum() > 0
 }
 
 // There's nothing to take back if the sea has had the whole pour.
 pub fn Reign.can_take_back(self, is_held: Bool) -> Bool {
+  claim result == may_take_back(self, is_held)
+
   pour = @last_pour else return false
   is_in_time = not is_held and pour.ticks_since <= chance_ticks
   is_a_slip = pour.ticks <= longest_slip_ticks and not pour.has_won
@@ -333,6 +405,31 @@ pub fn Reign.can_take_back(self, is_held: Bool) -> Bool {
 
 // Takes back what's left of the last pour, if that's allowed.
 pub fn Reign.take_back(edit self, is_held: Bool) {
+  claim if may_take_back(old self, is_held) and old @last_pour is some(pour) {
+    @taken_back == pour.coins.poured - pour.coins.lost
+      and @hoard.poured == old @hoard.poured - @taken_back
+      and @hoard.heaps.sum() == (old @hoard.heaps).sum() - @taken_back
+      and every i, heap in @hoard.heaps { heap == (old @hoard.heaps)[i] - pour.coins.heaps[i] }
+  } else {
+    identical(self, old self)
+  }
+
+  // The clock, the chute, the tilt, the bargain and the balloons stay as they are, as do the
+  // losses.
+  claim identical(self, Reign {
+    ..old self,
+    hoard: @hoard,
+    last_pour: @last_pour,
+    taken_back: @taken_back,
+  })
+
+  claim @hoard.lost == old @hoard.lost
+
+  // Coins come back once a year at most, and never more than the pour let out.
+  spec let_out = (old @last_pour)?.coins.poured else 0
+  claim @hoard == old @hoard or (old @taken_back == 0 and @taken_back > 0)
+  claim 0 <= old @hoard.poured - @hoard.poured <= let_out
+
   if @can_take_back(is_held) and @last_pour.take() is some(pour) {
     @hoard.take_back(pour.coins.heaps)
     @taken_back = pour.coins.fortune()
@@ -345,15 +442,6 @@ pub fn Reign.flow(self, is_held: Bool) -> Int {
   if is_open { deposit_for(@year) / pouring_ticks } else { 0 }
 }
 
-// These coins carry on the last pour if it ran in the tick before, and otherwise begin a new one.
-fn Reign.add_to_pour(edit self, plot: Size, coins: Int) {
-  if @last_pour?.ticks_since != 0 { @last_pour = Pour { coins: Hoard(@island.plots.size) } }
-  if edit @last_pour is some(pour) {
-    pour.coins.pour(plot, coins)
-    pour.ticks += 1
-  }
-}
-
 fn Reign.judge_bargain(edit self) {
   offered = @open_bargain() else return
   if offered.gain(@island.plots, @hoard.heaps) >= offered.price {
@@ -362,7 +450,7 @@ fn Reign.judge_bargain(edit self) {
 
     // The last pour has a part in the win if any of its coins lie in the field.
     if edit @last_pour is some(pour) {
-      pour.has_won = count_field(@island.plots, pour.coins.heaps, door) > 0
+      if count_field(@island.plots, pour.coins.heaps, door) > 0 { pour.has_won = true }
     }
   }
 }
@@ -384,6 +472,8 @@ fn Reign.keep_calendar(edit self) {
     }
     else => {}
   }
+
+  if @phase != :collecting { @last_pour = none }
 }
 
 fn reckon(year: Int, hoard: Hoard, pose: Pose) -> Reckoning {
