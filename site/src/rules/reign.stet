@@ -17,7 +17,7 @@ const feast_ticks = 75
 const pouring_ticks = 100
 
 // A pour can be taken back if it ran for no longer than this, and until this long after it.
-const longest_slip_ticks = 30
+const longest_undone_ticks = 30
 const chance_ticks = 60
 
 // The calendar waits for the first pour. If a year's time runs out, the deposit is overdue, and the
@@ -399,8 +399,8 @@ pub fn Reign.can_take_back(self, is_held: Bool) -> Bool {
 
   pour = @last_pour else return false
   is_in_time = not is_held and pour.ticks_since <= chance_ticks
-  is_a_slip = pour.ticks <= longest_slip_ticks and not pour.has_won
-  @taken_back == 0 and is_in_time and is_a_slip and pour.coins.fortune() > 0
+  is_undoable = pour.ticks <= longest_undone_ticks and not pour.has_won
+  @taken_back == 0 and is_in_time and is_undoable and pour.coins.fortune() > 0
 }
 
 // Takes back what's left of the last pour, if that's allowed.
