@@ -2,6 +2,7 @@
 import test_tabs { BrowserTab, css, role, wait }
 import ./readback { in_scene, is_gold, scene_at }
 import ./rules/chute
+import ./rules/players { play_holds }
 import ./tabs { accounts, flood, open_isle, play_seconds, pour_for, text_of }
 
 with test_tabs
@@ -189,6 +190,18 @@ test "coins that come back at the last moment are told of beside the duke's news
   expect text_of(tab, ".news") == "300 coins came back. Too slow!"
   wait(2s)
   expect text_of(tab, ".news") == "Too slow! The duke pours the rest himself."
+}
+
+test "in year 5 on Miser's Cove, the page counts just the coins that the bay has left" {
+  set_time_limit(120s)
+  (tab, holds) = (open_isle(:cove), [(2, 6), (7, 9), (10, 21), (23, 30), (31, 32)])
+  play_seconds(tab, holds, 0, 33)
+  expect looks_ready(tab)
+  tab.click("Take back")
+  kept = play_holds(:cove, holds, 33 * 30).hoard
+  expect text_of(tab, ".news") == "401 coins came back."
+  expect accounts(tab)
+    == [kept.fortune() - 401, kept.lost, kept.poured - 401].map(n => n.with_commas())
 }
 
 test "the final map and the ledger leave out the coins that came back" {

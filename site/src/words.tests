@@ -1,3 +1,4 @@
+import ./rules/isles { Isle }
 import ./rules/players { Victim }
 
 expect [-5, 0, 1, 10_000, 10_001].map(centimeters_dry) == [0, 0, 1, 1, 2]
@@ -12,4 +13,15 @@ test "the map's caption gives the fortune, and not all that was poured or demand
   reign = Victim.chandler.play_out(_ => {})
   expect (reign.hoard.poured, reign.hoard.lost, reign.demanded) == (6200, 149, 7000)
   expect map_caption(reign) == "as it lay in year 4, under 6,051 coins"
+}
+
+test "the news of coins that came back makes room for a payment, and gives way to a flood" {
+  var reign = Reign(Isle.holm.island())
+  reign.tick(true)
+  reign.take_back(false)
+  expect came_back(reign) == "10 coins came back."
+  while reign.phase == :collecting { reign.tick(true) }
+  expect came_back(reign) == "10 coins came back. Paid!"
+  while reign.phase != :ended { reign.tick(true) }
+  expect came_back(reign).starts_with("The sea is at")
 }
