@@ -32,7 +32,7 @@ Heaps aren't drawn to the ground's scale. In the scene they're a third taller, a
 - **Coins that have slid** come back from wherever they now lie. A pour's coins count as the top of each heap, so they're the first to slip off it. No older coin is taken, or put back where it was.
 - **Coins that the sea has taken** stay lost, so fewer may come back than were let out. If it has taken them all, Z does nothing, and the turn is kept.
 - **A pour has won a balloon** if any of its coins lie in the field as the balloon is won, even if they slid there after you let go.
-- **On the page.** The button looks ready only while it would work, and pressing it never pours. The page says how many coins came back, until the next year.
+- **On the page.** The button is just above the one that pours. It looks ready only while it would work, and pressing it never pours. A click doesn't give it the focus, but once Tab has, Space presses it instead of pouring. For three seconds of play, the news line says how many coins came back. Other news is cut short to share that line, apart from a flood's, which replaces it.
 
 ## Running it
 
@@ -50,7 +50,7 @@ It's written in Stet, whose pages are experimental. It has been tried only in Ch
 The rules are in site/src/rules. Coins and heights are whole numbers. The proofs are about calls that return, and don't rule out a panic. They stop short of the floating-point sums that turn plots into places on the screen, and of the canvas itself.
 
 **Every coin poured is on the island or counted as lost at sea.**
-- Proved: coins poured always equal the heaps plus the losses, and no heap is negative. In each tick, the coins land on the open plot nearest the chute's aim, the heaps slide, and the sea takes just the heaps that are on wet ground or the island's rim. No other coin moves, whatever becomes of a bargain, and none is left on wet or built-on ground.
+- Proved: coins poured always equal the heaps plus the losses, and no heap is negative. In each tick, the coins land on the open plot nearest the chute's aim, the heaps slide, and the sea takes just the heaps that are on wet ground or the island's rim. No other coin moves in a tick, whatever becomes of a bargain, and none is left on wet or built-on ground. Coins that are taken back leave the heaps and the coins poured alike.
 - Only tested: the chute's course, measuring the distance to a plot, that the keep and the doorsteps count as built on, and that the page shows the accounts and marks the chute's aim.
 
 **Tilt and depth follow from the gold and the balloons alone.**
@@ -76,6 +76,11 @@ The rules are in site/src/rules. Coins and heights are whole numbers. The proofs
 - Proved: a tick adds a balloon just when it began with the deposit due but not overdue, ends with every door dry and the gain at or above the price, and the year has won none yet. That balloon is the bargainer's, and lifts the price. No balloon is ever changed or taken away, and a new reign has none.
 - Only tested: that each isle lists its cottages clockwise from north, and all that the page shows of a bargain: the card, the field's marking, the balloons, and that a note sounds for each win. A slow model also referees 60 reigns, tick by tick.
 
+**One pour a year at most is taken back, and never more coins than it let out.**
+- Proved: a pour can be taken back exactly when the chute isn't held, the year's turn is unused, the pour ran for 30 ticks at most, no more than 60 have passed since, it has won no balloon, and some of it is still on the island. Paying, falling overdue or a flood leaves none to take back. Asking at any other time changes nothing, and only a new year brings a new turn.
+- Proved: the pour's coins are followed from where they land, through each slip, and into the sea, and no plot is ever said to have more of them than it has coins. Just those that are left come back. The losses, the clock, the chute, the tilt, the bargain's terms and the balloons stay as they were.
+- Only tested: that a reign with nothing taken back goes as it did before there was taking back, by scripted reigns whose figures haven't changed. Also the key, the button and its look, the news, and that a pause keeps the chance. A slow model follows single coins through 27 reigns, on every isle.
+
 **The final map shows the fortune and the waterline that ended the reign.**
 - Proved: each year has one reckoning, with the fortune, losses, tilt and depth at its end, and it's never rewritten. The last is how things stood at the flood. Each row of the ledger follows from those, and the rows add up to all the coins that were poured and lost. A row names a winner and a lift just when that year won that balloon. The map writes its caption, traces each year's shore, and traces the flood's last.
 - Only tested: the caption's words and fortune, the ledger's table, and what the tracing puts on the canvas. On fourteen maps, tests read the last waterline all the way round, except under the cottages. In 108 reigns it stays between the caption and the legend. On one map of each isle, tests read where the heaps are, their sizes, and ten points of each year's shore.
@@ -97,8 +102,9 @@ Two more things are checked at run time, by a panic: that a reign starts with ev
 
 These are only tested:
 - The controls, pausing and the saved records. The chute pours while anything holds it, and once for a tap that falls between two ticks.
-- The layout, at 184 window sizes from a small phone's up. No panel covers a door or its tag as a reign begins, during a bargain or at five of the floods, and the whole final map is in view. The bargain's card covers neither the chute's aim nor another panel. In a smaller window, the panels may cover the island.
+- The layout, at 184 window sizes from a small phone's up. No panel covers a door or its tag as a reign begins, during a bargain or at five of the floods, and the whole final map is in view. Neither the bargain's card nor the "Take back" button covers the chute's aim or another panel, and that button is always 44 pixels tall or more. In a smaller window, the panels may cover the island.
 - That balloons float clear of the doors and of each other, in 39 reigns, and that no tag or panel covers the three of one reign, at five window sizes. The duke's balloon and the chute's mark are painted over them.
+- That "Carry on" stays in view while the rules scroll, at six phone sizes.
 - That a tag stays readable as its colors change, and that a flooded one looks like no other.
 - That the water off a raised side fades smoothly into the sea, at fifteen floods.
 - That the scene and the map are painted again if the browser's graphics restart, by the script in slow/.
@@ -109,9 +115,9 @@ The sounds run during the tests, but nothing checks how they sound. On a touch s
 
 | In site/src | |
 |-|-|
-| rules/ | The island, the hoard, balance, slides, bargains, the waterline and the reign. It has no vars or views |
+| rules/ | The island, the hoard, balance, slides, bargains, the last pour, the waterline and the reign. It has no vars or views |
 | paint/ | The scene and the final map. labels.stet finds room for the map's labels. balloon.stet is the duke's, and prizes.stet has the cottagers' |
 | game.stet, saved.stet | The page's state, and what's kept between visits |
 | The rest | The views, their words and the sounds |
 
-The page uses Stet's look, icons, dialog, shortcuts, tooltips and data table. It leaves three parts that might have fitted. Toasts stay for a set time, whereas the news line and the bargain's card have to follow the game's phase, and stop with it. Shortcuts hear only a key going down, so Space, which has to be held, has its own handlers. The dialog's ready-made `confirm` can't hold back its button or hear a held key, so the question is drawn in its `AlertDialog`.
+The page uses Stet's look, icons, dialog, shortcuts, tooltips and data table. It leaves three parts that might have fitted. Toasts stay for a set time, whereas the news line, which also tells of a take-back, and the bargain's card have to follow the game's clock, and stop with it. Shortcuts hear only a key going down, so Space, which has to be held, has its own handlers. The dialog's ready-made `confirm` can't hold back its button or hear a held key, so the question is drawn in its `AlertDialog`.
