@@ -47,19 +47,21 @@ It's written in Stet, whose pages are experimental. It has been tried only in Ch
 
 ## The rules that it keeps
 
-The rules are in site/src/rules. Coins and heights are whole numbers. The proofs are about calls that return, and don't rule out a panic. They stop short of the floating-point sums that turn plots into places on the screen, and of the canvas itself.
+The rules are in site/src/rules. The ground is a honeycomb of plots, time moves in ticks, 30 to a second, and coins and heights are whole numbers.
+
+Two gaps are shared by every rule below. The proofs don't rule out a panic. And unless a line says otherwise, they stop short of the page: it's only tested that presses and time reach the rules, that the page shows their answers, and that things are painted in the right places.
 
 **Every coin poured is on the island or counted as lost at sea.**
 - Proved: coins poured always equal the heaps plus the losses, and no heap is negative. In each tick, the coins land on the open plot nearest the chute's aim, the heaps slide, and the sea takes just the heaps that are on wet ground or the island's rim. No other coin moves in a tick, whatever becomes of a bargain, and none is left on wet or built-on ground. Coins that are taken back leave the heaps and the coins poured alike.
-- Only tested: the chute's course, measuring the distance to a plot, that the keep and the doorsteps count as built on, and that the page shows the accounts and marks the chute's aim.
+- Only tested: the chute's course, measuring the distance to a plot, and that the keep and the doorsteps count as built on.
 
 **Tilt and depth follow from the gold and the balloons alone.**
-- Proved: at rest, the sea's height at any spot is the sum of each coin's weight and leverage, less what each balloon's lift would weigh on its doorstep. So a balloon always leaves its own door higher at rest, and a bargain that isn't won changes nothing. A reign starts level. On every tick, the depth and both tilts move toward that rest, and never past it.
-- Only tested: how soon they get there, that equal leverage on opposite sides cancels, that the island tilts as easily in every direction, and that the spirit level reads the right way.
+- Proved: at rest, the sea's height at any spot follows from each coin's weight and where it lies, with each balloon counted as weight taken off its doorstep. So a balloon always leaves its own door higher at rest, and a bargain that isn't won changes nothing. A reign starts level. On every tick, the depth and both tilts move toward that rest, and never past it.
+- Only tested: how soon they get there, that equal leverage on opposite sides cancels, and that the island tilts as easily in every direction.
 
 **A cottage floods only when the drawn waterline reaches its door.**
-- Proved: the reign is over exactly when some door is at or below the sea, and a door's height rounds to 0 cm only then. Each door is a corner of a triangle of ground. The waterline crosses every side of a triangle that runs from wet to dry, at sea level, and never touches a dry corner. So the reign is over exactly when the line is on a door or has passed it.
-- Proved of the painting: every height that goes into the land, the shallows and the waterline is measured at the reign's present tilt and depth, and they're painted again whenever those change. Where those heights end up on the canvas is only tested.
+- Proved: the reign is over exactly when some door is at or below the sea, and a door's height rounds to 0 cm only then. The ground is drawn as triangles, and each door is on a corner. The waterline crosses every side of a triangle that runs from wet to dry, at sea level, and never touches a dry corner. So the reign is over exactly when the line is on a door or has passed it.
+- Proved of the painting: the land, the shallows and the waterline are worked out from the reign's present tilt and depth, and are painted again whenever those change.
 - Only tested: that the triangles leave no gap, how far past a door the line gets in the last tick, and that it's the open sea's line and not a puddle's. Twenty-nine scripted reigns each end with it within a twentieth of a plot of the door. Fourteen are also played on the page, each flooding a different door, and the pixels at all fifteen doors are read in the scene and on the map. No scripted player floods the Salter first, so that door's pixels are only read while it's dry.
 
 **Heaps slide downhill.**
@@ -69,40 +71,40 @@ The rules are in site/src/rules. Coins and heights are whole numbers. The proofs
 **Each year demands a larger deposit.**
 - Proved: the first deposit is 1,000 coins, and each is 500 more than the last. What's owed is all of the deposits so far, less the fortune, and never below zero. The chute pours a hundredth of the year's deposit in each tick while the button is held and a deposit is due, or while one is overdue. At any other time, a feast included, it pours nothing.
 - Proved of the calendar: it waits for the first pour. Paying brings a feast, and then the next year. A deposit is overdue just when the year's time has run out with coins still owed.
-- Only tested: the lengths of a year and a feast, that the page keeps time and shows the demand, and that a scripted player who counterweights beats ones who idle, hold or tap.
+- Only tested: the lengths of a year and a feast, and that a scripted player who counterweights beats ones who idle, hold or tap.
 
 **A balloon is won exactly when its field gains the price in time, once a year at most, and is kept all reign.**
 - Proved: each year from the second has one bargain, for three tenths of its deposit, from the cottage whose door is lowest as it begins. A tie goes to the first in the isle's list. The gain counts just the plots within 30 degrees of that door, from the year's start.
 - Proved: a tick adds a balloon just when it began with the deposit due but not overdue, ends with every door dry and the gain at or above the price, and the year has won none yet. That balloon is the bargainer's, and lifts the price. No balloon is ever changed or taken away, and a new reign has none.
-- Only tested: that each isle lists its cottages clockwise from north, and all that the page shows of a bargain: the card, the field's marking, the balloons, and that a note sounds for each win. A slow model also referees 60 reigns, tick by tick.
+- Only tested: that each isle lists its cottages clockwise from north, and that a note sounds for each win. A second, simpler version of these rules also checks 60 reigns, tick by tick.
 
 **One pour a year at most is taken back, and never more coins than it let out.**
-- Proved: a pour can be taken back exactly when the chute isn't held, the year's turn is unused, the pour ran for 30 ticks at most, no more than 60 have passed since, it has won no balloon, and some of it is still on the island. Paying, falling overdue or a flood leaves none to take back. Asking at any other time changes nothing, and only a new year brings a new turn.
-- Proved: the pour's coins are followed from where they land, through each slip, and into the sea, and no plot is ever said to have more of them than it has coins. Just those that are left come back. The losses, the clock, the chute, the tilt, the bargain's terms and the balloons stay as they were.
-- Only tested: that a reign with nothing taken back goes as it did before there was taking back, by scripted reigns whose figures haven't changed. Also the key, the button and its look, the news, and that a pause keeps the chance. A slow model follows single coins through 27 reigns, on every isle.
+- Proved: your last pour can be taken back exactly when you've let go, the year's turn is unused, the pour ran for 30 ticks at most, no more than 60 have passed since, some of it is still on the island, and none of it lay in the field as a balloon was won. Paying, falling overdue or a flood ends the chance. Asking at any other time changes nothing, and only a new year brings a new turn.
+- Proved: what comes back is what the pour let out, less what the sea has taken of it. Each coin comes from the plot that it has slid to, counting the pour's coins as the first to slip off a heap. The losses, the clock, the chute, the tilt, the bargain's terms and the balloons stay as they were.
+- Only tested: that a new reign begins with its turn unused, that Z does nothing during a pause, that a pause keeps the chance, and that a reign with nothing taken back goes as it did before Z was added. A second, simpler version of these rules also follows single coins through 27 reigns, on every isle.
 
 **The final map shows the fortune and the waterline that ended the reign.**
-- Proved: each year has one reckoning, with the fortune, losses, tilt and depth at its end, and it's never rewritten. The last is how things stood at the flood. Each row of the ledger follows from those, and the rows add up to all the coins that were poured and lost. A row names a winner and a lift just when that year won that balloon. The map writes its caption, traces each year's shore, and traces the flood's last.
-- Only tested: the caption's words and fortune, the ledger's table, and what the tracing puts on the canvas. On fourteen maps, tests read the last waterline all the way round, except under the cottages. In 108 reigns it stays between the caption and the legend. On one map of each isle, tests read where the heaps are, their sizes, and ten points of each year's shore.
+- Proved: the fortune, losses, tilt and depth are recorded as each year ends, and never rewritten. The last record is how things stood at the flood. Each row of the ledger follows from those records, and the rows add up to all the coins that were poured and lost. A row names a winner and a lift just when that year won that balloon. The map writes its caption, traces each year's shore, and traces the flood's last.
+- Only tested: the caption's words and fortune, and the gold and the lines as they're painted. On fourteen maps, tests read the last waterline all the way round, except under the cottages. In 108 reigns it stays between the caption and the legend. On one map of each isle, tests read where the heaps are, their sizes, and ten points of each year's shore.
 
 **Every label on the map can be read, and gives its own cottage's name and true height.**
 - Proved: every cottage is painted with a label, which has its own name. It says "flooded" exactly when its door is wet, and otherwise gives the door's height in centimeters, rounded up. It has the total lift just when the cottage has some.
-- Checked on every call: each label's area is inside the room that's given for labels, and misses the other labels and the areas that are given for the cottages and the obstacles. The search takes only such a place, which is proved, and would panic if there were none.
-- Only tested: the words for a lift, and that those areas really cover the last waterline, the gold, the cottages, the keep and the compass, that the room leaves out the frame, the heading and the legend, and that each label is much nearer its own cottage than any other. That's measured in 124 reigns. There's room even if the whole island is taken, or with a lift in every label, all of it that could ever be dry. On four maps, which cover every isle, test/painting.py reads back the words that are drawn, and where. Nothing reads back the lines that lead to labels.
+- Checked on every call: each label has a box inside the map's free room, clear of the other labels' boxes and of those around the cottages, the last waterline, the gold, the keep and the compass. It's proved that no other place is taken, but not that there always is one. If there were none, it would panic.
+- Only tested: the words for a lift, that those boxes really cover what they should, that the free room leaves out the frame, the heading and the legend, and that each label is much nearer its own cottage than any other. That's measured in 124 reigns. Labels without a lift find room even if the whole island is taken up. If they all have one, they find room clear of all the ground that could ever be dry. On four maps, which cover every isle, test/painting.py reads back the words that are drawn, and where. Nothing reads back the lines that lead to labels.
 
 **A larger heap looks taller in the scene.**
-- Proved: painting a heap asks for at least one stack of coins, and each has a layer for every 14 coins, give or take two, up to 44 layers. That takes for granted that the noise which makes stacks uneven is between 0 and 1.
-- Only tested: that the scene paints its heaps, how tall a layer is drawn, and where. test/painting.py measures heaps of 50, 101 and 194 coins.
+- Proved: a heap is painted as one or more stacks, each with a layer for every 14 coins in the heap, up to 44 layers. A stack may be two layers off, so of two similar heaps the smaller can look taller. The proof assumes that the noise which makes stacks uneven is between 0 and 1.
+- Only tested: that the scene paints its heaps, and how tall a layer is drawn. test/painting.py measures heaps of 50, 101 and 194 coins.
 
 **Short of leaving or reloading the page, a reign is lost only to a flood or by agreeing to give it up.**
-- Proved: choosing an isle begins a new reign just when this one is waiting for its first pour or has ended. Only that and `give_up` call `start`, which begins one.
-- Only tested: that nothing else in game.stet replaces the reign, that nothing but the question's button gives up, that a double tap, a flurry of taps or a held key doesn't press it, and that the clock stands still meanwhile.
+- Proved: choosing an isle begins a new reign just when this one is waiting for its first pour or has ended. The code that begins a reign is reached only by that choice or by giving up.
+- Only tested: that no other code replaces the reign, that nothing but the question's button gives up, that a double tap, a flurry of taps or a held key doesn't press it, and that the clock stands still meanwhile.
 
 Two more things are checked at run time, by a panic: that a reign starts with every door dry, and that an island has open ground for a door or a coin.
 
 These are only tested:
 - The controls, pausing and the saved records. The chute pours while anything holds it, and once for a tap that falls between two ticks.
-- The layout, at 184 window sizes from a small phone's up. No panel covers a door or its tag as a reign begins, during a bargain or at five of the floods, and the whole final map is in view. Neither the bargain's card nor the "Take back" button covers the chute's aim or another panel, and that button is always 44 pixels tall or more. In a smaller window, the panels may cover the island.
+- The layout, at 184 window sizes, of which the smallest are 320×553 and 568×320. No panel covers a door or its tag as a reign begins, during a bargain or at five of the floods, and the whole final map is in view. Neither the bargain's card nor the "Take back" button covers the chute's aim or another panel, and that button is always 44 pixels tall or more. In a smaller window, the panels may cover the island or each other.
 - That balloons float clear of the doors and of each other, in 39 reigns, and that no tag or panel covers the three of one reign, at five window sizes. The duke's balloon and the chute's mark are painted over them.
 - That "Carry on" stays in view while the rules scroll, at six phone sizes.
 - That a tag stays readable as its colors change, and that a flooded one looks like no other.
