@@ -2,7 +2,7 @@
 import random
 import test_tabs { BoundingBox, BrowserTab, css, role, wait }
 import ./rules/isles { Isle }
-import ./tabs { accounts, flood, open_game, pour_for, text_of }
+import ./tabs { accounts, flood, front, open_game, pour_for, tap_on, text_of }
 
 with test_tabs
 
@@ -13,19 +13,6 @@ fn paused_reign(width: Int = 1280, height: Int = 800) -> BrowserTab {
   pour_for(tab, 1s)
   tab.click("Pause")
   tab
-}
-
-// The selector of whatever takes presses at the moment.
-fn front(tab: BrowserTab) -> Text {
-  ["[role=alertdialog]", "dialog"].first_where(it => tab.is_visible(css(it))) else "main"
-}
-
-// Taps the middle of this part of the window, whatever is there by now.
-fn tap_on(tab: BrowserTab, part: BoundingBox) {
-  target = css(front(tab))
-  box = tab.bounding_box(target)
-  tab.finger_down(target, part.x + part.width / 2.0 - box.x, part.y + part.height / 2.0 - box.y)
-  tab.finger_up()
 }
 
 fn is_asking(tab: BrowserTab) -> Bool { tab.is_visible(css("[role=alertdialog]")) }

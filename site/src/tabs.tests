@@ -20,6 +20,39 @@ pub fn pour_for(tab: BrowserTab, time: Duration) {
   tab.key_up("space")
 }
 
+// The selector of whatever takes presses at the moment.
+pub fn front(tab: BrowserTab) -> Text {
+  ["[role=alertdialog]", "dialog"].first_where(it => tab.is_visible(css(it))) else "main"
+}
+
+pub type Pointer = finger | mouse
+
+// Presses the middle of this part of the window, whatever is there by now.
+pub fn press_on(tab: BrowserTab, part: BoundingBox, pointer: Pointer) {
+  target = css(front(tab))
+  box = tab.bounding_box(target)
+  (x, y) = (part.x + part.width / 2.0 - box.x, part.y + part.height / 2.0 - box.y)
+  match pointer {
+    :finger => tab.finger_down(target, x, y)
+    :mouse => {
+      tab.point_at(target, x, y)
+      tab.pointer_down()
+    }
+  }
+}
+
+pub fn lift(tab: BrowserTab, pointer: Pointer) {
+  match pointer {
+    :finger => tab.finger_up()
+    :mouse => tab.pointer_up()
+  }
+}
+
+pub fn tap_on(tab: BrowserTab, part: BoundingBox, pointer: Pointer = :finger) {
+  press_on(tab, part, pointer)
+  lift(tab, pointer)
+}
+
 // The fortune, the coins lost and the coins poured.
 pub fn accounts(tab: BrowserTab) -> List<Text> { tab.texts(css(".accounts dd")) }
 
