@@ -1,6 +1,7 @@
 // Tapping that carries on from a flood never costs the final map.
+import random
 import test_tabs { BrowserTab, css, role, wait }
-import ./tabs { accounts, open_isle, pour_for, tap_on }
+import ./tabs { Pointer, accounts, lift, open_isle, pour_for, press_on, tap_on }
 
 with test_tabs
 
@@ -54,4 +55,61 @@ test "with nothing touched since the flood, the buttons are ready as the map app
   wait(1s)
   tab.tap("Reign again")
   expect tab.is_visible(css("#scene")) and accounts(tab) == ["0", "0", "0"]
+}
+
+// In some window or other, any button may come up under a thumb, so this aims at all of them.
+test "no run of presses with gaps under a second and a half works a button, but a lull does" {
+  set_time_limit(240s)
+  seed = each(0..4)
+  var dice = random.new(seed)
+  pointer = Pointer.all[seed % 2]
+  tab = at_the_flood(390, 844)
+  for _ in 0..8 {
+    for spot in tab.bounding_boxes(css("button, canvas")).filter(_ => dice.below(3) == 0) {
+      press_on(tab, spot, pointer)
+      wait([0ms, 80ms, 1600ms][dice.below(3)])
+      if pointer == :finger and dice.below(4) == 0 {
+        tab.cancel_touch()
+      } else {
+        lift(tab, pointer)
+      }
+
+      wait([0ms, 150ms, 700ms, 1490ms][dice.below(4)])
+      if tab.is_visible(css("#map")) { expect ready_buttons(tab) == 0 }
+      tap_on(tab, spot, pointer: pointer)
+    }
+  }
+
+  wait(1490ms)
+  expect ready_buttons(tab) == 0 and tab.downloads().is_empty()
+  wait(20ms)
+  expect ready_buttons(tab) == 5
+
+  // From then on, nothing dims them again.
+  press_on(tab, tab.bounding_box(css("#map")), pointer)
+  expect ready_buttons(tab) == 5
+  lift(tab, pointer)
+  tab.scroll_by(css("#map"), 0.0, 100.0)
+  expect ready_buttons(tab) == 5
+}
+
+test "the wait runs from the last finger's lifting, even if it came down before the map" {
+  set_time_limit(240s)
+  tab = at_the_flood(390, 844)
+
+  // A lull before the map appears readies nothing.
+  wait(2750ms)
+  tab.finger_down("Hold to pour", 60.0, 60.0, finger: 2)
+  if each(true, false) {
+    wait(1s)
+    tab.finger_down(css("#map"), 60.0, 60.0)
+    tab.finger_up()
+    wait(2s)
+  }
+
+  tab.finger_up(finger: 2)
+  wait(1490ms)
+  expect ready_buttons(tab) == 0
+  wait(20ms)
+  expect ready_buttons(tab) == 5
 }
