@@ -31,6 +31,11 @@ main.light {
   margin: 0;
 }
 
+/* Some browsers tell the page nothing of a press on a disabled button, so it goes to what's behind. */
+button:disabled {
+  pointer-events: none;
+}
+
 .scroll {
   border-radius: 0.5rem;
   background: var(--parchment);

@@ -2,7 +2,7 @@ import ./game
 import ./rules/isles { Isle }
 import ./saved
 
-pub view IslePicker() {
+pub view IslePicker(is_ready: Bool = true) {
   <fieldset>
     <legend>"Begin a new reign on"</legend>
     for isle in Isle.all {
@@ -11,6 +11,7 @@ pub view IslePicker() {
         class="plain"
         id="isle-{isle.name}"
         aria-current={isle == game.isle}
+        disabled={not is_ready}
         on.click={game.choose(isle)}
       >
         <b>{isle.title}</b>

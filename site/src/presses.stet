@@ -1,0 +1,40 @@
+// What the fingers and the mouse have been doing, anywhere on the page.
+import browser
+
+// Someone who taps more often than this hasn't yet looked at what's under their thumb.
+const lull = 1500ms
+
+var pointers_down: List<Int> = []
+
+// Whether nothing is pressed, and the last tap or click ended at least a lull ago.
+pub live is_lulled = @pointers_down.is_empty() and not wait_for_lull.running
+
+task listen {
+  document.on_pointerdown(event => press(event.pointer_id, event.is_primary), capture: true)
+  document.on_pointerup(event => lift(event.pointer_id), capture: true)
+  document.on_pointercancel(event => lift(event.pointer_id), capture: true)
+
+  // A click that opens the browser's own menu is never heard to end.
+  document.on_pointermove(event => if event.buttons == 0 { lift(event.pointer_id) }, capture: true)
+
+  // The listeners last only as long as their task.
+  await until false
+}
+
+// A first finger shows that all earlier ones have lifted, even if that wasn't heard.
+fn press(pointer: Int, is_first: Bool) {
+  if is_first { @pointers_down.clear() }
+  @pointers_down.push(pointer)
+}
+
+fn lift(pointer: Int) {
+  if not @pointers_down.has(pointer) { return }
+  @pointers_down.retain(other => other != pointer)
+  wait_for_lull()
+}
+
+action wait_for_lull() {
+  restart if running
+
+  await sleep(lull)
+}
