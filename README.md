@@ -17,6 +17,8 @@ The buttons beside the final map are dimmed, and do nothing, until your last tap
 
 Heaps aren't drawn to the ground's scale. In the scene they're a third taller, and stop growing at about 600 coins. On the map, all heaps of 280 coins or more look alike.
 
+Wherever gold stands in front of the waterline, the line shows through it as blue dashes, all reign long. A flooded door shows through too. If there's gold by that door, the dashes also cross its step, over the cottage and its owner.
+
 ## Bargains
 
 - **The offer.** As each year from the second begins, the cottager whose door is lowest, by exact height, offers a bargain, and stays the same all year. In a tie, it's the first clockwise from north. The price is three tenths of the year's deposit.

@@ -21,6 +21,8 @@ const roofs = [
 // Plots toward the side that shows, plots back from the door, and meters up.
 type Corner = (F64, F64, F64)
 
+const door = gable(0.24, 1.2, 1.4)
+
 // Which way a cottage is turned, and how much sun its front and its side get.
 type Plan { side: Point, back: Point, front_light: F64, side_light: F64 }
 
@@ -37,7 +39,7 @@ fn Plan.edge(self, pen: Pen, color: Str, width: F64, corners: [Corner]) {
   line(pen, color, width, corners.map(corner => @place(corner)))
 }
 
-pub fn paint(pen: Pen, number: Int, facing: F64) {
+fn Plan.new(facing: F64) -> Plan {
   (turn, front_light, side_light) = if facing < 180.0 {
     (90.0, 0.86, 1.0)
   } else {
@@ -45,16 +47,29 @@ pub fn paint(pen: Pen, number: Int, facing: F64) {
   }
 
   (side, back) = (Point.at_bearing(facing + turn, 1.0), Point.at_bearing(facing, -1.0))
-  plan = Plan { side, back, front_light, side_light }
+  Plan { side, back, front_light, side_light }
+}
+
+pub fn paint(pen: Pen, number: Int, facing: F64) {
+  plan = Plan(facing)
   roof = roofs[number % roofs.size]
 
   oval(pen, shadow, plan.place((0.0, 0.8, 0.0)).plus(at(10.0, 0.0)), 38.0, 21.0)
-  paint_roof(pen, plan, roof.lit(front_light), -0.95)
+  paint_roof(pen, plan, roof.lit(plan.front_light), -0.95)
   paint_side(pen, plan)
   paint_front(pen, plan)
-  paint_roof(pen, plan, roof.lit(side_light), 0.95)
+  paint_roof(pen, plan, roof.lit(plan.side_light), 0.95)
   plan.edge(pen, timber, 2.5, [(-0.95, -0.1, 1.5), (0.0, -0.1, 3.1), (0.95, -0.1, 1.5)])
   plan.edge(pen, stone, 7.0, [(0.25, 1.25, 2.8), (0.25, 1.25, 3.5)])
+}
+
+// The door and a little of the wall around it, with whatever is there showing faintly too.
+pub fn paint_hidden_door(pen: Pen, facing: F64) {
+  plan = Plan(facing)
+  plan.face(pen, plaster.css(opacity: 0.6), gable(0.38, 1.4, 1.7))
+  pen.global_alpha = 0.85
+  plan.face(pen, timber, door)
+  pen.global_alpha = 1.0
 }
 
 fn paint_roof(pen: Pen, plan: Plan, color: Color, eaves: F64) {
@@ -80,7 +95,7 @@ fn side_panel(near: F64, far: F64, bottom: F64, top: F64) -> List<Corner> {
 fn paint_front(pen: Pen, plan: Plan) {
   plan.face(pen, plaster.lit(plan.front_light).css(), gable(0.8, 1.7, 3.0))
   plan.face(pen, stone, gable(0.8, 0.25, 0.25))
-  plan.face(pen, timber, gable(0.24, 1.2, 1.4))
+  plan.face(pen, timber, door)
   oval(pen, glass, plan.place((0.0, 0.0, 2.05)), 2.6, 3.0)
 }
 

@@ -1,10 +1,12 @@
 // The heaps. There can be a thousand stacks of coins, so each is copied from a sheet of ready-made
 // ones.
 import browser
+import math { pi, tau }
 import ../rules/grid { Point }
 import ../rules/reign { Reign }
 import ./brush { Color, Pen, at, noise, oval }
 import ./camera
+import ./labels { Area }
 
 const coins_per_layer = 14.0
 const layer_height = 3.0
@@ -19,6 +21,23 @@ const sheet_scale = 2.5
 
 // Where a plot's stacks stand, from back to front.
 const stands = [at(1.0, -7.0), at(-9.0, -1.0), at(9.0, 1.0), at(-1.0, 7.0)]
+
+// A stack's outline, which takes in its ragged sides, is this wide and deep about its middle.
+const half_width = 10.5
+const half_depth = 6.0
+
+// Where a stack has been painted: the middles of its foot and of its top coin.
+pub type Stack { base: Point, top: Point }
+
+pub fn area_of(stacks: [Stack]) -> Area {
+  Area.spanning(stacks.flat_map(stack => [stack.base, stack.top]), half_width, half_depth)
+}
+
+pub fn Stack.trace(self, pen: Pen) {
+  pen.move_to(@top.x - half_width, @top.y)
+  pen.ellipse(@top.x, @top.y, half_width, half_depth, 0, pi, tau)
+  pen.ellipse(@base.x, @base.y, half_width, half_depth, 0, 0, pi)
+}
 
 pub type Stacks { sheet: HTMLCanvasElement }
 
@@ -56,7 +75,7 @@ fn shaded(color: Color, light: F64) -> Text {
   Color { ..color.lit(light), red: color.red * light.sqrt() }.css()
 }
 
-pub fn Stacks.paint_heap(self, pen: Pen, ground: Point, plot: Int, heaps: [Int]) {
+pub fn Stacks.paint_heap(self, pen: Pen, ground: Point, plot: Int, heaps: [Int]) -> List<Stack> {
   // Each stack has a layer for every 14 coins in its heap, give or take two, up to 44 layers.
   // The prover can't follow the sine in `noise`, so this takes its range for granted.
   claim before Stacks.copy_stack(_, _, _, column, _) {
@@ -71,16 +90,20 @@ pub fn Stacks.paint_heap(self, pen: Pen, ground: Point, plot: Int, heaps: [Int])
   // A heap is brighter where it's tall, and where it slopes toward the sun in the west.
   sunward = (heaps.get(plot + 1) else 0) - (heaps.get(plot - 1) else 0)
   brightness = 2.0 + F64(coins) / 200.0 + F64(sunward) / 90.0
+  var painted = List<Stack>()
   for i, stand in stands {
     // A few coins make only one stack.
-    if coins <= 8 * i { return }
+    if coins <= 8 * i { break }
     seed = 4 * plot + i
     height = F64(coins) / coins_per_layer + 2.4 * noise(seed) - 0.7
     column = height.to_int_clamped(low: 1, high: most_layers) - 1
     base = ground.plus(stand).plus(at(6.0 * noise(-seed) - 3.0, 0.0))
     row = (brightness + noise(seed + 1)).to_int_clamped(low: 0, high: shades.size - 1)
     @copy_stack(pen, base, column, row)
+    painted.push(Stack { base, top: base.plus(at(0.0, -layer_height * F64(column + 1))) })
   }
+
+  painted
 }
 
 fn Stacks.copy_stack(self, pen: Pen, base: Point, column: Int, row: Int) {

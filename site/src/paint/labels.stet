@@ -22,6 +22,22 @@ pub fn Area.around(middle: Point, across: F64, down: F64) -> Area {
   }
 }
 
+// The least area that holds these points, with this much to spare beside, above and below them.
+pub fn Area.spanning(points: [Point], beside: F64, above: F64) -> Area {
+  far = F64.infinity()
+  var area = Area { left: far, top: far, right: -far, bottom: -far }
+  for point in points {
+    area = Area {
+      left: min(area.left, point.x - beside),
+      top: min(area.top, point.y - above),
+      right: max(area.right, point.x + beside),
+      bottom: max(area.bottom, point.y + above),
+    }
+  }
+
+  area
+}
+
 pub fn Area.middle(self) -> Point {
   Point { x: (@left + @right) / 2.0, y: (@top + @bottom) / 2.0 }
 }
@@ -30,7 +46,7 @@ fn Area.holds(self, inner: Area) -> Bool {
   @left <= inner.left and inner.right <= @right and @top <= inner.top and inner.bottom <= @bottom
 }
 
-fn Area.misses(self, other: Area) -> Bool {
+pub fn Area.misses(self, other: Area) -> Bool {
   @right < other.left or other.right < @left or @bottom < other.top or other.bottom < @top
 }
 

@@ -175,9 +175,15 @@ fn trace_waterline(pen: Pen, island: Island, pose: Pose) {
   claim before shore.waterline(_, sea) { sea == pose }
 
   pen.begin_path()
-  for stretch in shore.waterline(island, pose) {
-    outline(pen, [on_sea(island, stretch.from), on_sea(island, stretch.to)])
-  }
+  for it in waterline(island, pose) { outline(pen, [it.from, it.to]) }
+}
+
+// A stretch of the waterline, as it lies in the picture.
+pub data Segment { from: Point, to: Point }
+
+pub fn waterline(island: Island, pose: Pose) -> List<Segment> {
+  shore.waterline(island, pose)
+    .map(it => Segment { from: on_sea(island, it.from), to: on_sea(island, it.to) })
 }
 
 fn on_sea(island: Island, crossing: Crossing) -> Point { project(crossing.point(island), 0.0) }

@@ -11,6 +11,7 @@ import ./camera
 import ./cottage
 import ./field
 import ./gold { Stacks }
+import ./hidden { Hidden }
 import ./land { Land }
 import ./prizes
 import ./sea
@@ -42,17 +43,23 @@ fn feature_on(island: Island, number: Int) -> Feature? {
 
 pub fn Scene.paint(edit self, pen: Pen, reign: Reign, seconds: F64) {
   claim last Land.paint(_, _, _, pose, _) returned _ and pose == reign.pose
+  claim after Stacks.paint_heap returned stacks { Hidden.show_through(stacks: stacks) called }
 
   @land.paint(pen, reign.island, reign.pose, seconds)
   sea.paint_behind(pen, seconds)
+
+  var hidden = Hidden(reign)
 
   // The plots run from north to south, so nearer things are painted over farther ones.
   for i, plot in reign.island.plots {
     if @features[i] is some(feature) { paint_feature(pen, reign, plot, feature, seconds) }
     if reign.hoard.heaps[i] == 0 { continue }
-    @stacks.paint_heap(pen, camera.ground_at(plot, reign.pose), i, reign.hoard.heaps)
+    stacks = @stacks.paint_heap(pen, camera.ground_at(plot, reign.pose), i, reign.hoard.heaps)
     gold.paint_glint(pen, reign, i, seconds)
+    hidden.show_through(pen, stacks)
   }
+
+  hidden.mark_steps(pen)
 
   // These go over the gold, but never over a door.
   pen.save()
