@@ -13,6 +13,8 @@ There are three isles, and the browser remembers your best fortune on each. Not 
 
 From the first pour until the flood, choosing any isle first asks whether to give up the reign, and no time passes while it asks. "Give it up" works only after three quarters of a second without a tap, and never for a key that's being held. Only a reign that ends in a flood can set a best. A reload drops an unfinished one.
 
+For half a second after you tap or click "Carry on", or outside the rules, or on any button that begins a reign, a finger or the mouse pours nothing. One that's still down then pours from then on. Keys never wait, and nor does a finger after a key has started the play.
+
 The buttons beside the final map are dimmed, and do nothing, until your last tap or click anywhere on the page is a second and a half old. That's counted from when you lift, and time before the map appears counts. Once they're ready they stay ready. So taps that are slower than a second and a half can still leave the map.
 
 Heaps aren't drawn to the ground's scale. In the scene they're a third taller, and stop growing at about 600 coins. On the map, all heaps of 280 coins or more look alike.

@@ -1,4 +1,5 @@
 // The game's state, and the clock that drives it.
+import ./presses
 import ./rules/isles { Isle }
 import ./rules/reign { Events, Reign, ticks_per_second }
 import ./saved
@@ -8,6 +9,9 @@ const longest_frame_seconds = 0.25
 
 // The news tells of the coins that came back for this long.
 const telling_ticks = 3 * ticks_per_second
+
+// The second half of a double tap is over within this long.
+const double_tap_ticks = ticks_per_second / 2
 
 // Something that can hold the chute open. Several may at once, and it shuts when the last lets go.
 pub type Grip = key(Text) | pointer(Int)
@@ -30,7 +34,10 @@ var spare_ticks = 0.0
 
 var ticks_since_taking_back = 0
 
-pub live is_held = not @grips.is_empty()
+// A finger or the mouse holds the chute only once this many more ticks have begun.
+var pointer_delay = 0
+
+pub live is_held = @grips.any(grip => grip is :key(_) or @pointer_delay == 0)
 pub live is_pouring = not @is_paused and @reign.flow(@is_held) > 0
 
 // Whether the button counts as held in the next tick.
@@ -72,8 +79,8 @@ fn start(chosen: Isle) {
   @proposed_isle = none
   @reign = Reign(chosen.island())
   @shows_map = false
-  @is_paused = false
   let_go_of_all()
+  resume()
 }
 
 pub fn pause() {
@@ -81,12 +88,16 @@ pub fn pause() {
   let_go_of_all()
 }
 
-// No time passes while the page asks.
-pub fn resume() { @is_paused = @proposed_isle is not none }
+// No time passes while the page asks. If a tap led here, it may be the first half of a double one.
+pub fn resume() {
+  @is_paused = @proposed_isle is not none
+  @pointer_delay = if presses.was_last_a_tap { double_tap_ticks + 1 } else { 0 }
+}
 
 pub fn hold(take grip: Grip) {
-  if not @is_held { @was_opened = true }
+  was_held = @is_held
   @grips.push_unique(grip)
+  if @is_held and not was_held { @was_opened = true }
 }
 
 pub fn let_go(grip: Grip) { @grips.retain(other => other != grip) }
@@ -110,6 +121,7 @@ pub fn advance(seconds: F64) -> List<Events> {
   @spare_ticks += min(seconds, longest_frame_seconds) * F64(ticks_per_second)
   while @spare_ticks >= 1.0 {
     @spare_ticks -= 1.0
+    if @pointer_delay > 0 { @pointer_delay -= 1 }
     happened.push(@reign.tick(@is_pressed))
     @was_opened = false
     @ticks_since_taking_back += 1

@@ -6,10 +6,14 @@ const lull = 1500ms
 
 var pointers_down: List<Int> = []
 
+// Whether the last thing that the player did was to tap or click, and not to press a key.
+pub var was_last_a_tap = false
+
 // Whether nothing is pressed, and the last tap or click ended at least a lull ago.
 pub live is_lulled = @pointers_down.is_empty() and not wait_for_lull.running
 
 task listen {
+  document.on_keydown(event => if not event.repeat { @was_last_a_tap = false }, capture: true)
   document.on_pointerdown(event => press(event.pointer_id, event.is_primary), capture: true)
   document.on_pointerup(event => lift(event.pointer_id), capture: true)
   document.on_pointercancel(event => lift(event.pointer_id), capture: true)
@@ -30,6 +34,7 @@ fn press(pointer: Int, is_first: Bool) {
 fn lift(pointer: Int) {
   if not @pointers_down.has(pointer) { return }
   @pointers_down.retain(other => other != pointer)
+  @was_last_a_tap = true
   wait_for_lull()
 }
 
