@@ -1,5 +1,5 @@
 // Space presses a button that Tab has reached, and otherwise pours.
-import test_tabs { BrowserTab, role, wait }
+import test_tabs { BrowserTab, css, role, wait }
 import ./tabs { accounts, open_game, pour_for, text_of }
 
 with test_tabs
@@ -29,4 +29,61 @@ test "Space mutes after Tab has reached Mute, and pours after a click on it" {
 
   pour_for(tab, 1s)
   expect tab.is_visible("Unmute") and accounts(tab)[2] == (if is_tabbed { "0" } else { "300" })
+}
+
+// What may happen between Tab's reaching a button and the press of Space.
+type Interlude = nothing | click | tap | rules_by_letter | rules_by_click | rules_by_tab
+
+fn pass(tab: BrowserTab, interlude: Interlude, button: Str) {
+  match interlude {
+    :nothing => {}
+    :click => tab.click(button)
+    :tap => tab.tap(button)
+    :rules_by_letter => tab.press("p")
+    :rules_by_click => tab.click("Pause")
+    :rules_by_tab => tab.press_in("Pause", "space")
+  }
+
+  if not shows_rules(tab) { return }
+
+  // Moving the focus about in the rules isn't a choice of any button behind them.
+  tab.press("tab")
+  match interlude {
+    :rules_by_click => tab.click("Carry on")
+    :rules_by_tab => tab.press_in("Carry on", "space")
+    else => tab.press("escape")
+  }
+}
+
+// The fortune, and whether the sound is muted and the rules are open.
+fn state(tab: BrowserTab) -> (Int, Bool, Bool) {
+  fortune = accounts(tab)[0].to_int() else panic("not a number")
+  (fortune, tab.count(css("[aria-label=Unmute]")) == 1, shows_rules(tab))
+}
+
+test "Space presses whatever Tab has just reached, and after a tap or the rules it only pours" {
+  set_time_limit(120s)
+  buttons = ["Pause", "Mute", "Hold to pour", "Take back"]
+  stop = each(0..buttons.size)
+  interlude = Interlude.all[each(0..Interlude.all.size)]
+  tab = open_game()
+  tab.resize(640, 400)
+  pour_for(tab, 500ms)
+  wait(500ms)
+  for _ in 0..=stop { tab.press("tab") }
+  expect tab.count(css("button")) == buttons.size and tab.is_focused(buttons[stop])
+
+  pass(tab, interlude, buttons[stop])
+  wait(500ms)
+  (fortune, is_muted, _) = state(tab)
+  tab.key_down("space")
+  wait(500ms)
+  tab.key_repeat("space")
+  tab.key_up("space")
+  expect state(tab) == match (interlude, buttons[stop]) {
+    (:nothing, "Pause") => (fortune, is_muted, true)
+    (:nothing, "Mute") => (fortune, true, false)
+    (:nothing, "Take back") => (0, is_muted, false)
+    else => (fortune + 150, is_muted, false)
+  }
 }
