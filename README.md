@@ -15,6 +15,8 @@ From the first pour until the flood, choosing any isle first asks whether to giv
 
 For half a second after you tap or click "Carry on", or outside the rules, or on any button that begins a reign, a finger or the mouse pours nothing. One that's still down then pours from then on. Keys never wait, and nor does a finger after a key has started the play.
 
+Once Tab has reached "Rules & isles", "Pause", "Mute" or "Take back", Space presses that button and pours nothing. After a click or a tap, or once the rules have closed, Space pours again wherever the focus is.
+
 The buttons beside the final map are dimmed, and do nothing, until your last tap or click anywhere on the page is a second and a half old. That's counted from when you lift, and time before the map appears counts. Once they're ready they stay ready. So taps that are slower than a second and a half can still leave the map.
 
 Heaps aren't drawn to the ground's scale. In the scene they're a third taller, and stop growing at about 600 coins. On the map, all heaps of 280 coins or more look alike.
@@ -38,7 +40,7 @@ Wherever gold stands in front of the waterline, the line shows through it as blu
 - **Coins that have slid** come back from wherever they now lie. A pour's coins count as the top of each heap, so they're the first to slip off it. No older coin is taken, or put back where it was.
 - **Coins that the sea has taken** stay lost, so fewer may come back than were let out. If it has taken them all, Z does nothing, and the turn is kept.
 - **A pour has won a balloon** if any of its coins lie in the field as the balloon is won, even if they slid there after you let go.
-- **On the page.** The button is just above the one that pours. It looks ready only while it would work, and pressing it never pours. A click doesn't give it the focus, but once Tab has, Space presses it instead of pouring. For three seconds of play, the news line says how many coins came back. Other news is cut short to share that line, apart from a flood's, which replaces it.
+- **On the page.** The button is just above the one that pours. It looks ready only while it would work, and pressing it never pours. For three seconds of play, the news line says how many coins came back. Other news is cut short to share that line, apart from a flood's, which replaces it.
 
 ## Running it
 

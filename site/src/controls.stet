@@ -2,6 +2,7 @@
 // button that takes a pour back.
 import icons { Icon }
 import ./game
+import ./presses
 
 // A key that's let go in another window is never reported, and the duke shouldn't pour unwatched.
 task stop_on_leaving {
@@ -75,7 +76,8 @@ pub view TakeBackButton() {
   </button>
 }
 
-// Once Tab has brought the focus here, Space presses the button and doesn't pour.
-fn keep_space(event: KeyEvent) {
-  if event.key == " " { event.stop_propagation() }
+// Once Tab has brought the focus to a button, a new press of Space presses it and doesn't pour.
+pub fn keep_space(event: KeyEvent) {
+  is_still_pouring = event.repeat and game.is_held
+  if event.key == " " and presses.has_tabbed and not is_still_pouring { event.stop_propagation() }
 }

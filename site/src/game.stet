@@ -92,6 +92,7 @@ pub fn pause() {
 pub fn resume() {
   @is_paused = @proposed_isle is not none
   @pointer_delay = if presses.was_last_a_tap { double_tap_ticks + 1 } else { 0 }
+  presses.forget_tab()
 }
 
 pub fn hold(take grip: Grip) {

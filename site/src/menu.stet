@@ -3,6 +3,7 @@ import icons { Icon }
 import widgets/dialog
 import widgets/shortcuts { Command }
 import widgets/tooltips
+import ./controls
 import ./game
 import ./isle_picker { IslePicker }
 import ./saved
@@ -29,7 +30,7 @@ pub fn press_key(event: KeyEvent) {
 }
 
 pub view Toolbar() {
-  <div class="tools">
+  <div class="tools" on.keydown={controls.keep_space(event)}>
     <button disabled={game.reign.phase == :ended} on.click={game.pause()}>
       if game.reign.phase == :waiting {
         <Icon name={icons.map}/>"Rules & isles"

@@ -87,3 +87,15 @@ test "Space presses whatever Tab has just reached, and after a tap or the rules 
     else => (fortune + 150, is_muted, false)
   }
 }
+
+test "a Space that's already pouring presses nothing when Tab moves the focus under it" {
+  tab = open_game()
+  tab.key_down("space")
+  wait(500ms)
+  tab.press("tab")
+  tab.key_repeat("space")
+  wait(500ms)
+  tab.key_up("space")
+  wait(500ms)
+  expect state(tab) == (300, false, false)
+}
