@@ -1,12 +1,14 @@
 // Whatever the window's shape, the player has to be able to watch every door.
-import test_tabs { BoundingBox, BrowserTab, css }
+import test_tabs { BoundingBox, BrowserTab, css, wait }
 import ./readback { in_scene }
 import ./rules/grid { Point }
 import ./rules/island { Cottage }
 import ./rules/isles { Isle }
 import ./rules/players { Victim, play_holds }
 import ./rules/reign { Reign }
-import ./tabs { fits, flood_door, open_game, open_isle, play_seconds, window_sizes }
+import ./tabs {
+  fits, flood_door, open_game, open_isle, play_seconds, pour_for, text_of, window_sizes,
+}
 
 with test_tabs
 
@@ -78,6 +80,26 @@ test "the button that takes back fits a thumb, and covers neither the chute's ai
   }
 
   expect crowded == []
+}
+
+test "on a short sideways phone, the bargain's card and both buttons are clear of each other" {
+  set_time_limit(120s)
+  isle = each(Isle.holm, Isle.ridge, Isle.cove)
+  tab = open_isle(isle)
+  play_seconds(tab, [(0, 4)], 0, 7)
+  pour_for(tab, 500ms)
+  wait(500ms)
+  if isle == :holm {
+    expect text_of(tab, "#offer, #gain") == "The Fisher’s bargain|90 of 450"
+  }
+
+  for (width, height) in [(740, 280), (800, 280), (640, 270)] {
+    tab.resize(width, height)
+    (card, button) = (tab.bounding_box(css(".bargain")), tab.bounding_box("Take back"))
+    coin = tab.bounding_box("Hold to pour")
+    expect not button.overlaps(card) and not button.overlaps(coin) and button.height > 43.9
+    expect [card, button, coin].all(box => fits(box, width, height))
+  }
 }
 
 test "a window that's too small for the panels still shows the island" {
