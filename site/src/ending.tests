@@ -58,7 +58,7 @@ test "the ledger names each year's winner and lift, and fits a phone" {
   expect tab.texts(css("tbody tr > :last-child"))
     == ["–", "–", "–", "Brewer 750", "Brewer 900", "Tinker 1,050", "–"]
 
-  for (width, height) in [(320, 553), (375, 667), (568, 320), (667, 375), (1280, 800)] {
+  for (width, height) in [(320, 553), (375, 667), (568, 320), (640, 270), (667, 375), (1280, 800)] {
     tab.resize(width, height)
     (table, ledger) = (tab.bounding_box(css("table")), tab.bounding_box(css(".ledger")))
     expect table.width <= ledger.width + 0.5 and not tab.overflows_horizontally(css("html"))

@@ -126,7 +126,10 @@ pub fn window_sizes() -> List<(Int, Int)> {
   widths = [320, 360, 375, 412, 480, 544, 568, 667, 768, 896, 900, 1024, 1120, 1280, 1600, 1920]
   heights = [320, 375, 450, 544, 553, 600, 667, 720, 768, 800, 896, 1024, 1080]
   sizes = widths.flat_map(width => heights.map(height => (width, height)))
-  sizes.filter(((width, height)) => max(width, height) > 544)
+
+  // Those bars leave a phone that's on its side shorter still.
+  short = [640, 740, 800, 1920].flat_map(width => [270, 280, 300, 319].map(height => (width, height)))
+  sizes.filter(((width, height)) => max(width, height) > 544) + short
 }
 
 pub fn fits(box: BoundingBox, width: Int, height: Int) -> Bool {
