@@ -112,9 +112,9 @@ Two more things are checked at run time, by a panic: that a reign starts with ev
 
 These are only tested:
 - The controls, pausing and the saved records. The chute pours while anything holds it, and once for a tap that falls between two ticks.
-- The layout, at 184 window sizes, of which the smallest are 320×553 and 568×320. No panel covers a door or its tag as a reign begins, during a bargain or at five of the floods, and the whole final map is in view. Neither the bargain's card nor the "Take back" button covers the chute's aim or another panel, and that button is always 44 pixels tall or more. In a smaller window, the panels may cover the island or each other.
-- That balloons float clear of the doors and of each other, in 39 reigns, and that no tag or panel covers the three of one reign, at five window sizes. The duke's balloon and the chute's mark are painted over them.
-- That "Carry on" stays in view while the rules scroll, at six phone sizes.
+- The layout, at 200 window sizes, of which the smallest are 320×553, 568×320 and 640×270. No panel covers a door or its tag as a reign begins, during a bargain or at five of the floods, and the whole final map is in view. Neither the bargain's card nor the "Take back" button covers the chute's aim or another panel, and that button is always 44 pixels tall or more. In a smaller window, the panels may cover the island or each other.
+- That balloons float clear of the doors and of each other, in 39 reigns, and that no tag or panel covers the three of one reign, at six window sizes. The duke's balloon and the chute's mark are painted over them.
+- That "Carry on" stays in view while the rules scroll, at seven phone sizes.
 - That a tag stays readable as its colors change, and that a flooded one looks like no other.
 - That the water off a raised side fades smoothly into the sea, at fifteen floods.
 - That the scene and the map are painted again if the browser's graphics restart, by the script in slow/.

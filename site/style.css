@@ -54,6 +54,7 @@ button:disabled {
   --panels-below: 11rem;
   --panels-beside: 17.4rem;
   --zoom: 1;
+  --coin: 7.5rem;
   position: relative;
   display: grid;
   grid-template:
@@ -78,7 +79,7 @@ button:disabled {
   & > .bargain { grid-area: accounts; place-self: end; width: 12rem; max-width: 100%; margin-bottom: -0.4rem; }
   & > .level { grid-area: level; align-self: end; max-width: 21rem; }
   & > .lever { grid-area: lever; place-self: end; margin-bottom: 0.5rem; pointer-events: auto; }
-  & > .take-back { grid-area: lever; position: absolute; right: 0; bottom: 8.7rem; pointer-events: auto; }
+  & > .take-back { grid-area: lever; position: absolute; right: 0; bottom: calc(var(--coin) + 1.2rem); pointer-events: auto; }
 }
 
 /* On an upright screen, the panels go above and below the island. */
@@ -145,6 +146,13 @@ button:disabled {
   .play > .level { gap: 0.5rem; max-width: 17.5rem; }
   .play > .level svg { width: 3rem; }
   .play .news p { font-size: 1rem; }
+}
+
+/* The pour button shrinks, so that "Take back" has room between it and the bargain's card. The
+   advice narrows, since the near doors' tags come down beside it. */
+@media (orientation: landscape) and (height < 20rem) {
+  .play { --coin: 5.6rem; }
+  .play > .level { max-width: 15rem; }
 }
 
 @media (min-width: 100rem) and (min-height: 56rem) {

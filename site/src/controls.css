@@ -11,13 +11,14 @@
   display: grid;
   place-content: center;
   gap: 0;
-  width: 7.5rem;
-  height: 7.5rem;
+  width: var(--coin);
+  height: var(--coin);
+  margin-inline: calc((7.5rem - var(--coin)) / 2);
   border-radius: 50%;
   background: radial-gradient(circle at 35% 28%, #ffeda6, var(--gold) 55%, #e5a526);
   box-shadow: inset 0 0 0 0.4rem #ffe58a, inset 0 0 0 0.5rem #c98a1c, 0 0.5rem 0 #a56812, 0 0.9rem 1rem #04203c66;
   color: #553008;
-  font-size: 2rem;
+  font-size: calc(var(--coin) / 3.75);
   font-weight: 700;
   line-height: 0.95;
   text-align: center;

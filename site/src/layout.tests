@@ -86,7 +86,9 @@ test "on a short sideways phone, the bargain's card and both buttons are clear o
   set_time_limit(120s)
   isle = each(Isle.holm, Isle.ridge, Isle.cove)
   tab = open_isle(isle)
-  play_seconds(tab, [(0, 4)], 0, 7)
+
+  // The Cove's first year takes longer, since its bay swallows some of the deposit.
+  if isle == :cove { play_seconds(tab, [(0, 5)], 0, 9) } else { play_seconds(tab, [(0, 4)], 0, 7) }
   pour_for(tab, 500ms)
   wait(500ms)
   if isle == :holm {

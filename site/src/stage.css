@@ -61,3 +61,12 @@ ul {
   &.door-flooded { padding-inline: 0.3em; background: white; color: #0a3fa8; outline: 3px solid; scale: 1.15; }
   &.door-flooded b { font-size: 1em; }
 }
+
+/* On a very short screen, a far tag takes one line, or it would reach down over the balloons. */
+@media (orientation: landscape) and (height < 20rem) {
+  .door:not(.hanging) {
+    translate: -50% -85%;
+
+    & b { display: inline; }
+  }
+}
