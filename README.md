@@ -13,15 +13,16 @@ There are three isles, and the browser remembers your best fortune on each. Not 
 
 From the first pour until the flood, choosing any isle first asks whether to give up the reign, and no time passes while it asks. "Give it up" works only after three quarters of a second without a tap, and never for a key that's being held. Only a reign that ends in a flood can set a best. A reload drops an unfinished one.
 
-For half a second after you tap or click "Carry on", or outside the rules, or on any button that begins a reign, a finger or the mouse pours nothing. One that's still down then pours from then on. Keys never wait, and nor does a finger after a key has started the play.
-
-Once Tab has reached "Rules & isles", "Pause", "Mute" or "Take back", Space presses that button and pours nothing. After a click or a tap, or once the rules have closed, Space pours again wherever the focus is.
-
-The buttons beside the final map are dimmed, and do nothing, until your last tap or click anywhere on the page is a second and a half old. That's counted from when you lift, and time before the map appears counts. Once they're ready they stay ready. So taps that are slower than a second and a half can still leave the map.
-
 Heaps aren't drawn to the ground's scale. In the scene they're a third taller, and stop growing at about 600 coins. On the map, all heaps of 280 coins or more look alike.
 
 Wherever gold stands in front of the waterline, the line shows through it as blue dashes, all reign long. A flooded door shows through too. If there's gold by that door, the dashes also cross its step, over the cottage and its owner.
+
+## Presses and keys
+
+- **After a flood.** The buttons beside the final map are dimmed, and do nothing, until your last tap or click anywhere on the page is a second and a half old. That's counted from when you lift, and time before the map appears counts. Once they're ready they stay ready. So taps that are slower than a second and a half can still leave the map.
+- **Double taps.** For half a second after you tap or click "Carry on", or outside the rules, or on any button that begins a reign, a finger or the mouse pours nothing. One that's still down then pours from then on. Keys never wait, and nor does a finger after a key has started the play.
+- **Space.** Once Tab has reached "Rules & isles", "Pause", "Mute" or "Take back", Space presses that button and pours nothing. After a click or a tap, or once the rules have closed, Space pours again wherever the focus is.
+- **Two limits.** A tap on "Take back" may be missed if it begins while another finger is down. The letter keys need a Latin layout, with no Shift or Ctrl.
 
 ## Bargains
 
@@ -47,7 +48,7 @@ Wherever gold stands in front of the waterline, the line shows through it as blu
 It's written in Stet, whose pages are experimental. It has been tried only in Chromium.
 
     stet run --watch    # serves the page, and needs Node 22.15 or later
-    stet test --scripts # the page's tests need Chromium, and test/painting.py needs Python too
+    stet test --scripts # the page's tests need Chromium, and the scripts need Python too
     stet prove
     stet release        # writes the site to site/dist
 
@@ -69,7 +70,8 @@ Two gaps are shared by every rule below. The proofs don't rule out a panic. And 
 
 **A cottage floods only when the drawn waterline reaches its door.**
 - Proved: the reign is over exactly when some door is at or below the sea, and a door's height rounds to 0 cm only then. The ground is drawn as triangles, and each door is on a corner. The waterline crosses every side of a triangle that runs from wet to dry, at sea level, and never touches a dry corner. So the reign is over exactly when the line is on a door or has passed it.
-- Proved of the painting: the land, the shallows and the waterline are worked out from the reign's present tilt and depth, and are painted again whenever those change.
+- Proved of the painting: the land, the shallows and the waterline are worked out from the reign's present tilt and depth, and are painted again whenever those change. So is the line that's shown through the gold.
+- Only tested: that no gold hides the line or a flooded door. test/waterline.py reads the whole line in five reigns, every ten seconds and at the flood, and the door then. A sixth is read at a desktop's size and a phone's. Coins that are tumbling or falling may cross the line for a moment.
 - Only tested: that the triangles leave no gap, how far past a door the line gets in the last tick, and that it's the open sea's line and not a puddle's. Twenty-nine scripted reigns each end with it within a twentieth of a plot of the door. Fourteen are also played on the page, each flooding a different door, and the pixels at all fifteen doors are read in the scene and on the map. No scripted player floods the Salter first, so that door's pixels are only read while it's dry.
 
 **Heaps slide downhill.**
@@ -111,7 +113,10 @@ Two gaps are shared by every rule below. The proofs don't rule out a panic. And 
 Two more things are checked at run time, by a panic: that a reign starts with every door dry, and that an island has open ground for a door or a coin.
 
 These are only tested:
-- The controls, pausing and the saved records. The chute pours while anything holds it, and once for a tap that falls between two ticks.
+- The controls, pausing and the saved records. Outside the wait for a double tap, the chute pours while anything holds it, and once for a tap that falls between two ticks.
+- That presses with gaps under a second and a half never work a button beside the final map, with a finger or the mouse.
+- The half second's wait, after every way of leaving the rules and after "Reign again". It's counted as 15 ticks, so it lasts longer if the game is running slow.
+- What Space does at each of the buttons that Tab can reach during a reign.
 - The layout, at 200 window sizes, of which the smallest are 320×553, 568×320 and 640×270. No panel covers a door or its tag as a reign begins, during a bargain or at five of the floods, and the whole final map is in view. Neither the bargain's card nor the "Take back" button covers the chute's aim or another panel, and that button is always 44 pixels tall or more. In a smaller window, the panels may cover the island or each other.
 - That balloons float clear of the doors and of each other, in 39 reigns, and that no tag or panel covers the three of one reign, at six window sizes. The duke's balloon and the chute's mark are painted over them.
 - That "Carry on" stays in view while the rules scroll, at seven phone sizes.
@@ -126,8 +131,9 @@ The sounds run during the tests, but nothing checks how they sound. On a touch s
 | In site/src | |
 |-|-|
 | rules/ | The island, the hoard, balance, slides, bargains, the last pour, the waterline and the reign. It has no vars or views |
-| paint/ | The scene and the final map. labels.stet finds room for the map's labels. balloon.stet is the duke's, and prizes.stet has the cottagers' |
+| paint/ | The scene and the final map. hidden.stet shows the waterline and a flooded door through the gold. labels.stet finds room for the map's labels. balloon.stet is the duke's, and prizes.stet has the cottagers' |
 | game.stet, saved.stet | The page's state, and what's kept between visits |
+| presses.stet | Hears every tap and key on the page, for the waits and for Space |
 | The rest | The views, their words and the sounds |
 
 The page uses Stet's look, icons, dialog, shortcuts, tooltips and data table. It leaves three parts that might have fitted. Toasts stay for a set time, whereas the news line, which also tells of a take-back, and the bargain's card have to follow the game's clock, and stop with it. Shortcuts hear only a key going down, so Space, which has to be held, has its own handlers. The dialog's ready-made `confirm` can't hold back its button or hear a held key, so the question is drawn in its `AlertDialog`.
