@@ -65,7 +65,9 @@ test "the rules are together, bargains too, and leave the way back in view on a 
   expect tab.has_text(role(:dialog), "Win, and a balloon lifts that cottage")
   expect tab.has_text(role(:dialog), "Once a year, Z or “Take back” undoes your last pour")
   expect tab.count(css("dialog ul")) == 1
-  for (width, height) in [(375, 667), (320, 450), (320, 553), (390, 800), (568, 320), (640, 270), (667, 375)] {
+  for (width, height) in [
+    (375, 667), (320, 450), (320, 553), (390, 800), (568, 320), (640, 270), (667, 375),
+  ] {
     tab.resize(width, height)
     for distance in [-2000.0, 2000.0] {
       tab.scroll_by(css("dialog"), 0.0, distance)

@@ -128,7 +128,8 @@ pub fn window_sizes() -> List<(Int, Int)> {
   sizes = widths.flat_map(width => heights.map(height => (width, height)))
 
   // Those bars leave a phone that's on its side shorter still.
-  short = [640, 740, 800, 1920].flat_map(width => [270, 280, 300, 319].map(height => (width, height)))
+  short =
+    [640, 740, 800, 1920].flat_map(width => [270, 280, 300, 319].map(height => (width, height)))
   sizes.filter(((width, height)) => max(width, height) > 544) + short
 }
 

@@ -62,7 +62,9 @@ test "the Brewer's two balloons and the Tinker's one are in view, on a phone too
   expect seen(tab, reign, 3, [at(86.0, -62.0), at(100.0, -35.0), at(100.0, -89.0)])
     == [true, true, false]
 
-  for (width, height) in [(320, 553), (375, 667), (640, 270), (667, 375), (768, 1024), (1280, 800)] {
+  for (width, height) in [
+    (320, 553), (375, 667), (640, 270), (667, 375), (768, 1024), (1280, 800),
+  ] {
     tab.resize(width, height)
     scene = tab.bounding_box(css("#scene"))
     covers = tab.bounding_boxes(
