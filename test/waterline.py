@@ -118,13 +118,17 @@ def check_reign(isle, holds):
             if time % 10 == 0:
                 readings[time] = read_scene(tab)
 
-        # The coins that were tumbling have come to rest by now.
-        tab.run("await play(1.25)")
-        flood = readings["the flood"] = read_scene(tab)
+        # Coins are still tumbling at first, and later they've come to rest.
+        for wait in [0, 60, 120, 1200]:
+            tab.run(f"await frame({wait})")
+            moment = f"the flood, after a frame of {wait} ms"
+            readings[moment] = read_scene(tab)
+            door = readings[moment]["door"]
+            assert all(red < 140 for red, _, _ in door), f"{isle} at {moment}: gold hides the door"
+
         for time, seen in readings.items():
             lost = seen["lost"]
             assert not lost, f"{isle} at {time}: gold hides {len(lost)} pixels of line, from {lost[0]}"
-        assert all(red < 140 for red, _, _ in flood["door"]), f"{isle}: the door is {flood['door']}"
         return list(readings.values()), tab.run('return document.querySelector(".fortune dd").textContent')
 
 
