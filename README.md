@@ -71,7 +71,7 @@ Two gaps are shared by every rule below. The proofs don't rule out a panic. And 
 **A cottage floods only when the drawn waterline reaches its door.**
 - Proved: the reign is over exactly when some door is at or below the sea, and a door's height rounds to 0 cm only then. The ground is drawn as triangles, and each door is on a corner. The waterline crosses every side of a triangle that runs from wet to dry, at sea level, and never touches a dry corner. So the reign is over exactly when the line is on a door or has passed it.
 - Proved of the painting: the land, the shallows and the waterline are worked out from the reign's present tilt and depth, and are painted again whenever those change. So is the line that's shown through the gold.
-- Only tested: that no gold hides the line or a flooded door. test/waterline.py reads the whole line in five reigns, every ten seconds and at the flood, and the door then. A sixth is read at a desktop's size and a phone's. Coins that are tumbling or falling may cross the line for a moment.
+- Only tested: that no gold hides the line or a flooded door. test/waterline.py reads the whole line in five reigns, every ten seconds and at the flood, and the door then. A sixth is read at a desktop's size and a phone's. Coins that are tumbling or falling may cross the line for a moment, but not at a flooded door.
 - Only tested: that the triangles leave no gap, how far past a door the line gets in the last tick, and that it's the open sea's line and not a puddle's. Twenty-nine scripted reigns each end with it within a twentieth of a plot of the door. Fourteen are also played on the page, each flooding a different door, and the pixels at all fifteen doors are read in the scene and on the map. No scripted player floods the Salter first, so that door's pixels are only read while it's dry.
 
 **Heaps slide downhill.**

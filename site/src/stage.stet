@@ -63,7 +63,7 @@ fn animate(canvas: HTMLCanvasElement) {
 
     pen = camera.clear(canvas, pixels_across(canvas))
     scene.paint(pen, game.reign, now / 1000.0)
-    effects.paint(pen)
+    effects.paint(pen, game.reign)
     balloon.paint(pen, game.reign, game.chute_steps(), game.is_pouring, now / 1000.0)
   }
 }

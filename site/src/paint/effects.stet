@@ -6,6 +6,8 @@ import ../rules/reign { Events, Reign }
 import ./brush { Color, Pen, at, noise, stroke }
 import ./camera
 import ./gold
+import ./hidden
+import ./labels { Area }
 
 const most_at_once = 90
 
@@ -51,9 +53,10 @@ pub fn Effects.advance(edit self, seconds: F64) {
   @running.retain(effect => effect.progress < 1.0)
 }
 
-pub fn Effects.paint(self, pen: Pen) {
+pub fn Effects.paint(self, pen: Pen, reign: Reign) {
   for effect in @running {
     place = effect.from.toward(effect.to, effect.progress)
+    if hidden.is_at_a_wet_door(reign, Area.around(place, 12.0, 32.0)) { continue }
     spin = effect.from.x + 6.0 * effect.progress
     match effect.kind {
       :tumble =>

@@ -31,12 +31,19 @@ pub fn Hidden.new(reign: Reign) -> Hidden {
     area: Area.spanning([ends.from, ends.to], foam_width / 2.0, foam_width / 2.0),
   })
 
-  doors = reign.island.cottages.filter(home => reign.margin(home) <= 0).map(home => {
+  Hidden { line, doors: wet_doors(reign), lean: camera.lean(reign.pose) }
+}
+
+fn wet_doors(reign: Reign) -> List<WetDoor> {
+  reign.island.cottages.filter(home => reign.margin(home) <= 0).map(home => {
     step = camera.ground_at(reign.island.plots[home.door], reign.pose)
     WetDoor { step, facing: home.facing, area: Area.around(step, 56.0, 56.0) }
   })
+}
 
-  Hidden { line, doors, lean: camera.lean(reign.pose) }
+// Whether something in this area would be in front of a flooded door, or of the line at it.
+pub fn is_at_a_wet_door(reign: Reign, area: Area) -> Bool {
+  wet_doors(reign).any(door => not door.area.misses(area))
 }
 
 // Paints on these stacks alone, so that a tree or a cottage in front of them can still cover it.
