@@ -2,7 +2,8 @@
 import random
 import test_tabs { BoundingBox, BrowserTab, css, wait }
 import ./tabs {
-  Pointer, accounts, flood, lift, open_game, open_isle, pour_for, press_on, tap_on, text_of,
+  Pointer, accounts, flood, lift, open_game, open_isle, pour_for, press_on, restore_size, shrink,
+  tap_on, text_of,
 }
 
 with test_tabs
@@ -41,9 +42,9 @@ test "a double tap that begins a reign doesn't start its clock" {
   if target == css("#isle-ridge") {
     tab.click("Rules & isles")
   } else {
-    tab.resize(110, 80)
+    shrink(tab)
     flood(tab)
-    tab.resize(1280, 800)
+    restore_size(tab)
   }
 
   wait(1s)

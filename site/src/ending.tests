@@ -1,5 +1,6 @@
 import test_tabs { css, wait }
-import ./tabs { accounts, fits, flood, open_game, open_isle, play_seconds, text_of, window_sizes }
+import ./rules/players { in_seconds, seconds, three_balloons }
+import ./tabs { accounts, fits, flood, open_game, open_isle, play_on_page, text_of, window_sizes }
 
 with test_tabs
 
@@ -53,7 +54,7 @@ test "lost coins are in the ledger, and not in the fortune or the record" {
 test "the ledger names each year's winner and lift, and fits a phone" {
   set_time_limit(240s)
   tab = open_isle(:ridge)
-  play_seconds(tab, [(0, 5), (8, 13), (18, 21), (28, 100)], 0, 54)
+  play_on_page(tab, three_balloons, 0, seconds(54))
   expect accounts(tab)[..2] == ["14,515", "545"]
   expect tab.texts(css("tbody tr > :last-child"))
     == ["–", "–", "–", "Brewer 750", "Brewer 900", "Tinker 1,050", "–"]
@@ -68,7 +69,7 @@ test "the ledger names each year's winner and lift, and fits a phone" {
 test "a reign that the duke finishes has a dash for every year" {
   set_time_limit(240s)
   tab = open_isle(:ridge)
-  play_seconds(tab, [(0, 4)], 0, 50)
+  play_on_page(tab, in_seconds([(0, 4)]), 0, seconds(50))
   expect text_of(tab, "#fate")
     == "In year 3 the sea reached the Brewer’s door, and his reign was over."
   expect accounts(tab)[..2] == ["4,440", "0"] and text_of(tab, "tbody tr > :last-child") == "–|–|–"

@@ -1,14 +1,14 @@
 // Tapping that carries on from a flood never costs the final map.
 import random
 import test_tabs { BrowserTab, css, role, wait }
-import ./tabs { Pointer, accounts, lift, open_isle, pour_for, press_on, tap_on }
+import ./tabs { Pointer, accounts, lift, open_isle, pour_for, press_on, shrink, tap_on }
 
 with test_tabs
 
 // The moment at which the Fisher floods. The map comes three seconds later.
 fn at_the_flood(width: Int, height: Int) -> BrowserTab {
   tab = open_isle(:holm)
-  tab.resize(110, 80)
+  shrink(tab)
   while not tab.is_visible(css(".door-flooded")) { pour_for(tab, 250ms) }
 
   tab.resize(width, height)

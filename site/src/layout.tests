@@ -4,10 +4,10 @@ import ./readback { in_scene }
 import ./rules/grid { Point }
 import ./rules/island { Cottage }
 import ./rules/isles { Isle }
-import ./rules/players { Victim, play_holds }
+import ./rules/players { Victim, in_seconds, play_holds, seconds }
 import ./rules/reign { Reign }
 import ./tabs {
-  fits, flood_door, open_game, open_isle, play_seconds, pour_for, text_of, window_sizes,
+  fits, flood_door, open_game, open_isle, play_on_page, pour_for, text_of, window_sizes,
 }
 
 with test_tabs
@@ -32,19 +32,19 @@ test "every door and its tag are in view at a flood" {
 
 test "every door and its tag are in view while a bargain is open, and the duke says to hurry" {
   set_time_limit(240s)
-  (tab, holds) = (open_isle(:ridge), [(0, 4)])
-  play_seconds(tab, holds, 0, 20)
+  (tab, holds) = (open_isle(:ridge), in_seconds([(0, 4)]))
+  play_on_page(tab, holds, 0, seconds(20))
   expect tab.is_visible(css("#gain")) and tab.is_visible(css(".news p"))
-  expect hidden_things(tab, play_holds(:ridge, holds, 20 * 30)) == []
+  expect hidden_things(tab, play_holds(:ridge, holds, seconds(20))) == []
 }
 
 // The Shepherd has the longest name.
 test "a bargain has room for its words, and covers no aim or panel, whether it's open or closed" {
   set_time_limit(240s)
-  (seconds, offer) =
-    each((10, "The Shepherd’s bargain"), (26, "The Shepherd’s bargain has lapsed."))
+  (time, offer) =
+    each((10.0, "The Shepherd’s bargain"), (26.0, "The Shepherd’s bargain has lapsed."))
   tab = open_isle(:ridge)
-  play_seconds(tab, [(4, 8)], 0, seconds)
+  play_on_page(tab, in_seconds([(4, 8)]), 0, seconds(time))
   expect tab.texts(css("#offer")) == [offer]
 
   var crowded = List<(Int, Int)>()
@@ -67,7 +67,7 @@ test "the button that takes back fits a thumb, and covers neither the chute's ai
   tab = open_isle(:ridge)
 
   // The news is longest as a reign begins, and the bargain's card comes later.
-  play_seconds(tab, [(4, 8)], 0, each(0, 10))
+  play_on_page(tab, in_seconds([(4, 8)]), 0, each(0, seconds(10)))
   var crowded = List<(Int, Int)>()
   for (width, height) in window_sizes() {
     tab.resize(width, height)
@@ -88,7 +88,8 @@ test "on a short sideways phone, the bargain's card and both buttons are clear o
   tab = open_isle(isle)
 
   // The Cove's first year takes longer, since its bay swallows some of the deposit.
-  if isle == :cove { play_seconds(tab, [(0, 5)], 0, 9) } else { play_seconds(tab, [(0, 4)], 0, 7) }
+  (pouring, time) = if isle == :cove { (5.0, 9.0) } else { (4.0, 7.0) }
+  play_on_page(tab, in_seconds([(0, pouring)]), 0, seconds(time))
   pour_for(tab, 500ms)
   wait(500ms)
   if isle == :holm {

@@ -1,7 +1,7 @@
 // Helpers for the page tests.
 import test_tabs { BoundingBox, BrowserTab, becomes_true, css, open_blank_tab, wait }
 import ./rules/isles { Isle }
-import ./rules/players { Holds, Victim, play_out }
+import ./rules/players { Holds, Victim, is_held_at, play_out, ticks_per_move }
 import ./rules/reign { Reign }
 
 // Opens the game at four frames a second, which is as slow as it can go and still keep time.
@@ -13,6 +13,12 @@ pub fn open_game() -> BrowserTab {
   wait(250ms)
   tab
 }
+
+// A small scene is much quicker to paint, so long stretches are played in a tiny window.
+pub fn shrink(tab: BrowserTab) { tab.resize(110, 80) }
+
+// A tab opens at this size, in which the scene has one pixel to each of its units.
+pub fn restore_size(tab: BrowserTab) { tab.resize(1280, 800) }
 
 pub fn pour_for(tab: BrowserTab, time: Duration) {
   tab.key_down("space")
@@ -68,14 +74,12 @@ pub fn flood(tab: BrowserTab) {
 // Plays a newly opened game until this cottage floods. It makes the same moves on the rules alone,
 // and returns that reign, which says what the page should show.
 pub fn flood_door(tab: BrowserTab, victim: Victim) -> Reign {
-  play_on(tab, victim.isle, () => {
-    victim.play_out(is_held => if is_held { pour_for(tab, 500ms) } else { wait(500ms) })
-  })
+  play_to_flood(tab, victim.isle, () => victim.play_out(is_held => make_move(tab, is_held)))
 }
 
 // The same, for a player who holds the chute open from the first tick.
 pub fn flood_isle(tab: BrowserTab, isle: Isle) -> Reign {
-  play_on(tab, isle, () => {
+  play_to_flood(tab, isle, () => {
     tab.key_down("space")
     expect becomes_true(60s, () => tab.is_visible(css(".door-flooded")))
     tab.key_up("space")
@@ -90,15 +94,19 @@ pub fn open_isle(isle: Isle) -> BrowserTab {
   tab
 }
 
-// Plays the seconds from `from` to `to`, which count from the isle's first tick.
-pub fn play_seconds(tab: BrowserTab, holds: Holds, from: Int, to: Int) {
-  tab.resize(110, 80)
-  for second in from..to {
-    is_held = holds.any(((down, up)) => down <= second < up)
-    if is_held { pour_for(tab, 1s) } else { wait(1s) }
-  }
+// Plays the ticks from `from` to `to` on the page, as `play_holds` does on the rules.
+pub fn play_on_page(tab: BrowserTab, holds: Holds, from: Int, to: Int) {
+  require from % ticks_per_move == 0 and to % ticks_per_move == 0
+  require every (down, up) in holds { down % ticks_per_move == 0 and up % ticks_per_move == 0 }
 
-  tab.resize(1280, 800)
+  shrink(tab)
+  for tick in from..to by ticks_per_move { make_move(tab, is_held_at(holds, tick)) }
+
+  restore_size(tab)
+}
+
+fn make_move(tab: BrowserTab, is_held: Bool) {
+  if is_held { pour_for(tab, 500ms) } else { wait(500ms) }
 }
 
 fn choose(tab: BrowserTab, isle: Isle) {
@@ -106,13 +114,11 @@ fn choose(tab: BrowserTab, isle: Isle) {
   tab.click(css("#isle-{isle.name}"))
 }
 
-fn play_on(tab: BrowserTab, isle: Isle, play: fn() -> Reign) -> Reign {
+fn play_to_flood(tab: BrowserTab, isle: Isle, play: fn() -> Reign) -> Reign {
   choose(tab, isle)
-
-  // A small scene is quicker to paint.
-  tab.resize(110, 80)
+  shrink(tab)
   reign = play()
-  tab.resize(1280, 800)
+  restore_size(tab)
   wait(250ms)
 
   hoard = reign.hoard

@@ -2,8 +2,8 @@
 import test_tabs { BrowserTab, css, role, wait }
 import ./readback { in_scene, is_gold, scene_at }
 import ./rules/chute
-import ./rules/players { play_holds }
-import ./tabs { accounts, flood, open_isle, play_seconds, pour_for, text_of }
+import ./rules/players { in_seconds, play_holds, seconds }
+import ./tabs { accounts, flood, open_isle, play_on_page, pour_for, restore_size, shrink, text_of }
 
 with test_tabs
 
@@ -47,7 +47,7 @@ test "Z takes back the reign's first pour, and the reign goes on" {
   wait(2s)
   expect text_of(tab, ".news") == ""
 
-  play_seconds(tab, [], 5, 12)
+  play_on_page(tab, [], seconds(5), seconds(12))
   expect tab.texts(css(".door"))[2] == "Fisher 149 cm"
   expect text_of(tab, "#time, #pose") == "3 seconds left|Sunk 0 cm, level"
   tab.click("Pause")
@@ -136,7 +136,7 @@ test "Space pours after a click on the button, but presses it once Tab has reach
 test "Z does nothing during a pause, which keeps the chance" {
   set_time_limit(120s)
   tab = after_a_slip()
-  tab.resize(110, 80)
+  shrink(tab)
   tab.press("p")
   wait(1m)
   tab.press("z")
@@ -161,7 +161,7 @@ test "a tap whose coins aren't out yet doesn't cost the pour before it" {
 test "the bargain's gain follows the coins back" {
   set_time_limit(120s)
   tab = open_isle(:holm)
-  tab.resize(110, 80)
+  shrink(tab)
   pour_for(tab, 1s)
   wait(500ms)
   tab.press("z")
@@ -183,7 +183,7 @@ test "the bargain's gain follows the coins back" {
 test "coins that come back at the last moment are told of beside the duke's news" {
   set_time_limit(120s)
   tab = open_isle(:holm)
-  play_seconds(tab, [(0, 1), (13, 14)], 0, 14)
+  play_on_page(tab, in_seconds([(0, 1), (13, 14)]), 0, seconds(14))
   tab.press("z")
   expect text_of(tab, ".news") == "300 coins came back. Hurry!"
   wait(1s)
@@ -194,11 +194,11 @@ test "coins that come back at the last moment are told of beside the duke's news
 
 test "in year 5 on Miser's Cove, the page counts just the coins that the bay has left" {
   set_time_limit(120s)
-  (tab, holds) = (open_isle(:cove), [(2, 6), (7, 9), (10, 21), (23, 30), (31, 32)])
-  play_seconds(tab, holds, 0, 33)
+  (tab, holds) = (open_isle(:cove), in_seconds([(2, 6), (7, 9), (10, 21), (23, 30), (31, 32)]))
+  play_on_page(tab, holds, 0, seconds(33))
   expect looks_ready(tab)
   tab.click("Take back")
-  kept = play_holds(:cove, holds, 33 * 30).hoard
+  kept = play_holds(:cove, holds, seconds(33)).hoard
   expect text_of(tab, ".news") == "401 coins came back."
   expect accounts(tab)
     == [kept.fortune() - 401, kept.lost, kept.poured - 401].map(n => n.with_commas())
@@ -209,9 +209,9 @@ test "the final map and the ledger leave out the coins that came back" {
   tab = after_a_slip()
   tab.press("z")
   wait(1s)
-  tab.resize(110, 80)
+  shrink(tab)
   flood(tab)
-  tab.resize(1280, 800)
+  restore_size(tab)
   expect accounts(tab) == ["9,232", "168", "9,400"]
   expect tab.texts(css(".ledger tbody tr")) == [
     "1 1,000 0 1,000 4 cm –",

@@ -1,8 +1,8 @@
 // Reads the field's marking back from the scene.
 import test_tabs { BrowserTab, css, wait }
 import ../readback { in_scene, is_grass, is_violet, rgb, scene_at }
-import ../rules/players { play_holds }
-import ../tabs { open_isle, play_seconds }
+import ../rules/players { fisher_wins, play_holds, seconds, three_balloons }
+import ../tabs { open_isle, play_on_page }
 
 with test_tabs
 
@@ -20,10 +20,10 @@ fn is_edged(tab: BrowserTab, reign: Reign, cottage: Int, degrees: F64, distance:
 
 test "the Fisher's field is marked 30 degrees to each side, until the bargain is won" {
   set_time_limit(120s)
-  (tab, holds, fisher) = (open_isle(:holm), [(0, 4), (7, 8), (13, 14)], 2)
-  play_seconds(tab, holds, 0, 12)
+  (tab, fisher) = (open_isle(:holm), 2)
+  play_on_page(tab, fisher_wins, 0, seconds(12))
   wait(250ms)
-  reign = play_holds(:holm, holds, 12 * 30 + 7)
+  reign = play_holds(:holm, fisher_wins, seconds(12) + 7)
   for distance in [3.0, 8.0, 11.0] {
     expect [-40.0, -30.0, 0.0, 30.0, 40.0].map(
       turn => is_edged(tab, reign, fisher, turn, distance + 0.5)
@@ -36,9 +36,9 @@ test "the Fisher's field is marked 30 degrees to each side, until the bargain is
   expect scene_at(tab, 540.0, 560.0).b > 130 and scene_at(tab, 430.0, 530.0).b < 110
 
   wait(750ms)
-  play_seconds(tab, holds, 13, 19)
+  play_on_page(tab, fisher_wins, seconds(13), seconds(19))
   wait(250ms)
-  later = play_holds(:holm, holds, 19 * 30 + 7)
+  later = play_holds(:holm, fisher_wins, seconds(19) + 7)
   expect not is_edged(tab, later, fisher, -30.0, 8.5)
     and not is_edged(tab, later, fisher, 30.0, 8.5)
   expect is_grass(scene_at(tab, 540.0, 560.0)) and scene_at(tab, 540.0, 560.0).b < 110
@@ -46,10 +46,10 @@ test "the Fisher's field is marked 30 degrees to each side, until the bargain is
 
 test "a field's edges show over deep gold" {
   set_time_limit(120s)
-  (tab, holds, tinker) = (open_isle(:ridge), [(0, 5), (8, 13), (18, 21), (28, 100)], 2)
-  play_seconds(tab, holds, 0, 49)
+  (tab, tinker) = (open_isle(:ridge), 2)
+  play_on_page(tab, three_balloons, 0, seconds(49))
   wait(250ms)
-  reign = play_holds(:ridge, holds, 49 * 30)
+  reign = play_holds(:ridge, three_balloons, seconds(49))
   expect tab.texts(css("#offer")) == ["The Tinker’s bargain"]
   middle = reign.island.point(reign.island.cottages[tinker].door).bearing()
   for turn in [-30.0, 30.0] {

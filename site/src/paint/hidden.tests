@@ -2,10 +2,10 @@
 import test_tabs { BrowserTab, TestColor, css, wait }
 import ../readback { in_scene, is_gold }
 import ../rules/grid { Point }
-import ../rules/isles { Isle }
+import ../rules/players { in_seconds, play_holds, seconds }
 import ../rules/reign { Reign }
 import ../rules/shore { waterline }
-import ../tabs { accounts, open_isle, pour_for, text_of }
+import ../tabs { accounts, open_isle, play_on_page, pour_for, text_of }
 
 with test_tabs
 
@@ -34,31 +34,20 @@ fn along_line(
 fn is_dash(color: TestColor) -> Bool { color.a == 255 and color.r < 110 and color.b > color.r + 30 }
 fn is_door(color: TestColor) -> Bool { color.b < color.r < 140 and color.g < 110 }
 
-// Holds 0–7, 8–14.5 and from 17 on, on the page and on the rules alone.
-fn play(tab: BrowserTab, edit reign: Reign, from_half: Int, to_half: Int) {
-  for half in from_half..to_half {
-    is_held = half is 0..=13 | 16..=28 or half >= 34
-    if is_held { pour_for(tab, 500ms) } else { wait(500ms) }
-    for _ in 0..15 { reign.tick(is_held) }
-  }
-}
-
 test "the Cooper's door and the waterline at it show through the gold" {
   set_time_limit(240s)
-  tab = open_isle(:holm)
-  var reign = Reign(Isle.holm.island())
+  (tab, holds) = (open_isle(:holm), in_seconds([(0, 7), (8, 14.5), (17, 100)]))
+  (dry, reign) = (play_holds(:holm, holds, seconds(39)), play_holds(:holm, holds, seconds(40)))
   step = in_scene(reign.island.point(reign.island.cottages[4].door), 0)
-  tab.resize(110, 80)
-  play(tab, edit reign, 0, 77)
+  play_on_page(tab, holds, 0, seconds(38.5))
 
   // At 39 the door is still dry. The line is broken where it's behind the gold, and isn't solid.
-  tab.resize(1280, 800)
-  play(tab, edit reign, 77, 78)
-  behind = along_line(tab, reign, step, 100.0, 220.0)
+  pour_for(tab, 500ms)
+  behind = along_line(tab, dry, step, 100.0, 220.0)
   expect not tab.is_visible(css(".door-flooded"))
   expect behind.size / 2 < behind.count(is_dash) < behind.size * 9 / 10
 
-  play(tab, edit reign, 78, 80)
+  pour_for(tab, 1s)
   expect text_of(tab, ".door-flooded") == "Cooper Flooded"
   expect accounts(tab)[..2] == ["14,717", "543"]
   wait(1s)

@@ -1,8 +1,8 @@
 import test_tabs { BoundingBox, BrowserTab, css, wait }
 import ../readback { in_scene, is_violet, scene_at }
 import ../rules/isles { Isle }
-import ../rules/players { play_holds, play_out, play_toward }
-import ../tabs { fits, open_isle, play_seconds }
+import ../rules/players { fisher_wins, play_holds, play_out, play_toward, seconds, three_balloons }
+import ../tabs { fits, open_isle, play_on_page }
 
 fn step_of(reign: Reign, cottage: Cottage) -> Point {
   in_scene(reign.island.point(cottage.door), reign.margin(cottage))
@@ -35,11 +35,11 @@ fn seen(tab: BrowserTab, reign: Reign, cottage: Int, steps: [Point]) -> List<Boo
 
 test "the Fisher's one balloon is drawn, and a new reign has none" with test_tabs {
   set_time_limit(120s)
-  (tab, holds) = (open_isle(:holm), [(0, 4), (7, 8), (13, 14)])
-  play_seconds(tab, holds, 0, 19)
+  tab = open_isle(:holm)
+  play_on_page(tab, fisher_wins, 0, seconds(19))
   wait(250ms)
   over_roof = [at(-10.0, -108.0), at(18.0, -96.0)]
-  expect seen(tab, play_holds(:holm, holds, 19 * 30), 2, over_roof) == [true, false]
+  expect seen(tab, play_holds(:holm, fisher_wins, seconds(19)), 2, over_roof) == [true, false]
 
   tab.click("Pause")
   tab.click(css("#isle-holm"))
@@ -54,10 +54,10 @@ test "the Fisher's one balloon is drawn, and a new reign has none" with test_tab
 
 test "the Brewer's two balloons and the Tinker's one are in view, on a phone too" with test_tabs {
   set_time_limit(240s)
-  (tab, holds) = (open_isle(:ridge), [(0, 5), (8, 13), (18, 21), (28, 100)])
-  play_seconds(tab, holds, 0, 51)
+  tab = open_isle(:ridge)
+  play_on_page(tab, three_balloons, 0, seconds(51))
   wait(250ms)
-  reign = play_holds(:ridge, holds, 51 * 30)
+  reign = play_holds(:ridge, three_balloons, seconds(51))
   expect seen(tab, reign, 2, [at(10.0, -108.0), at(38.0, -96.0)]) == [true, false]
   expect seen(tab, reign, 3, [at(86.0, -62.0), at(100.0, -35.0), at(100.0, -89.0)])
     == [true, true, false]

@@ -1,5 +1,5 @@
 import ./balance { Pose }
-import ./players { play_holds }
+import ./players { in_seconds, play_holds }
 
 test "each entry has only its own year's pouring and losses" {
   first = Reckoning { year: 1, fortune: 1000, lost: 30, pose: Pose { depth: 50_000 } }
@@ -11,7 +11,7 @@ test "each entry has only its own year's pouring and losses" {
 }
 
 test "a balloon is entered in the year that won it, even if the flood came that year" {
-  reign = play_holds(:cove, [(0, 100)], 3000)
+  reign = play_holds(:cove, in_seconds([(0, 100)]), 3000)
   hermit = Balloon { year: 5, cottage: reign.island.cottages[5], lift: 900 }
   expect entries(reign.reckonings, [hermit]).map(entry => (entry.winner, entry.lift))
     == [(none, 0), (none, 0), (none, 0), (none, 0), (some("Hermit"), 900)]

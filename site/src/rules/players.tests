@@ -64,7 +64,7 @@ pub table Victim | owner: Str | isle: Isle | bearing: F64 | spread: F64 {
 }
 
 // Half a second is two frames of a page test, so that one can make the same moves.
-const ticks_per_move = 15
+pub const ticks_per_move = 15
 
 // Plays a reign against this cottage, and tells `on_move` whether the button is held for each move.
 pub fn Victim.play_out(self, on_move: fn(Bool)) -> Reign {
@@ -82,14 +82,31 @@ pub fn play_toward(isle: Isle, bearing: F64, spread: F64, on_move: fn(Bool)) -> 
   reign
 }
 
-// The seconds from an isle's first tick at which the button goes down and comes up.
+// The ticks at which the button goes down and comes up, counted from an isle's first.
 pub type Holds = List<(Int, Int)>
 
-// Plays until `ticks` have passed, or the reign has ended.
-pub fn play_holds(isle: Isle, holds: Holds, ticks: Int) -> Reign {
+// This many seconds, in ticks.
+pub fn seconds(count: F64) -> Int { (30.0 * count).to_int() else panic("too long a time") }
+
+pub fn in_seconds(holds: [(F64, F64)]) -> Holds {
+  holds.map(((down, up)) => (seconds(down), seconds(up)))
+}
+
+pub fn is_held_at(holds: Holds, tick: Int) -> Bool { holds.any(((down, up)) => down <= tick < up) }
+
+// On Tuppence Holm, the Fisher wins a balloon in year 2.
+pub const fisher_wins = in_seconds([(0, 4), (7, 8), (13, 14)])
+
+// On Farthing Ridge, the Brewer wins two balloons, and the Tinker wins one and then floods.
+pub const three_balloons = in_seconds([(0, 5), (8, 13), (18, 21), (28, 100)])
+
+// Plays on the rules alone until `ticks` have passed. Z is pressed at each tick in `presses`.
+pub fn play_holds(isle: Isle, holds: Holds, ticks: Int, presses: [Int] = []) -> Reign {
   var reign = Reign(isle.island())
-  for tick in 0..ticks {
-    reign.tick(holds.any(((from, to)) => 30 * from <= tick < 30 * to))
+  for tick in 0..=ticks {
+    is_held = is_held_at(holds, tick)
+    if presses.has(tick) { reign.take_back(is_held) }
+    if tick < ticks { reign.tick(is_held) }
   }
 
   reign

@@ -1,5 +1,5 @@
 import ./isles { Isle }
-import ./players { Player, play_holds, play_out }
+import ./players { Player, fisher_wins, in_seconds, play_holds, play_out, seconds, three_balloons }
 
 fn run(edit reign: Reign, ticks: Int, is_held: Bool) {
   for _ in 0..ticks { reign.tick(is_held) }
@@ -83,17 +83,17 @@ fn terms(reign: Reign) -> (Text, Int, Int)? {
 }
 
 test "the first bargain comes in year 2, and counts only that year's coins" {
-  expect play_holds(:holm, [(0, 4)], 174).bargain is none
-  begun = play_holds(:holm, [(0, 4)], 6 * 30)
+  expect play_holds(:holm, in_seconds([(0, 4)]), 174).bargain is none
+  begun = play_holds(:holm, in_seconds([(0, 4)]), seconds(6))
   expect begun.year == 2 and terms(begun) == ("Fisher", 0, 450)
   expect begun.bargain?.coins_at_start == 360
 
-  later = play_holds(:holm, [(0, 4), (7, 8)], 12 * 30)
+  later = play_holds(:holm, in_seconds([(0, 4), (7, 8)]), seconds(12))
   expect terms(later) == ("Fisher", 315, 450) and later.hoard.fortune() == 1450
 }
 
 test "coins that slide out of a field or into the bay count against its gain" {
-  reign = play_holds(:cove, [(0, 5), (7, 8), (12, 13)], 17 * 30)
+  reign = play_holds(:cove, in_seconds([(0, 5), (7, 8), (12, 13)]), seconds(17))
   expect terms(reign) == ("Pilot", 284, 450)
   expect (reign.hoard.fortune(), reign.hoard.lost) == (1558, 682)
 }
@@ -112,44 +112,43 @@ fn totals(reign: Reign) -> (Phase, Int, Int, Int) {
 }
 
 test "a gain of exactly the price wins a balloon, which lifts its own side and lowers the other" {
-  holds = [(0, 4), (7, 8), (13, 14)]
-  expect doors(play_holds(:holm, holds, 12 * 30))[2] == 95
-  expect play_holds(:holm, holds, 406).open_bargain() is not none
+  expect doors(play_holds(:holm, fisher_wins, seconds(12)))[2] == 95
+  expect play_holds(:holm, fisher_wins, 406).open_bargain() is not none
 
-  won = play_holds(:holm, holds, 407)
+  won = play_holds(:holm, fisher_wins, 407)
   expect terms(won) == ("Fisher", 450, 450) and won.open_bargain() is none
   expect wins(won) == [(2, "Fisher", 450)]
 
-  later = play_holds(:holm, holds, 19 * 30)
+  later = play_holds(:holm, fisher_wins, seconds(19))
   expect wins(later) == wins(won) and (later.hoard.fortune(), later.owed()) == (1900, 600)
   expect later.pose.depth / 10_000 == 7 and doors(later) == [211, 176, 128, 213, 221]
 }
 
 test "the duke's own pouring wins nothing" {
-  lapsed = play_holds(:ridge, [(0, 4)], 175 + 450)
+  lapsed = play_holds(:ridge, in_seconds([(0, 4)]), 175 + 450)
   expect lapsed.phase == :overdue and lapsed.open_bargain() is none
   expect terms(lapsed) == ("Brewer", 0, 450)
 
-  paid = play_holds(:ridge, [(0, 4)], 175 + 550)
+  paid = play_holds(:ridge, in_seconds([(0, 4)]), 175 + 550)
   expect paid.phase == :feasting and terms(paid) is some((_, gain, _)) and gain > 1300
 
-  ended = play_holds(:ridge, [(0, 4)], 3000)
+  ended = play_holds(:ridge, in_seconds([(0, 4)]), 3000)
   expect totals(ended) == (Phase.ended, 3, 4440, 0) and doors(ended)[3] == 0 and wins(ended) == []
 }
 
 test "the tick that pays the deposit can win, and a cottage can win twice" {
-  holds = [(0, 5), (8, 13), (18, 21), (28, 100)]
-  (before, paid) = (play_holds(:ridge, holds, 1199), play_holds(:ridge, holds, 1200))
+  (before, paid) =
+    (play_holds(:ridge, three_balloons, 1199), play_holds(:ridge, three_balloons, 1200))
   expect before.phase == :collecting and wins(before) == [(4, "Brewer", 750)]
   expect paid.phase == :feasting and wins(paid) == [(4, "Brewer", 750), (5, "Brewer", 900)]
 
-  ended = play_holds(:ridge, holds, 3000)
+  ended = play_holds(:ridge, three_balloons, 3000)
   expect totals(ended) == (Phase.ended, 7, 14_515, 545) and ended.pose.depth / 10_000 == 56
   expect wins(ended) == wins(paid) + [(6, "Tinker", 1050)] and doors(ended) == [255, 139, 0, 98]
 }
 
 test "coins that slide in can win, but not on the tick of a flood" {
-  holds = [(0, 4), (9, 12), (13, 100)]
+  holds = in_seconds([(0, 4), (9, 12), (13, 100)])
   expect terms(play_holds(:holm, holds, 898)) is some(("Miller", gain, 900)) and gain < 900
 
   ended = play_holds(:holm, holds, 899)
@@ -172,7 +171,7 @@ test "each year's bargain is from whoever is lowest then" {
 
 test "the last tick of the year's time can win, and the next one can't" {
   (ticks_left, balloons) = each((2, 1), (1, 0))
-  var reign = play_holds(:holm, [(0, 4), (7, 8), (13, 14)], 405)
+  var reign = play_holds(:holm, fisher_wins, 405)
   reign.ticks_left = ticks_left
   run(edit reign, 2, true)
   expect reign.phase == :overdue and reign.balloons.size == balloons
@@ -180,7 +179,7 @@ test "the last tick of the year's time can win, and the next one can't" {
 }
 
 test "the island answers a balloon from the next tick" {
-  var reign = play_holds(:holm, [(0, 4), (7, 8), (13, 14)], 406)
+  var reign = play_holds(:holm, fisher_wins, 406)
   var unlifted = Reign {
     ..reign,
     bargain: reign.bargain.map(it => Bargain { ..it, coins_at_start: 9000 }),
