@@ -1,5 +1,6 @@
 import test_tabs { BrowserTab, css, open_tab, role, wait }
-import ./tabs { open_game }
+import ./rules/isles { Isle }
+import ./tabs { open_game, open_isle, panel_boxes }
 
 with test_tabs
 
@@ -32,15 +33,13 @@ test "an interrupted touch shuts the chute" {
 
 test "no panel covers a door's tag, on a phone, a tablet or a desktop" {
   set_time_limit(120s)
-  tab = open_game()
-  tab.click("Rules & isles")
-  tab.click(css(each("#isle-holm", "#isle-ridge", "#isle-cove")))
+  tab = open_isle(each(Isle.holm, Isle.ridge, Isle.cove))
   for (width, height) in [
     (375, 667), (667, 375), (768, 1024), (1024, 768), (1280, 800), (1920, 1080),
   ] {
     tab.resize(width, height)
     expect not tab.overflows_horizontally(css("html"))
-    panels = tab.bounding_boxes(css(".demand, .accounts, .level, .lever, .take-back, .news p"))
+    panels = panel_boxes(tab)
     for tag in tab.bounding_boxes(css(".door")) {
       expect tag.x >= 0.0 and tag.x + tag.width <= F64(width)
       expect not panels.any(panel => panel.overlaps(tag))

@@ -1,7 +1,7 @@
 // Plays bargains on the page, and reads back what it says about them.
 import test_tabs { BrowserTab, css, wait }
 import ./rules/players { fisher_wins, in_seconds, play_holds, seconds, three_balloons }
-import ./tabs { accounts, open_isle, play_on_page, text_of }
+import ./tabs { accounts, give_up_for, open_isle, play_on_page, text_of }
 
 with test_tabs
 
@@ -23,10 +23,7 @@ test "the Fisher's bargain shows its gain until it's won, and a new reign has no
   expect text_of(tab, "#owed b") == "600" and text_of(tab, "#pose").starts_with("Sunk 7 cm")
   expect text_of(tab, ".door b") == "211 cm|176 cm|128 cm|213 cm|221 cm"
 
-  tab.click("Pause")
-  tab.click(css("#isle-holm"))
-  wait(1s)
-  tab.click("Give it up")
+  give_up_for(tab, :holm)
   wait(1s)
   expect terms(tab) == [] and text_of(tab, "#pose") == "Sunk 0 cm, level"
 }

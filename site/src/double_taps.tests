@@ -2,8 +2,8 @@
 import random
 import test_tabs { BoundingBox, BrowserTab, css, wait }
 import ./tabs {
-  Pointer, accounts, flood, lift, open_game, open_isle, pour_for, press_on, restore_size, shrink,
-  tap_on, text_of,
+  Pointer, accounts, coins, flood, lift, open_game, open_isle, pour_for, press_on, restore_size,
+  shrink, tap_on, text_of,
 }
 
 with test_tabs
@@ -96,8 +96,6 @@ fn leave_rules(tab: BrowserTab, way: Way, pointer: Pointer) -> BoundingBox? {
   spot
 }
 
-fn poured(tab: BrowserTab) -> Int { accounts(tab)[2].to_int() else panic("not a number") }
-
 test "however play begins, a pointer waits half a second after a tap, and not after a key" {
   set_time_limit(120s)
   way = Way.all[each(0..Way.all.size)]
@@ -115,7 +113,7 @@ test "however play begins, a pointer waits half a second after a tap, and not af
   wait(250ms)
   tapped = leave_rules(tab, way, pointer)
   spots = [tab.bounding_box("Hold to pour"), tapped else tab.bounding_box(css("#scene"))]
-  var expected = poured(tab), is_down = false
+  var expected = coins(tab).poured, is_down = false
   for step in 0..8 {
     if dice.below(2) == 0 {
       if is_down { lift(tab, pointer) } else { press_on(tab, spots[dice.below(2)], pointer) }
@@ -124,7 +122,7 @@ test "however play begins, a pointer waits half a second after a tap, and not af
 
     wait(100ms)
     if is_down and (step >= 5 or tapped is none) { expected += 30 }
-    expect (step, poured(tab)) == (step, expected)
+    expect (step, coins(tab).poured) == (step, expected)
   }
 }
 
@@ -145,5 +143,5 @@ test "a second tap that comes down on the pour button, and stays, pours after th
   press_on(tab, spot, pointer)
   wait(850ms)
   lift(tab, pointer)
-  expect poured(tab) == 150
+  expect coins(tab).poured == 150
 }

@@ -1,6 +1,8 @@
 import test_tabs { css, wait }
 import ./rules/players { in_seconds, seconds, three_balloons }
-import ./tabs { accounts, fits, flood, open_game, open_isle, play_on_page, text_of, window_sizes }
+import ./tabs {
+  accounts, coins, fits, flood, number, open_game, open_isle, play_on_page, text_of, window_sizes,
+}
 
 with test_tabs
 
@@ -39,16 +41,14 @@ test "a flood brings up the final map, which can be saved, and then a new reign 
 
 test "lost coins are in the ledger, and not in the fortune or the record" {
   set_time_limit(120s)
-  tab = open_game()
-  tab.click("Rules & isles")
-  tab.click(css("#isle-cove"))
+  tab = open_isle(:cove)
   flood(tab)
 
-  totals = accounts(tab).map(number)
-  expect totals[1] > 0 and totals[0] + totals[1] == totals[2]
-  expect tab.texts(css("tbody tr > :nth-child(2)")).sum(number) == totals[2]
-  expect tab.texts(css("tbody tr > :nth-child(3)")).sum(number) == totals[1]
-  expect text_of(tab, "#isle-cove small") == "Best: {totals[0].with_commas()}"
+  totals = coins(tab)
+  expect totals.lost > 0 and totals.fortune + totals.lost == totals.poured
+  expect tab.texts(css("tbody tr > :nth-child(2)")).sum(number) == totals.poured
+  expect tab.texts(css("tbody tr > :nth-child(3)")).sum(number) == totals.lost
+  expect text_of(tab, "#isle-cove small") == "Best: {totals.fortune.with_commas()}"
 }
 
 test "the ledger names each year's winner and lift, and fits a phone" {
@@ -74,8 +74,6 @@ test "a reign that the duke finishes has a dash for every year" {
     == "In year 3 the sea reached the Brewer’s door, and his reign was over."
   expect accounts(tab)[..2] == ["4,440", "0"] and text_of(tab, "tbody tr > :last-child") == "–|–|–"
 }
-
-fn number(text: Text) -> Int { text.replace(",", "").to_int() else panic("not a number") }
 
 test "the final map is in view when it appears on a phone that's on its side" {
   set_time_limit(120s)

@@ -2,7 +2,9 @@
 import random
 import test_tabs { BoundingBox, BrowserTab, css, role, wait }
 import ./rules/isles { Isle }
-import ./tabs { accounts, flood, front, open_game, pour_for, tap_on, text_of }
+import ./tabs {
+  accounts, choose_isle, coins, flood, front, open_game, open_isle, pour_for, tap_on, text_of,
+}
 
 with test_tabs
 
@@ -57,28 +59,22 @@ test "it asks during a feast and while a deposit is overdue" {
   tab = open_game()
   pour_for(tab, pouring)
   wait(waiting)
-  tab.click("Pause")
-  tab.click(css("#isle-cove"))
+  choose_isle(tab, :cove)
   expect is_asking(tab) and text_of(tab, "#time") == time
 }
 
 test "the question names the fortune, and not the coins that were poured" {
-  tab = open_game()
-  tab.click("Rules & isles")
-  tab.click(css("#isle-cove"))
+  tab = open_isle(:cove)
   wait(1250ms)
   pour_for(tab, 1s)
   wait(4s)
-  tab.click("Pause")
-  tab.click(css("#isle-cove"))
+  choose_isle(tab, :cove)
   expect accounts(tab)[1] != "0" and text_of(tab, "#stakes b") == "{accounts(tab)[0]} coins"
 }
 
 test "nothing is asked before the first pour, or beside the final map" {
   set_time_limit(120s)
-  tab = open_game()
-  tab.click("Rules & isles")
-  tab.click(css("#isle-cove"))
+  tab = open_isle(:cove)
   expect tab.count(css("dialog")) == 0 and shows(tab, :cove)
   flood(tab)
   tab.click(css("#isle-holm"))
@@ -108,8 +104,7 @@ test "a held key doesn't answer, even if the focus moves to the button that agre
   tab.focus("Hold to pour")
   tab.key_down(key)
   wait(1s)
-  tab.click("Pause")
-  tab.click(css("#isle-ridge"))
+  choose_isle(tab, :ridge)
   for _ in 0..each(1, 2, 3) {
     wait(1s)
     tab.key_repeat(key)
@@ -171,6 +166,6 @@ test "no flurry of taps and keys loses a reign" {
     buttons = tab.bounding_boxes(css("{front(tab)} button"))
     tap_on(tab, buttons[dice.below(buttons.size)])
     wait(Duration.from_ms(100 + dice.below(401)))
-    expect (accounts(tab)[2].replace(",", "").to_int() else 0) >= 300
+    expect coins(tab).poured >= 300
   }
 }

@@ -7,7 +7,8 @@ import ./rules/isles { Isle }
 import ./rules/players { Victim, in_seconds, play_holds, seconds }
 import ./rules/reign { Reign }
 import ./tabs {
-  fits, flood_door, open_game, open_isle, play_on_page, pour_for, text_of, window_sizes,
+  fits, flood_door, open_game, open_isle, panel_boxes, play_on_page, pour_for, text_of,
+  window_sizes,
 }
 
 with test_tabs
@@ -15,9 +16,7 @@ with test_tabs
 test "every door and its tag are in view as a reign begins" {
   set_time_limit(240s)
   isle = each(Isle.holm, Isle.ridge, Isle.cove)
-  tab = open_game()
-  tab.click("Rules & isles")
-  tab.click(css("#isle-{isle.name}"))
+  tab = open_isle(isle)
   expect hidden_things(tab, Reign(isle.island())) == []
 }
 
@@ -51,7 +50,9 @@ test "a bargain has room for its words, and covers no aim or panel, whether it's
   for (width, height) in window_sizes() {
     tab.resize(width, height)
     bargain = tab.bounding_box(css(".bargain"))
-    others = tab.bounding_boxes(css(".tools, .demand, .accounts, .level, .lever, .news p"))
+
+    // On a narrow phone, the card takes the title's place.
+    others = panel_boxes(tab, except: [".bargain", "h1"])
     covers = (others + aim_boxes(tab.bounding_box(css("#scene")))).any(it => it.overlaps(bargain))
     is_cramped = tab.bounding_box(css("#offer")).y - bargain.y < 4.0
     if covers or is_cramped or tab.overflows_horizontally(css(".bargain")) {
@@ -72,8 +73,7 @@ test "the button that takes back fits a thumb, and covers neither the chute's ai
   for (width, height) in window_sizes() {
     tab.resize(width, height)
     button = tab.bounding_box("Take back")
-    others =
-      tab.bounding_boxes(css(".tools, .demand, .accounts, .bargain, .level, .lever, .news p"))
+    others = panel_boxes(tab, except: [".take-back"])
     covers = (others + aim_boxes(tab.bounding_box(css("#scene")))).any(it => it.overlaps(button))
     is_handy = min(button.width, button.height) > 43.9 and button.y > F64(height) / 2.0
     if covers or not is_handy { crowded.push((width, height)) }
@@ -119,9 +119,7 @@ fn hidden_things(tab: BrowserTab, reign: Reign) -> List<Text> {
     tab.resize(width, height)
     scene = tab.bounding_box(css("#scene"))
     tags = tab.bounding_boxes(css(".door"))
-    panels = tab.bounding_boxes(
-      css("h1, .tools, .demand, .accounts, .bargain, .level, .lever, .take-back, .news p")
-    )
+    panels = panel_boxes(tab)
     expect scene.width >= 0.6 * F64(min(width, height))
 
     size = "{width}×{height}"

@@ -1,5 +1,5 @@
 import test_tabs { css, role, wait }
-import ./tabs { accounts, fits, open_game, pour_for, text_of }
+import ./tabs { accounts, fits, give_up_for, open_game, pour_for, text_of }
 
 with test_tabs
 
@@ -40,10 +40,7 @@ test "leaving the tab pauses a reign, but not the first screen" {
 test "a reign can be given up for a new one on the same isle" {
   tab = open_game()
   pour_for(tab, 1s)
-  tab.click("Pause")
-  tab.click(css("#isle-holm"))
-  wait(1s)
-  tab.click("Give it up")
+  give_up_for(tab, :holm)
   wait(1s)
   expect accounts(tab) == ["0", "0", "0"] and text_of(tab, "#time") == "15 seconds left"
 }

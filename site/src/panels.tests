@@ -1,5 +1,5 @@
 import test_tabs { css, wait }
-import ./tabs { accounts, open_game, pour_for, text_of }
+import ./tabs { accounts, number, open_game, pour_for, text_of }
 
 with test_tabs
 
@@ -52,4 +52,4 @@ test "gold in the south-east leans the island that way, and lifts the far doors"
   expect after[cooper] > before[cooper]
 }
 
-fn centimeters(text: Text) -> Int { text.replace(" cm", "").to_int() else panic("not a height") }
+fn centimeters(text: Text) -> Int { number(text.replace(" cm", "")) }

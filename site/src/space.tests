@@ -1,6 +1,6 @@
 // Space presses a button that Tab has reached, and otherwise pours.
 import test_tabs { BrowserTab, css, role, wait }
-import ./tabs { accounts, open_game, pour_for, text_of }
+import ./tabs { accounts, coins, open_game, pour_for, text_of }
 
 with test_tabs
 
@@ -57,8 +57,7 @@ fn pass(tab: BrowserTab, interlude: Interlude, button: Str) {
 
 // The fortune, and whether the sound is muted and the rules are open.
 fn state(tab: BrowserTab) -> (Int, Bool, Bool) {
-  fortune = accounts(tab)[0].to_int() else panic("not a number")
-  (fortune, tab.count(css("[aria-label=Unmute]")) == 1, shows_rules(tab))
+  (coins(tab).fortune, tab.count(css("[aria-label=Unmute]")) == 1, shows_rules(tab))
 }
 
 test "Space presses whatever Tab has just reached, and after a tap or the rules it only pours" {

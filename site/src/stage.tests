@@ -1,7 +1,7 @@
 // These read pixels back from the scene and the map, at places that were worked out by hand.
 import test_tabs { becomes_true, css, wait }
 import ./readback { is_foam, is_gold, is_grass, is_water, map_at, scene_at }
-import ./tabs { accounts, open_game, pour_for, text_of }
+import ./tabs { coins, open_game, open_isle, pour_for, text_of }
 
 with test_tabs
 
@@ -48,15 +48,12 @@ test "the cottage floods when the drawn waterline reaches its door, and the map 
 }
 
 test "coins that slide into the bay are counted as lost, and are still owed" {
-  tab = open_game()
-  tab.click("Rules & isles")
-  tab.click(css("#isle-cove"))
+  tab = open_isle(:cove)
   wait(1250ms)
   pour_for(tab, 1s)
   wait(4s)
 
-  numbers = accounts(tab).map(text => text.to_int() else panic("not a number"))
-  (fortune, lost) = (numbers[0], numbers[1])
-  expect lost > 0 and fortune + lost == 300 and numbers[2] == 300
-  expect text_of(tab, "#owed b") == (700 + lost).with_commas()
+  totals = coins(tab)
+  expect totals.lost > 0 and totals.fortune + totals.lost == 300 and totals.poured == 300
+  expect text_of(tab, "#owed b") == (700 + totals.lost).with_commas()
 }

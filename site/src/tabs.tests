@@ -14,6 +14,26 @@ pub fn open_game() -> BrowserTab {
   tab
 }
 
+// Opens the game on an isle, before that isle's first tick.
+pub fn open_isle(isle: Isle) -> BrowserTab {
+  tab = open_game()
+  choose_isle(tab, isle)
+  tab
+}
+
+// Opens the rules, and clicks an isle. During a reign, that brings up the question.
+pub fn choose_isle(tab: BrowserTab, isle: Isle) {
+  tab.click(if tab.is_visible("Pause") { "Pause" } else { "Rules & isles" })
+  tab.click(css("#isle-{isle.name}"))
+}
+
+// Gives up this reign for a new one, and returns before that one's first tick.
+pub fn give_up_for(tab: BrowserTab, isle: Isle) {
+  choose_isle(tab, isle)
+  wait(1s)
+  tab.click("Give it up")
+}
+
 // A small scene is much quicker to paint, so long stretches are played in a tiny window.
 pub fn shrink(tab: BrowserTab) { tab.resize(110, 80) }
 
@@ -62,6 +82,16 @@ pub fn tap_on(tab: BrowserTab, part: BoundingBox, pointer: Pointer = :finger) {
 // The fortune, the coins lost and the coins poured.
 pub fn accounts(tab: BrowserTab) -> List<Text> { tab.texts(css(".accounts dd")) }
 
+pub data Coins { fortune: Int, lost: Int, poured: Int }
+
+// The accounts, as numbers.
+pub fn coins(tab: BrowserTab) -> Coins {
+  [fortune, lost, poured] = accounts(tab).map(number) else panic("the accounts have three lines")
+  Coins { fortune, lost, poured }
+}
+
+pub fn number(text: Text) -> Int { text.replace(",", "").to_int() else panic("not a number") }
+
 pub fn text_of(tab: BrowserTab, selector: Str) -> Text { tab.texts(css(selector)).join("|") }
 
 // Holds the chute open until the final map shows.
@@ -87,13 +117,6 @@ pub fn flood_isle(tab: BrowserTab, isle: Isle) -> Reign {
   })
 }
 
-// Opens the game on an isle, before that isle's first tick.
-pub fn open_isle(isle: Isle) -> BrowserTab {
-  tab = open_game()
-  choose(tab, isle)
-  tab
-}
-
 // Plays the ticks from `from` to `to` on the page, as `play_holds` does on the rules.
 pub fn play_on_page(tab: BrowserTab, holds: Holds, from: Int, to: Int) {
   require from % ticks_per_move == 0 and to % ticks_per_move == 0
@@ -109,13 +132,8 @@ fn make_move(tab: BrowserTab, is_held: Bool) {
   if is_held { pour_for(tab, 500ms) } else { wait(500ms) }
 }
 
-fn choose(tab: BrowserTab, isle: Isle) {
-  tab.click("Rules & isles")
-  tab.click(css("#isle-{isle.name}"))
-}
-
 fn play_to_flood(tab: BrowserTab, isle: Isle, play: fn() -> Reign) -> Reign {
-  choose(tab, isle)
+  choose_isle(tab, isle)
   shrink(tab)
   reign = play()
   restore_size(tab)
@@ -137,6 +155,15 @@ pub fn window_sizes() -> List<(Int, Int)> {
   short =
     [640, 740, 800, 1920].flat_map(width => [270, 280, 300, 319].map(height => (width, height)))
   sizes.filter(((width, height)) => max(width, height) > 544) + short
+}
+
+// Everything that lies over the sea during a reign.
+const panels = [
+  "h1", ".tools", ".demand", ".accounts", ".bargain", ".level", ".lever", ".take-back", ".news p",
+]
+
+pub fn panel_boxes(tab: BrowserTab, except: [Text] = []) -> List<BoundingBox> {
+  tab.bounding_boxes(css(panels.filter(panel => not except.has(panel)).join(", ")))
 }
 
 pub fn fits(box: BoundingBox, width: Int, height: Int) -> Bool {

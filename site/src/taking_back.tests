@@ -3,7 +3,10 @@ import test_tabs { BrowserTab, css, role, wait }
 import ./readback { in_scene, is_gold, scene_at }
 import ./rules/chute
 import ./rules/players { in_seconds, play_holds, seconds }
-import ./tabs { accounts, flood, open_isle, play_on_page, pour_for, restore_size, shrink, text_of }
+import ./tabs {
+  accounts, choose_isle, flood, give_up_for, open_isle, play_on_page, pour_for, restore_size,
+  shrink, text_of,
+}
 
 with test_tabs
 
@@ -50,8 +53,7 @@ test "Z takes back the reign's first pour, and the reign goes on" {
   play_on_page(tab, [], seconds(5), seconds(12))
   expect tab.texts(css(".door"))[2] == "Fisher 149 cm"
   expect text_of(tab, "#time, #pose") == "3 seconds left|Sunk 0 cm, level"
-  tab.click("Pause")
-  tab.click(css("#isle-ridge"))
+  choose_isle(tab, :ridge)
   expect text_of(tab, "#question") == "Give up this reign?"
 }
 
@@ -66,10 +68,7 @@ test "the year's turn is used once, and a new reign has its own" {
   tab.press("z")
   expect accounts(tab) == ["150", "0", "150"]
 
-  tab.click("Pause")
-  tab.click(css("#isle-holm"))
-  wait(1s)
-  tab.click("Give it up")
+  give_up_for(tab, :holm)
   expect text_of(tab, ".news").starts_with("Hold Space")
   pour_for(tab, 1s)
   wait(1s)

@@ -2,7 +2,7 @@ import test_tabs { BoundingBox, BrowserTab, css, wait }
 import ../readback { in_scene, is_violet, scene_at }
 import ../rules/isles { Isle }
 import ../rules/players { fisher_wins, play_holds, play_out, play_toward, seconds, three_balloons }
-import ../tabs { fits, open_isle, play_on_page }
+import ../tabs { fits, give_up_for, open_isle, panel_boxes, play_on_page }
 
 fn step_of(reign: Reign, cottage: Cottage) -> Point {
   in_scene(reign.island.point(cottage.door), reign.margin(cottage))
@@ -41,10 +41,7 @@ test "the Fisher's one balloon is drawn, and a new reign has none" with test_tab
   over_roof = [at(-10.0, -108.0), at(18.0, -96.0)]
   expect seen(tab, play_holds(:holm, fisher_wins, seconds(19)), 2, over_roof) == [true, false]
 
-  tab.click("Pause")
-  tab.click(css("#isle-holm"))
-  wait(1s)
-  tab.click("Give it up")
+  give_up_for(tab, :holm)
   wait(1s)
   expect seen(tab, Reign(Isle.holm.island()), 2, over_roof) == [false, false]
 
@@ -67,9 +64,7 @@ test "the Brewer's two balloons and the Tinker's one are in view, on a phone too
   ] {
     tab.resize(width, height)
     scene = tab.bounding_box(css("#scene"))
-    covers = tab.bounding_boxes(
-      css(".door, .demand, .accounts, .bargain, .level, .lever, .take-back, .news p")
-    )
+    covers = panel_boxes(tab) + tab.bounding_boxes(css(".door"))
     for middle in reign.island.cottages.flat_map(cottage => places(reign, cottage)) {
       corner = middle.minus(at(10.0, 10.0)).times(scene.width / 1100.0)
       across = 20.0 * scene.width / 1100.0
