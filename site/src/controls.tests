@@ -1,8 +1,54 @@
+// What holds the chute open, and what shuts it.
 import random
-import test_tabs { BrowserTab, wait }
-import ./tabs { accounts, open_game }
+import test_tabs { BrowserTab, css, open_tab, role, wait }
+import ./tabs { accounts, open_game, text_of }
 
 with test_tabs
+
+fn is_held(tab: BrowserTab) -> Bool { tab.attribute("Hold to pour", "aria-pressed") == "true" }
+
+test "the chute stays open until both the key and the pointer let go" {
+  tab = open_tab("/")
+  tab.key_down("space")
+  tab.hover("Hold to pour")
+  tab.pointer_down()
+  tab.key_up("space")
+  expect is_held(tab)
+  tab.point_at("Hold to pour", -300.0, -300.0)
+  tab.pointer_up()
+  expect not is_held(tab)
+}
+
+test "an interrupted touch shuts the chute" {
+  tab = open_tab("/")
+  tab.finger_down(css("#scene"), 300.0, 300.0)
+  expect is_held(tab)
+  tab.cancel_touch()
+  expect not is_held(tab)
+}
+
+test "Enter holds the button down while it has the focus" {
+  tab = open_game()
+  tab.focus("Hold to pour")
+  tab.key_down("enter")
+  expect is_held(tab)
+  tab.key_up("enter")
+  expect not is_held(tab)
+}
+
+test "pausing stops the clock and shuts the chute, even if the key is let go meanwhile" {
+  tab = open_game()
+  tab.key_down("space")
+  wait(1s)
+  tab.press("p")
+  tab.key_repeat("space")
+  tab.key_up("space")
+  wait(3s)
+  expect tab.is_visible(role(:dialog, "Paused"))
+  tab.press(each("p", "escape"))
+  wait(1s)
+  expect accounts(tab) == ["300", "0", "300"] and text_of(tab, "#time") == "13 seconds left"
+}
 
 test "a key that has been repeating pours nothing after it's let go" {
   tab = open_game()

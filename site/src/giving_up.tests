@@ -2,9 +2,7 @@
 import random
 import test_tabs { BoundingBox, BrowserTab, css, role, wait }
 import ./rules/isles { Isle }
-import ./tabs {
-  accounts, choose_isle, coins, flood, front, open_game, open_isle, pour_for, tap_on, text_of,
-}
+import ./tabs { accounts, choose_isle, coins, flood, front, give_up_for, open_game, open_isle, pour_for, tap_on, text_of }
 
 with test_tabs
 
@@ -52,6 +50,14 @@ test "agreeing begins a new reign on the chosen isle, and sets no best" {
   tab.click("Rules & isles")
   expect text_of(tab, "#isle-holm small") == "A gentle meadow"
   expect tab.stored(:local, "records") is none
+}
+
+test "a reign can be given up for a new one on the same isle" {
+  tab = open_game()
+  pour_for(tab, 1s)
+  give_up_for(tab, :holm)
+  wait(1s)
+  expect accounts(tab) == ["0", "0", "0"] and text_of(tab, "#time") == "15 seconds left"
 }
 
 test "it asks during a feast and while a deposit is overdue" {

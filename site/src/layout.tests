@@ -121,6 +121,7 @@ fn hidden_things(tab: BrowserTab, reign: Reign) -> List<Text> {
     tags = tab.bounding_boxes(css(".door"))
     panels = panel_boxes(tab)
     expect scene.width >= 0.6 * F64(min(width, height))
+    expect not tab.overflows_horizontally(css("html"))
 
     size = "{width}×{height}"
     if not panels.all(panel => fits(panel, width, height)) { hidden.push("a panel at {size}") }

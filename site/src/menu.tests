@@ -1,30 +1,7 @@
 import test_tabs { css, role, wait }
-import ./tabs { accounts, fits, give_up_for, open_game, pour_for, text_of }
+import ./tabs { fits, open_game, pour_for }
 
 with test_tabs
-
-test "pausing stops the clock and shuts the chute, even if the key is let go meanwhile" {
-  tab = open_game()
-  tab.key_down("space")
-  wait(1s)
-  tab.press("p")
-  tab.key_repeat("space")
-  tab.key_up("space")
-  wait(3s)
-  expect tab.is_visible(role(:dialog, "Paused"))
-  tab.press(each("p", "escape"))
-  wait(1s)
-  expect accounts(tab) == ["300", "0", "300"] and text_of(tab, "#time") == "13 seconds left"
-}
-
-test "Space still pours after the Pause button has taken the focus" {
-  tab = open_game()
-  pour_for(tab, 1s)
-  tab.click("Pause")
-  tab.click("Carry on")
-  pour_for(tab, 1s)
-  expect accounts(tab) == ["600", "0", "600"] and not tab.is_visible(role(:dialog))
-}
 
 test "leaving the tab pauses a reign, but not the first screen" {
   tab = open_game()
@@ -35,14 +12,6 @@ test "leaving the tab pauses a reign, but not the first screen" {
   tab.hide()
   tab.show()
   expect tab.is_visible(role(:dialog))
-}
-
-test "a reign can be given up for a new one on the same isle" {
-  tab = open_game()
-  pour_for(tab, 1s)
-  give_up_for(tab, :holm)
-  wait(1s)
-  expect accounts(tab) == ["0", "0", "0"] and text_of(tab, "#time") == "15 seconds left"
 }
 
 test "muting is remembered" {

@@ -1,6 +1,6 @@
 // Space presses a button that Tab has reached, and otherwise pours.
 import test_tabs { BrowserTab, css, role, wait }
-import ./tabs { accounts, coins, open_game, pour_for, text_of }
+import ./tabs { accounts, coins, open_game, open_isle, pour_for, text_of }
 
 with test_tabs
 
@@ -29,6 +29,34 @@ test "Space mutes after Tab has reached Mute, and pours after a click on it" {
 
   pour_for(tab, 1s)
   expect tab.is_visible("Unmute") and accounts(tab)[2] == (if is_tabbed { "0" } else { "300" })
+}
+
+test "Space still pours after the Pause button has taken the focus" {
+  tab = open_game()
+  pour_for(tab, 1s)
+  tab.click("Pause")
+  tab.click("Carry on")
+  pour_for(tab, 1s)
+  expect accounts(tab) == ["600", "0", "600"] and not tab.is_visible(role(:dialog))
+}
+
+test "Space pours after a click on Take back, but presses it once Tab has reached it" {
+  set_time_limit(120s)
+  tab = open_isle(:holm)
+  pour_for(tab, 1s)
+  wait(1s)
+  way = each("click", "space", "enter")
+  if way == "click" {
+    tab.click("Take back")
+  } else {
+    tab.press_in("Hold to pour", "tab")
+    tab.press(way)
+  }
+
+  wait(500ms)
+  expect accounts(tab) == ["0", "0", "0"]
+  pour_for(tab, 500ms)
+  expect accounts(tab)[2] == (if way == "click" { "150" } else { "0" })
 }
 
 // What may happen between Tab's reaching a button and the press of Space.

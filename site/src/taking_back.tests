@@ -115,23 +115,6 @@ test "on a phone, the button takes back the last pour alone, and never pours" {
   expect accounts(tab) == ["300", "0", "300"] and text_of(tab, "#owed b") == "700"
 }
 
-test "Space pours after a click on the button, but presses it once Tab has reached it" {
-  set_time_limit(120s)
-  tab = after_a_slip()
-  way = each("click", "space", "enter")
-  if way == "click" {
-    tab.click("Take back")
-  } else {
-    tab.press_in("Hold to pour", "tab")
-    tab.press(way)
-  }
-
-  wait(500ms)
-  expect accounts(tab) == ["0", "0", "0"]
-  pour_for(tab, 500ms)
-  expect accounts(tab)[2] == (if way == "click" { "150" } else { "0" })
-}
-
 test "Z does nothing during a pause, which keeps the chance" {
   set_time_limit(120s)
   tab = after_a_slip()
