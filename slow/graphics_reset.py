@@ -61,8 +61,8 @@ def check(tab):
     lost["reign"] = pixels_lost_in_reset(tab)
     shows_gold = has_gold(picture_of(tab))
 
-    tab.run('while (!document.querySelector(".door-flooded")) await frame(250)')
-    tab.run('await until(() => document.querySelector("#map")); await frame(0)')
+    tab.play_until_flood([])
+    tab.wait_for_map()
     lost["map"] = pixels_lost_in_reset(tab)
     assert not any(lost.values()), f"pixels lost, of 10,000: {lost}"
     assert shows_gold, "the gold has gone"

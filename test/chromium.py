@@ -32,6 +32,35 @@ async function frame(ms) {
 async function play(seconds) {
   for (let i = 0; i < 4 * seconds; i++) await frame(250);
 }
+
+const painter = CanvasRenderingContext2D.prototype;
+
+// Tells `hear` of each call of a method, on any canvas. Returns a function that stops listening.
+function listen(method, hear) {
+  const draw = painter[method];
+  painter[method] = function (...given) {
+    hear(this, ...given);
+    return draw.apply(this, given);
+  };
+  return () => painter[method] = draw;
+}
+
+// A canvas isn't told what it's painting, so these know each thing by how it's painted. If a painter
+// changes that, change it here too.
+
+// The waterline is the only long path that's stroked this wide. It's 7 in the scene, as the foam in
+// paint/land.stet, and 4 on the map, as `waterline_width` in paint/chart.stet.
+const isSceneWaterline = (pen, path) => pen.lineWidth == 7 && path.length > 100;
+const isMapWaterline = (pen, path) => pen.lineWidth == 4 && path.length > 100;
+
+// A door is the only shape that's filled with solid `timber` in the scene, and the only rectangle
+// that's 6 wide on the map.
+const isSceneDoor = pen => pen.fillStyle == "#5a3b28" && pen.globalAlpha == 1;
+const isMapDoor = width => width == 6;
+
+// paint/gold.stet copies each stack of coins out of a sheet, and only a copy of part of a picture
+// gives drawImage nine arguments.
+const isStack = given => given.length == 9;
 """
 
 FLAGS = """--headless --no-sandbox --remote-debugging-pipe --disable-background-networking
@@ -76,6 +105,29 @@ class Tab:
         self.call("Input.dispatchKeyEvent", type="keyDown", key=" ")
         self.run(f"await play({seconds})")
         self.call("Input.dispatchKeyEvent", type="keyUp", key=" ")
+
+    def choose_isle(self, isle):
+        """Begins a reign, from the first screen or the final map. It returns before the first tick."""
+        self.run(f"""
+            document.querySelector(".tools button")?.click();
+            await until(() => document.querySelector("#isle-{isle}"));
+            document.querySelector("#isle-{isle}").click();
+            await until(() => !document.querySelector("dialog, #map"));
+            await frame(0);
+            await frame(0);
+        """)
+
+    def play_until_flood(self, holds, after_move=lambda time: None):
+        """`holds` has the seconds at which Space goes down and comes up. Each move is half a second."""
+        time = 0
+        while not self.run('return document.querySelector(".door-flooded, #map") != null'):
+            is_held = any(down <= time < up for down, up in holds)
+            self.pour_for(0.5) if is_held else self.run("await play(0.5)")
+            time += 0.5
+            after_move(time)
+
+    def wait_for_map(self):
+        self.run('await until(() => document.querySelector("#map")); await frame(0)')
 
 
 class Files(http.server.SimpleHTTPRequestHandler):

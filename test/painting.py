@@ -13,12 +13,9 @@ from chromium import open_game
 HELPERS = """
 let words, doors, waterline, stacks, path;
 
-function listen(method, hear) {
-  const draw = CanvasRenderingContext2D.prototype[method];
-  CanvasRenderingContext2D.prototype[method] = function (...given) {
-    if (this.canvas.id) hear(this, ...given);
-    return draw.apply(this, given);
-  };
+// Only the scene and the map have ids. The other canvases are off the page.
+function listenOnPage(method, hear) {
+  listen(method, (pen, ...given) => pen.canvas.id && hear(pen, ...given));
 }
 
 // The map has two pixels to each of its units.
@@ -27,14 +24,14 @@ function onMap(pen, x, y) {
   return [point.x / 2, point.y / 2];
 }
 
-listen("clearRect", () => (words = [], doors = [], stacks = []));
-listen("drawImage", (_, ...given) => given.length == 9 && stacks.push(given));
-listen("beginPath", () => path = []);
-listen("moveTo", (_, x, y) => path.push([x, y]));
-listen("lineTo", (_, x, y) => path.push([x, y]));
-listen("stroke", pen => pen.lineWidth == 4 && path.length > 100 && (waterline = path));
-listen("fillRect", (pen, x, y, width) => width == 6 && doors.push(onMap(pen, 0, 0)));
-listen("fillText", (pen, text, x, y) => {
+listenOnPage("clearRect", () => (words = [], doors = [], stacks = []));
+listenOnPage("drawImage", (_, ...given) => isStack(given) && stacks.push(given));
+listenOnPage("beginPath", () => path = []);
+listenOnPage("moveTo", (_, x, y) => path.push([x, y]));
+listenOnPage("lineTo", (_, x, y) => path.push([x, y]));
+listenOnPage("stroke", pen => isMapWaterline(pen, path) && (waterline = path));
+listenOnPage("fillRect", (pen, x, y, width) => isMapDoor(width) && doors.push(onMap(pen, 0, 0)));
+listenOnPage("fillText", (pen, text, x, y) => {
   const ink = pen.measureText(text);
   const corner = onMap(pen, x - ink.actualBoundingBoxLeft, y - ink.actualBoundingBoxAscent);
   const opposite = onMap(pen, x + ink.actualBoundingBoxRight, y + ink.actualBoundingBoxDescent);
@@ -59,15 +56,6 @@ AudioParam.prototype.setValueAtTime = function (value, time) {
   return setValue.call(this, value, time);
 };
 
-async function choose(isle) {
-  document.querySelector(".tools button")?.click();
-  await until(() => document.querySelector(`#isle-${isle}`));
-  document.querySelector(`#isle-${isle}`).click();
-  await until(() => !document.querySelector("dialog, #map"));
-  await frame(0);
-  await frame(0);
-}
-
 // Each stack's foot in the scene, and how far its gold rises above that when it's drawn alone.
 function measureStacks() {
   const pen = new OffscreenCanvas(1, 200).getContext("2d", { willReadFrequently: true });
@@ -84,18 +72,9 @@ function measureStacks() {
 HALO, LINE = 2.5, 2
 
 
-def hold_until_flood(tab, isle):
-    tab.run(f"await choose('{isle}')")
-    tab.call("Input.dispatchKeyEvent", type="keyDown", key=" ")
-    tab.run('while (!document.querySelector(".door-flooded")) await frame(250)')
-    tab.call("Input.dispatchKeyEvent", type="keyUp", key=" ")
-
-
-def play_until_flood(tab, isle, moves):
-    """Each move lasts half a second, and pours if it's a #."""
-    tab.run(f"await choose('{isle}')")
-    for move in moves:
-        tab.pour_for(0.5) if move == "#" else tab.run("await play(0.5)")
+def flood(tab, isle, holds):
+    tab.choose_isle(isle)
+    tab.play_until_flood(holds)
 
 
 def gap(box, spot):
@@ -109,7 +88,7 @@ def are_apart(a, b):
 
 def check_map(tab, labels):
     """`labels` has each cottage's name, its height, where its door is, and any lift."""
-    tab.run('await until(() => document.querySelector("#map")); await frame(0)')
+    tab.wait_for_map()
     words, doors, ends = tab.run("return [words, doors, waterline]")
     line = [
         (a[0] + (b[0] - a[0]) * i / 10, a[1] + (b[1] - a[1]) * i / 10)
@@ -177,7 +156,7 @@ def check_tags(tab):
 
 
 with open_game(HELPERS) as tab:
-    hold_until_flood(tab, "cove")
+    flood(tab, "cove", [(0, 100)])
     tags = tab.run('return [...document.querySelectorAll(".door")].map(tag => tag.textContent)')
     assert tags[4:] == ["Potter Flooded", "Hermit 7 cm"], tags
     check_tags(tab)
@@ -191,7 +170,7 @@ with open_game(HELPERS) as tab:
         ("Hermit", "7 cm", (253, 271)),
     ])
 
-    hold_until_flood(tab, "holm")
+    flood(tab, "holm", [(0, 100)])
     check_map(tab, [
         ("Miller", "175 cm", (536, 252)),
         ("Baker", "39 cm", (600, 471)),
@@ -201,11 +180,10 @@ with open_game(HELPERS) as tab:
     ])
 
     # Gold in the south lifts this isle's north shore toward the heading.
-    moves = (
-        "..####........####.........###.........##.........###.........###........."
-        "###.........###........#####.......#####.......######......######"
-    )
-    play_until_flood(tab, "ridge", moves)
+    flood(tab, "ridge", [
+        (1, 3), (7, 9), (13.5, 15), (19.5, 20.5), (25, 26.5), (31, 32.5), (37, 38.5),
+        (43, 44.5), (48.5, 51), (54.5, 57), (60.5, 63.5), (66.5, 69.5),
+    ])
     check_map(tab, [
         ("Shepherd", "300 cm", (578, 289)),
         ("Mason", "108 cm", (578, 543), "lift 750"),
@@ -215,8 +193,7 @@ with open_game(HELPERS) as tab:
 
     # The Brewer wins twice, and the Tinker once before flooding.
     tab.run("notes.length = 0")
-    seconds = "#####...#####.....###......." + "#" * 22
-    play_until_flood(tab, "ridge", "".join(2 * second for second in seconds))
+    flood(tab, "ridge", [(0, 5), (8, 13), (18, 21), (28, 50)])
     check_map(tab, [
         ("Shepherd", "255 cm", (578, 289)),
         ("Mason", "139 cm", (578, 543)),

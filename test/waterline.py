@@ -11,19 +11,10 @@ from chromium import open_game
 
 HELPERS = """
 let path, waterline, doors;
-const painter = CanvasRenderingContext2D.prototype;
 
 // The scene has to stay until it has been read, so the wait for the final map never ends.
 const set_timer = setTimeout;
 window.setTimeout = (then, ms, ...rest) => set_timer(then, ms > 2000 ? 1e9 : ms, ...rest);
-
-function listen(method, hear) {
-  const draw = painter[method];
-  painter[method] = function (...given) {
-    hear(this, ...given);
-    return draw.apply(this, given);
-  };
-}
 
 const add_to_path = (pen, x, y) => path.push(pen.getTransform().transformPoint({ x, y }));
 const toward = (a, b, share) => ({ x: a.x + (b.x - a.x) * share, y: a.y + (b.y - a.y) * share });
@@ -31,19 +22,21 @@ const distance = (a, b) => Math.hypot(a.x - b.x, a.y - b.y);
 
 // Listening is slow, so it's done only for the frames that are read.
 async function picture(with_gold) {
-  const methods = ["beginPath", "moveTo", "lineTo", "stroke", "fill", "drawImage"];
-  const plain = Object.fromEntries(methods.map(method => [method, painter[method]]));
   doors = [];
-  listen("beginPath", () => path = []);
-  listen("moveTo", add_to_path);
-  listen("lineTo", add_to_path);
-  listen("stroke", pen => pen.lineWidth == 7 && path.length > 100 && (waterline = path));
-  listen("fill", pen => pen.fillStyle == "#5a3b28" && pen.globalAlpha == 1 && doors.push(path));
+  const stops = [
+    listen("beginPath", () => path = []),
+    listen("moveTo", add_to_path),
+    listen("lineTo", add_to_path),
+    listen("stroke", pen => isSceneWaterline(pen, path) && (waterline = path)),
+    listen("fill", pen => isSceneDoor(pen) && doors.push(path)),
+  ];
+  const draw_image = painter.drawImage;
   painter.drawImage = function (...given) {
-    if (with_gold || given.length < 9) plain.drawImage.apply(this, given);
+    if (with_gold || !isStack(given)) draw_image.apply(this, given);
   };
   await frame(0);
-  Object.assign(painter, plain);
+  painter.drawImage = draw_image;
+  for (const stop of stops) stop();
 
   const pen = new OffscreenCanvas(1100, 800).getContext("2d", { willReadFrequently: true });
   pen.drawImage(document.querySelector("#scene"), 0, 0);
@@ -85,38 +78,32 @@ def resize(tab, width, height):
     tab.call("Emulation.setDeviceMetricsOverride", **size)
 
 
+def shrink(tab):
+    """A small scene is much quicker to paint."""
+    resize(tab, 110, 80)
+
+
 def read_scene(tab):
-    """In this window, the scene has one pixel to each of its units. It's quicker to play in a small one."""
+    """In this window, the scene has one pixel to each of its units."""
     resize(tab, 1280, 800)
     seen = tab.run("return read()")
-    resize(tab, 110, 80)
+    shrink(tab)
     tab.run("await frame(0)")
     return seen
-
-
-def is_flooded(tab):
-    return tab.run('return document.querySelector(".door-flooded") != null')
 
 
 def check_reign(isle, holds):
     """Reads the scene every ten seconds and at the flood. Returns the readings and the fortune."""
     with open_game(HELPERS) as tab:
-        tab.run(f"""
-            document.querySelector(".tools button").click();
-            await until(() => document.querySelector("#isle-{isle}"));
-            document.querySelector("#isle-{isle}").click();
-            await until(() => !document.querySelector("dialog"));
-            await frame(0);
-            await frame(0);
-        """)
-        resize(tab, 110, 80)
-        readings, time = {}, 0
-        while not is_flooded(tab):
-            is_held = any(down <= time < up for down, up in holds)
-            tab.pour_for(0.5) if is_held else tab.run("await play(0.5)")
-            time += 0.5
+        tab.choose_isle(isle)
+        shrink(tab)
+        readings = {}
+
+        def read_every_ten_seconds(time):
             if time % 10 == 0:
                 readings[time] = read_scene(tab)
+
+        tab.play_until_flood(holds, read_every_ten_seconds)
 
         # Coins are still tumbling at first, and later they've come to rest.
         for wait in [0, 60, 120, 1200]:
