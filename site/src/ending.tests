@@ -75,6 +75,13 @@ test "a reign that the duke finishes has a dash for every year" {
   expect accounts(tab)[..2] == ["4,440", "0"] and text_of(tab, "tbody tr > :last-child") == "–|–|–"
 }
 
+test "a larger fortune earns the duke a better name" {
+  set_time_limit(240s)
+  tab = open_isle(:holm)
+  play_on_page(tab, in_seconds([(0, 7), (8, 14.5), (17, 100)]), 0, seconds(44))
+  expect coins(tab).fortune == 14_717 and text_of(tab, "h1") == "Duke Osric the Solvent"
+}
+
 test "the final map is in view when it appears on a phone that's on its side" {
   set_time_limit(120s)
   tab = open_game()

@@ -2,7 +2,10 @@
 import random
 import test_tabs { BoundingBox, BrowserTab, css, role, wait }
 import ./rules/isles { Isle }
-import ./tabs { accounts, choose_isle, coins, flood, front, give_up_for, open_game, open_isle, pour_for, tap_on, text_of }
+import ./tabs {
+  accounts, choose_isle, coins, flood, front, give_up_for, open_game, open_isle, pour_for, tap_on,
+  text_of,
+}
 
 with test_tabs
 
@@ -135,6 +138,33 @@ test "a thumb that keeps tapping where the button that agrees comes up doesn't a
   wait(1s)
   tap_on(tab, button)
   expect not is_asking(tab) and accounts(tab) == ["0", "0", "0"]
+}
+
+test "the wait runs from a finger's coming down, and not from its lifting" {
+  tab = paused_reign()
+  tab.click(css("#isle-ridge"))
+  wait(500ms)
+  tab.finger_down(css("#stakes"), 20.0, 10.0)
+  wait(500ms)
+  expect tab.is_disabled("Give it up")
+  wait(500ms)
+  expect not tab.is_disabled("Give it up")
+  tab.finger_up()
+  expect is_asking(tab) and accounts(tab) == ["300", "0", "300"]
+}
+
+test "the wait is three quarters of a second each time it asks, and a later tap doesn't renew it" {
+  tab = paused_reign()
+  for _ in 0..2 {
+    tab.click(css("#isle-ridge"))
+    wait(740ms)
+    expect tab.is_disabled("Give it up")
+    wait(20ms)
+    tab.tap(css("#stakes"))
+    expect not tab.is_disabled("Give it up")
+    tab.click("Keep this reign")
+    wait(1s)
+  }
 }
 
 test "a double tap on an isle doesn't give up the reign" {

@@ -1,7 +1,9 @@
 // Tapping that carries on from a flood never costs the final map.
 import random
 import test_tabs { BrowserTab, css, role, wait }
-import ./tabs { Pointer, accounts, lift, open_isle, pour_for, press_on, shrink, tap_on }
+import ./tabs {
+  Pointer, accounts, flood, lift, open_isle, pour_for, press_on, restore_size, shrink, tap_on,
+}
 
 with test_tabs
 
@@ -108,6 +110,28 @@ test "the wait runs from the last finger's lifting, even if it came down before 
   }
 
   tab.finger_up(finger: 2)
+  wait(1490ms)
+  expect ready_buttons(tab) == 0
+  wait(20ms)
+  expect ready_buttons(tab) == 5
+}
+
+test "a finger that has poured since before the flood keeps the buttons dimmed until after it lifts" {
+  set_time_limit(120s)
+  tab = open_isle(:holm)
+
+  // An earlier map, whose buttons were ready, makes no difference to this one.
+  shrink(tab)
+  flood(tab)
+  expect ready_buttons(tab) == 5
+  restore_size(tab)
+  tab.press_in("Reign again", "enter")
+
+  tab.finger_down("Hold to pour", 60.0, 60.0)
+  shrink(tab)
+  wait(27s)
+  expect ready_buttons(tab) == 0
+  tab.finger_up()
   wait(1490ms)
   expect ready_buttons(tab) == 0
   wait(20ms)

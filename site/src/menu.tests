@@ -1,5 +1,6 @@
 import test_tabs { css, role, wait }
-import ./tabs { fits, open_game, pour_for }
+import ./rules/players { in_seconds, seconds }
+import ./tabs { fits, open_game, open_isle, play_on_page, pour_for, text_of }
 
 with test_tabs
 
@@ -46,4 +47,21 @@ test "the rules are together, bargains too, and leave the way back in view on a 
     expect fits(isles, width, height) and rules.y + rules.height <= isles.y
     expect isles.y + isles.height <= tab.bounding_box("Carry on").y
   }
+}
+
+test "once the reign is over nothing pauses, but M still mutes" {
+  set_time_limit(120s)
+  tab = open_isle(:holm)
+  play_on_page(tab, in_seconds([(0, 100)]), 0, seconds(21))
+  expect text_of(tab, "#time") == "The reign is over" and tab.is_disabled("Pause")
+  expect text_of(tab, "#advice")
+    == "The Fisher’s door is lowest. Gold in the north would have lifted it."
+  tab.press("p")
+  expect tab.is_visible(css("#scene")) and not tab.is_visible(role(:dialog))
+
+  wait(3s)
+  tab.press("p")
+  expect tab.is_visible(css("#map")) and not tab.is_visible(role(:dialog))
+  tab.press("m")
+  expect tab.stored(:local, "muted") == "true"
 }

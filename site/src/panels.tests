@@ -1,5 +1,6 @@
 import test_tabs { css, wait }
-import ./tabs { accounts, number, open_game, pour_for, text_of }
+import ./rules/players { in_seconds, seconds }
+import ./tabs { accounts, number, open_game, open_isle, play_on_page, pour_for, text_of }
 
 with test_tabs
 
@@ -32,6 +33,27 @@ test "the duke gives a warning, and then pours an overdue deposit" {
   wait(4s)
   expect text_of(tab, ".news") == "Too slow! The duke pours the rest himself."
   expect accounts(tab) == ["310", "0", "310"]
+}
+
+test "the clock counts down its last seconds, and then says that the deposit is overdue" {
+  set_time_limit(120s)
+  tab = open_isle(:holm)
+  play_on_page(tab, in_seconds([(0, 1)]), 0, seconds(13))
+  for time in ["2 seconds left", "1 second left", "Overdue"] {
+    expect text_of(tab, "#time") == time
+    wait(1s)
+  }
+}
+
+test "coins that are lost during a feast are owed in the next year" {
+  set_time_limit(120s)
+  tab = open_isle(:cove)
+  play_on_page(tab, in_seconds([(0, 4), (6.5, 8)]), 0, seconds(9))
+  expect text_of(tab, "#owed") == "0 still owed of 1,000"
+  wait(1s)
+  expect text_of(tab, ".demand h2").starts_with("Year 2")
+  expect text_of(tab, "#owed") == "1,502 owed, with losses"
+  expect accounts(tab) == ["998", "342", "1,340"]
 }
 
 test "gold in the south-east leans the island that way, and lifts the far doors" {

@@ -1,7 +1,8 @@
 // These read pixels back from the scene and the map, at places that were worked out by hand.
 import test_tabs { becomes_true, css, wait }
 import ./readback { is_foam, is_gold, is_grass, is_water, map_at, scene_at }
-import ./tabs { coins, open_game, open_isle, pour_for, text_of }
+import ./rules/players { in_seconds, seconds }
+import ./tabs { coins, open_game, open_isle, play_on_page, pour_for, text_of }
 
 with test_tabs
 
@@ -56,4 +57,16 @@ test "coins that slide into the bay are counted as lost, and are still owed" {
   totals = coins(tab)
   expect totals.lost > 0 and totals.fortune + totals.lost == 300 and totals.poured == 300
   expect text_of(tab, "#owed b") == (700 + totals.lost).with_commas()
+}
+
+test "the Fisher's tag turns from dark to amber to red as the door sinks" {
+  set_time_limit(120s)
+  (tab, holds) = (open_isle(:holm), in_seconds([(0, 100)]))
+  for (from, to, danger, height) in [
+    (0.0, 8.0, "safe", 94), (8.0, 8.5, "near", 85), (8.5, 14.5, "near", 43),
+    (14.5, 15.0, "lapping", 36),
+  ] {
+    play_on_page(tab, holds, seconds(from), seconds(to))
+    expect tab.texts(css(".door-{danger}")).has("Fisher {height} cm")
+  }
 }

@@ -3,11 +3,24 @@ import ./rules/players { Victim }
 
 expect [-5, 0, 1, 10_000, 10_001].map(centimeters_dry) == [0, 0, 1, 1, 2]
 expect [0, 1, 7].map(door_height) == ["Flooded", "1 cm", "7 cm"]
+expect [91, 90, 41, 40, 1, 0].map(danger) == [:safe, :near, :near, :lapping, :lapping, :flooded]
 expect direction(Point { x: -0.1, y: -5.0 }) == "north"
 expect direction(Point { x: -4.0, y: 5.0 }) == "south-west"
 expect tax(1) == "A tax on hearths" and tax(12) == tax(1)
 expect still_owed(1500, 1500) == "still owed of 1,500"
 expect still_owed(1501, 1500) == "owed, with losses"
+
+test "the duke's epithet goes by his fortune" {
+  (least, most, name) = each(
+    (0, 7_499, "Damp"),
+    (7_500, 13_499, "Lopsided"),
+    (13_500, 21_999, "Solvent"),
+    (22_000, 29_999, "Buoyant"),
+    (30_000, 34_999, "Level-Headed"),
+    (35_000, 1_000_000, "Nearly Unsinkable"),
+  )
+  expect epithet(least) == "Duke Osric the {name}" and epithet(most) == epithet(least)
+}
 
 test "the map's caption gives the fortune, and not all that was poured or demanded" {
   reign = Victim.chandler.play_out(_ => {})
