@@ -8,23 +8,16 @@ import ./isle_picker { IslePicker }
 import ./paint/chart
 import ./paint/sheet
 import ./panels { Accounts }
-import ./presses
+import ./presses/waits
 import ./rules/ledger
 import ./words
 
 // The map has twice as many pixels as it needs, so that it's sharp on any screen and when saved.
 const map_scale = 2.0
 
-// Any button may come up under a thumb that's still tapping to pour, so they all wait for a lull.
 pub view Ending() {
-  var is_ready = presses.is_lulled
   live fortune = game.reign.hoard.fortune()
   live doors = words.flooded_doors(game.reign)
-
-  task get_ready {
-    await until presses.is_lulled
-    @is_ready = true
-  }
 
   <div class="ending">
     <canvas
@@ -43,14 +36,14 @@ pub view Ending() {
       <Accounts hoard={game.reign.hoard}/>
       if game.is_best_yet { <p id="record">"Your best yet on {game.isle.title}!"</p> }
       <div class="row">
-        <button class="primary" disabled={not @is_ready} on.click={game.choose(game.isle)}>
+        <button class="primary" disabled={not waits.is_map_ready} on.click={game.choose(game.isle)}>
           "Reign again"
         </button>
-        <button disabled={not @is_ready} on.click={await save_map()}>
+        <button disabled={not waits.is_map_ready} on.click={await save_map()}>
           <Icon name={icons.download}/>"Save the map"
         </button>
       </div>
-      <IslePicker is_ready={@is_ready}/>
+      <IslePicker is_ready={waits.is_map_ready}/>
       <Ledger/>
     </section>
   </div>

@@ -1,5 +1,6 @@
 // The game's state, and the clock that drives it.
 import ./presses
+import ./presses/waits
 import ./rules/isles { Isle }
 import ./rules/reign { Events, Reign, ticks_per_second }
 import ./saved
@@ -9,9 +10,6 @@ const longest_frame_seconds = 0.25
 
 // The news tells of the coins that came back for this long.
 const telling_ticks = 3 * ticks_per_second
-
-// The second half of a double tap is over within this long.
-const double_tap_ticks = ticks_per_second / 2
 
 // Something that can hold the chute open. Several may at once, and it shuts when the last lets go.
 pub type Grip = key(Text) | pointer(Int)
@@ -34,10 +32,7 @@ var spare_ticks = 0.0
 
 var ticks_since_taking_back = 0
 
-// A finger or the mouse holds the chute only once this many more ticks have begun.
-var pointer_delay = 0
-
-pub live is_held = @grips.any(grip => grip is :key(_) or @pointer_delay == 0)
+pub live is_held = @grips.any(grip => grip is :key(_) or waits.can_pointers_pour)
 pub live is_pouring = not @is_paused and @reign.flow(@is_held) > 0
 
 // Whether the button counts as held in the next tick.
@@ -65,6 +60,7 @@ pub fn choose(chosen: Isle) {
   } else {
     pause()
     @proposed_isle = chosen
+    waits.start_question_wait()
   }
 }
 
@@ -91,7 +87,7 @@ pub fn pause() {
 // No time passes while the page asks. If a tap led here, it may be the first half of a double one.
 pub fn resume() {
   @is_paused = @proposed_isle is not none
-  @pointer_delay = if presses.was_last_a_tap { double_tap_ticks + 1 } else { 0 }
+  waits.start_pouring_wait()
   presses.forget_tab()
 }
 
@@ -122,7 +118,7 @@ pub fn advance(seconds: F64) -> List<Events> {
   @spare_ticks += min(seconds, longest_frame_seconds) * F64(ticks_per_second)
   while @spare_ticks >= 1.0 {
     @spare_ticks -= 1.0
-    if @pointer_delay > 0 { @pointer_delay -= 1 }
+    waits.begin_tick()
     happened.push(@reign.tick(@is_pressed))
     @was_opened = false
     @ticks_since_taking_back += 1
