@@ -133,8 +133,7 @@ The sounds run during the tests, but nothing checks how they sound. On a touch s
 | rules/ | The island, the hoard, balance, slides, bargains, the last pour, the waterline and the reign. It has no vars or views |
 | paint/ | The scene and the final map. hidden.stet shows the waterline and a flooded door through the gold. labels.stet finds room for the map's labels. balloon.stet is the duke's, and prizes.stet has the cottagers' |
 | game.stet, saved.stet | The page's state, and what's kept between visits |
-| presses/waits.stet | The three waits that keep a stray tap from doing harm |
-| presses.stet | Hears Tab, for Space |
+| presses/ | What a press does. grips.stet has what holds the chute, keys.stet each key, and waits.stet the three waits |
 | The rest | The views, their words and the sounds |
 
 The page uses Stet's look, icons, dialog, shortcuts, tooltips and data table. It leaves three parts that might have fitted. Toasts stay for a set time, whereas the news line, which also tells of a take-back, and the bargain's card have to follow the game's clock, and stop with it. Shortcuts hear only a key going down, so Space, which has to be held, has its own handlers. The dialog's ready-made `confirm` can't hold back its button or hear a held key, so the question is drawn in its `AlertDialog`.

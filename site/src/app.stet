@@ -4,22 +4,25 @@ import ./game
 import ./giving_up { Question }
 import ./menu { Menu, Toolbar }
 import ./panels { Accounts, Demand, Level, News, Offer }
+import ./presses/keys
 import ./stage { Stage }
 
 // A reign is replaced only by a choice that costs nothing, or by a yes to the question.
 claim never uses game.start except [game.choose, game.give_up]
 
 view Page() {
-  <main class="light" on.keydown={press_key(event)} on.keyup={controls.release_key(event)}>
+  <main
+    class="light"
+    on.keydown={
+      keys.pour_on_space(event)
+      keys.run_shortcut(event)
+    }
+    on.keyup={keys.release_chute(event)}
+  >
     if game.shows_map { <Ending/> } else { <Play/> }
     if game.is_paused { <Menu/> }
     if game.proposed_isle is some(isle) { <Question isle={isle}/> }
   </main>
-}
-
-fn press_key(event: KeyEvent) {
-  controls.press_key(event)
-  menu.press_key(event)
 }
 
 view Play() {

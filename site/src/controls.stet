@@ -1,40 +1,14 @@
-// The ways to hold the chute open: Space, the button, or a press anywhere on the scene. Also the
-// button that takes a pour back.
+// The surface and the button that pour, and the button that takes a pour back.
 import icons { Icon }
 import ./game
-import ./presses
-
-// A key that's let go in another window is never reported, and the duke shouldn't pour unwatched.
-task stop_on_leaving {
-  loop {
-    await Window.wait_for(["blur", "visibilitychange"])
-    if game.reign.phase == :waiting { game.let_go_of_all() } else { game.pause() }
-  }
-}
-
-pub fn press_key(event: KeyEvent) {
-  if event.key != " " { return }
-
-  if not game.shows_map {
-    hold_key(event)
-  } else if event.repeat {
-    // A key that's still down from the flood would scroll the map away.
-    event.prevent_default()
-  }
-}
-
-pub fn release_key(event: KeyEvent) { game.let_go(:key(event.key)) }
-
-fn hold_key(event: KeyEvent) {
-  event.prevent_default()
-  game.hold(:key(event.key))
-}
+import ./presses/grips
+import ./presses/keys
 
 fn press(event: PointerEvent) {
-  if event.button == 0 { game.hold(:pointer(event.id)) }
+  if event.button == 0 { grips.hold(:pointer(event.id)) }
 }
 
-fn release(event: PointerEvent) { game.let_go(:pointer(event.id)) }
+fn release(event: PointerEvent) { grips.let_go(:pointer(event.id)) }
 
 // The empty on.pointermove makes this follow a pointer that's dragged away, and hear it let go.
 pub view PourSurface(children: view(), ...div) {
@@ -53,7 +27,11 @@ pub view PourSurface(children: view(), ...div) {
 
 pub view PourButton() {
   <PourSurface class="lever">
-    <button class="plain pour" aria-pressed={game.is_held} on.keydown.enter={hold_key(event)}>
+    <button
+      class="plain pour"
+      aria-pressed={grips.is_held}
+      on.keydown.enter={keys.hold_chute(event)}
+    >
       <small>"Hold to "</small>
       "pour"
     </button>
@@ -70,14 +48,8 @@ pub view TakeBackButton() {
     on.click={game.take_back()}
     on.mousedown.prevent={}
     on.contextmenu.prevent={}
-    on.keydown={keep_space(event)}
+    on.keydown={keys.keep_space_for_button(event)}
   >
     <Icon name={icons.undo_2}/>"Take back"
   </button>
-}
-
-// Once Tab has brought the focus to a button, a new press of Space presses it and doesn't pour.
-pub fn keep_space(event: KeyEvent) {
-  is_still_pouring = event.repeat and game.is_held
-  if event.key == " " and presses.has_tabbed and not is_still_pouring { event.stop_propagation() }
 }

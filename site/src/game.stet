@@ -1,5 +1,6 @@
 // The game's state, and the clock that drives it.
-import ./presses
+import ./presses/grips
+import ./presses/keys
 import ./presses/waits
 import ./rules/isles { Isle }
 import ./rules/reign { Events, Reign, ticks_per_second }
@@ -11,34 +12,22 @@ const longest_frame_seconds = 0.25
 // The news tells of the coins that came back for this long.
 const telling_ticks = 3 * ticks_per_second
 
-// Something that can hold the chute open. Several may at once, and it shuts when the last lets go.
-pub type Grip = key(Text) | pointer(Int)
-
 pub var isle = Isle.holm
 pub var reign = Reign(Isle.holm.island())
 pub var is_paused = false
 pub var shows_map = false
 pub var is_best_yet = false
-var grips: List<Grip> = []
 
 // The isle that was chosen, while the page asks whether to give up the reign for it.
 pub var proposed_isle: Isle? = none
-
-// A press that opens the chute still pours if it's over before the next tick.
-var was_opened = false
 
 // The part of a tick that has passed since the last whole one.
 var spare_ticks = 0.0
 
 var ticks_since_taking_back = 0
 
-pub live is_held = @grips.any(grip => grip is :key(_) or waits.can_pointers_pour)
-pub live is_pouring = not @is_paused and @reign.flow(@is_held) > 0
-
-// Whether the button counts as held in the next tick.
-live is_pressed = @is_held or @was_opened
-
-pub live can_take_back = not @is_paused and @reign.can_take_back(@is_pressed)
+pub live is_pouring = not @is_paused and @reign.flow(grips.is_held) > 0
+pub live can_take_back = not @is_paused and @reign.can_take_back(grips.is_pressed)
 pub live has_just_taken_back = @reign.taken_back > 0 and @ticks_since_taking_back < telling_ticks
 
 // The flood stays on the screen for a moment, so that the player sees where it happened.
@@ -49,6 +38,14 @@ task finish_reign {
   saved.record(@isle, @reign.hoard.fortune())
   await sleep(3s)
   @shows_map = true
+}
+
+// A key that's let go in another window is never reported, and the duke shouldn't pour unwatched.
+task stop_on_leaving {
+  loop {
+    await Window.wait_for(["blur", "visibilitychange"])
+    if @reign.phase == :waiting { grips.let_go_of_all() } else { pause() }
+  }
 }
 
 // Begins a new reign, unless that would cost the player this one. Then it only asks.
@@ -75,38 +72,30 @@ fn start(chosen: Isle) {
   @proposed_isle = none
   @reign = Reign(chosen.island())
   @shows_map = false
-  let_go_of_all()
-  resume()
+  grips.let_go_of_all()
+  begin_play()
 }
 
 pub fn pause() {
   @is_paused = @reign.phase != :ended
-  let_go_of_all()
+  grips.let_go_of_all()
 }
 
-// No time passes while the page asks. If a tap led here, it may be the first half of a double one.
-pub fn resume() {
-  @is_paused = @proposed_isle is not none
+// No time may pass while the page asks whether to give up the reign.
+pub fn resume_unless_asking() {
+  if @proposed_isle is none { begin_play() }
+}
+
+// Hands the player a new reign or a paused one, with the controls set for pouring.
+fn begin_play() {
+  @is_paused = false
   waits.start_pouring_wait()
-  presses.forget_tab()
-}
-
-pub fn hold(take grip: Grip) {
-  was_held = @is_held
-  @grips.push_unique(grip)
-  if @is_held and not was_held { @was_opened = true }
-}
-
-pub fn let_go(grip: Grip) { @grips.retain(other => other != grip) }
-
-pub fn let_go_of_all() {
-  @grips.clear()
-  @was_opened = false
+  keys.give_space_to_chute()
 }
 
 pub fn take_back() {
   if not @can_take_back { return }
-  @reign.take_back(@is_pressed)
+  @reign.take_back(grips.is_pressed)
   @ticks_since_taking_back = 0
 }
 
@@ -118,9 +107,8 @@ pub fn advance(seconds: F64) -> List<Events> {
   @spare_ticks += min(seconds, longest_frame_seconds) * F64(ticks_per_second)
   while @spare_ticks >= 1.0 {
     @spare_ticks -= 1.0
-    waits.begin_tick()
-    happened.push(@reign.tick(@is_pressed))
-    @was_opened = false
+    is_pressed = grips.begin_tick()
+    happened.push(@reign.tick(is_pressed))
     @ticks_since_taking_back += 1
   }
 

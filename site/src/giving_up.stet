@@ -1,6 +1,7 @@
 // The question that's asked before a reign is given up.
 import widgets/dialog
 import ./game
+import ./presses/keys
 import ./presses/waits
 import ./rules/isles { Isle }
 
@@ -13,7 +14,7 @@ pub view Question(isle: Isle) {
     aria-describedby="stakes"
     on.close={game.keep_reign()}
     on.pointerdown={waits.hear_press_on_question()}
-    on.keydown={ignore_if_held(event)}
+    on.keydown={keys.ignore_if_held(event)}
   >
     <div class="stack">
       // The heading takes the focus, so that letting go of Space doesn't press a button.
@@ -29,9 +30,4 @@ pub view Question(isle: Isle) {
       </div>
     </div>
   </dialog.AlertDialog>
-}
-
-// A key that's still down from pouring or choosing isn't an answer, wherever the focus goes.
-fn ignore_if_held(event: KeyEvent) {
-  if event.repeat and event.key is " " | "Enter" { event.prevent_default() }
 }

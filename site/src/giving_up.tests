@@ -180,7 +180,7 @@ test "a double tap on an isle doesn't give up the reign" {
   expect accounts(tab) == ["300", "0", "300"]
 }
 
-const keys = ["space", "enter", "tab", "escape", "p"]
+const flurry_keys = ["space", "enter", "tab", "escape", "p"]
 
 // In some window or other, any button may come up under a thumb, so this aims at all of them.
 test "no flurry of taps and keys loses a reign" {
@@ -196,7 +196,7 @@ test "no flurry of taps and keys loses a reign" {
   tab.click("Pause")
   tab.tap(css("#isle-{Isle.all[dice.below(Isle.all.size)].name}"))
   for _ in 0..16 {
-    for _ in 0..dice.below(3) { tab.press(keys[dice.below(keys.size)]) }
+    for _ in 0..dice.below(3) { tab.press(flurry_keys[dice.below(flurry_keys.size)]) }
 
     // Half a second is the longest that a double tap takes.
     buttons = tab.bounding_boxes(css("{front(tab)} button"))

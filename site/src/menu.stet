@@ -1,36 +1,15 @@
-// The toolbar, its shortcuts, and the dialog that pauses the game and explains it.
+// The toolbar, and the dialog that pauses the game and explains it.
 import icons { Icon }
 import widgets/dialog
-import widgets/shortcuts { Command }
+import widgets/shortcuts
 import widgets/tooltips
-import ./controls
 import ./game
 import ./isle_picker { IslePicker }
-import ./saved
+import ./presses/keys
 import ./sound { MuteButton }
 
-type Action = take_back | pause | mute
-
-live commands = [
-  Command { id: Action.take_back, label: "Take back your last pour", keys: "z" },
-  Command { id: Action.pause, label: "Pause or carry on", keys: "p" },
-  Command { id: Action.mute, label: "Mute or unmute", keys: "m" },
-]
-
-var listener = shortcuts.Listener()
-
-pub fn press_key(event: KeyEvent) {
-  if event.repeat { return }
-  chosen = @listener.press(event, @commands) else return
-  match chosen {
-    :take_back => game.take_back()
-    :pause => if game.is_paused { game.resume() } else { game.pause() }
-    :mute => saved.toggle_sound()
-  }
-}
-
 pub view Toolbar() {
-  <div class="tools" on.keydown={controls.keep_space(event)}>
+  <div class="tools" on.keydown={keys.keep_space_for_button(event)}>
     <button disabled={game.reign.phase == :ended} on.click={game.pause()}>
       if game.reign.phase == :waiting {
         <Icon name={icons.map}/>"Rules & isles"
@@ -47,8 +26,8 @@ pub view Menu() {
   <dialog.Dialog
     class="scroll"
     aria-label="Paused"
-    on.close={game.resume()}
-    on.keydown={press_key(event)}
+    on.close={game.resume_unless_asking()}
+    on.keydown={keys.run_shortcut(event)}
   >
     <div class="stack">
       // The heading takes the focus, so that letting go of Space doesn't press a button.
@@ -77,11 +56,11 @@ pub view Menu() {
           " all reign, by as much as those coins would weigh on its doorstep. You keep the coins, but the far side goes down."
         </li>
       </ul>
-      <shortcuts.Sheet class="wide-only" commands={@commands}/>
+      <shortcuts.Sheet class="wide-only" commands={keys.commands}/>
       <div class="choices">
         <IslePicker/>
         <div class="way-back">
-          <button class="primary" on.click={game.resume()}>"Carry on"</button>
+          <button class="primary" on.click={game.resume_unless_asking()}>"Carry on"</button>
         </div>
       </div>
     </div>

@@ -2,6 +2,7 @@
 import browser
 import icons { Icon }
 import ./game
+import ./presses/grips
 import ./saved
 import ./words
 
@@ -15,7 +16,7 @@ live is_door_in_danger = game.reign.island.cottages.any(cottage => {
 
 // A browser allows sound only after a press, and a phone may suspend it again at any time.
 task wake {
-  run while game.is_held
+  run while grips.is_held
 
   if @audio is none and window.supports("AudioContext") { @audio = AudioContext() }
   context = @audio else return

@@ -30,7 +30,7 @@ pub fn start_pouring_wait() {
   @ticks_until_pouring = if @was_last_a_tap { double_tap_ticks + 1 } else { 0 }
 }
 
-pub fn begin_tick() {
+pub fn count_tick() {
   if @ticks_until_pouring > 0 { @ticks_until_pouring -= 1 }
 }
 

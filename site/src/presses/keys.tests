@@ -1,6 +1,6 @@
 // Space presses a button that Tab has reached, and otherwise pours.
 import test_tabs { BrowserTab, css, role, wait }
-import ./tabs { accounts, coins, open_game, open_isle, pour_for, text_of }
+import ../tabs { accounts, coins, open_game, open_isle, pour_for, text_of }
 
 with test_tabs
 

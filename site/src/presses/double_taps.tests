@@ -1,7 +1,7 @@
 // The second half of a double tap on a button that starts the play pours nothing.
 import random
 import test_tabs { BoundingBox, BrowserTab, css, wait }
-import ./tabs {
+import ../tabs {
   Pointer, accounts, coins, flood, lift, open_game, open_isle, pour_for, press_on, restore_size,
   shrink, tap_on, text_of,
 }

@@ -1,7 +1,7 @@
 // Tapping that carries on from a flood never costs the final map.
 import random
 import test_tabs { BrowserTab, css, role, wait }
-import ./tabs {
+import ../tabs {
   Pointer, accounts, flood, lift, open_isle, pour_for, press_on, restore_size, shrink, tap_on,
 }
 

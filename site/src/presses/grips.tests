@@ -1,11 +1,11 @@
 // What holds the chute open, and what shuts it.
 import random
 import test_tabs { BrowserTab, css, open_tab, role, wait }
-import ./tabs { accounts, open_game, text_of }
+import ../tabs { accounts, open_game, text_of }
 
 with test_tabs
 
-fn is_held(tab: BrowserTab) -> Bool { tab.attribute("Hold to pour", "aria-pressed") == "true" }
+fn looks_held(tab: BrowserTab) -> Bool { tab.attribute("Hold to pour", "aria-pressed") == "true" }
 
 test "the chute stays open until both the key and the pointer let go" {
   tab = open_tab("/")
@@ -13,27 +13,27 @@ test "the chute stays open until both the key and the pointer let go" {
   tab.hover("Hold to pour")
   tab.pointer_down()
   tab.key_up("space")
-  expect is_held(tab)
+  expect looks_held(tab)
   tab.point_at("Hold to pour", -300.0, -300.0)
   tab.pointer_up()
-  expect not is_held(tab)
+  expect not looks_held(tab)
 }
 
 test "an interrupted touch shuts the chute" {
   tab = open_tab("/")
   tab.finger_down(css("#scene"), 300.0, 300.0)
-  expect is_held(tab)
+  expect looks_held(tab)
   tab.cancel_touch()
-  expect not is_held(tab)
+  expect not looks_held(tab)
 }
 
 test "Enter holds the button down while it has the focus" {
   tab = open_game()
   tab.focus("Hold to pour")
   tab.key_down("enter")
-  expect is_held(tab)
+  expect looks_held(tab)
   tab.key_up("enter")
-  expect not is_held(tab)
+  expect not looks_held(tab)
 }
 
 test "pausing stops the clock and shuts the chute, even if the key is let go meanwhile" {
@@ -89,10 +89,10 @@ test "the chute pours while anything holds it, and once for a tap between ticks"
   var holders = List<Holder>(), poured = 0
   for _ in 0..6 {
     first = Move.press(Holder.all[dice.below(Holder.all.size)])
-    var was_opened = false
+    var has_opened = false
     for move in [first] + List.filled_by(dice.below(4), _ => moves[dice.below(moves.size)]) {
       if move is :press(holder) {
-        was_opened = was_opened or holders.is_empty()
+        has_opened = has_opened or holders.is_empty()
         press_with(tab, holder, holders.has(holder))
         holders.push_unique(holder)
       } else {
@@ -104,7 +104,7 @@ test "the chute pours while anything holds it, and once for a tap between ticks"
 
     // Half a second is fifteen ticks, of ten coins each.
     wait(500ms)
-    poured += if not holders.is_empty() { 150 } else if was_opened { 10 } else { 0 }
+    poured += if not holders.is_empty() { 150 } else if has_opened { 10 } else { 0 }
     expect accounts(tab)[2] == "{poured}"
   }
 }
