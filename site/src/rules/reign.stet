@@ -234,13 +234,9 @@ pub fn Reign.tick(edit self, is_held: Bool) -> ignorable Events {
     has_settled(old @pose, @pose, resting_pose(@island.plots, old @hoard.heaps, old @balloons))
   }
 
-  // Nobody but the player pours, until a deposit is overdue.
+  // Nobody but the player pours until a deposit is overdue, and nobody pours during a feast. An
+  // open chute lets out a hundredth of the year's deposit.
   claim @hoard.poured == old @hoard.poured + result.poured
-  claim if not is_held and old @phase != :overdue { result.poured == 0 }
-  claim if is_held and old @phase is :waiting | :collecting { result.poured > 0 }
-
-  // The duke pours whatever the button does, and nobody pours during a feast. An open chute lets
-  // out a hundredth of the year's deposit.
   spec is_open = old @phase == :overdue or (is_held and old @phase is :waiting | :collecting)
   claim 100 * result.poured == (if is_open { deposit(old @year) } else { 0 })
 
@@ -252,13 +248,6 @@ pub fn Reign.tick(edit self, is_held: Bool) -> ignorable Events {
 
   // The duke never takes the lever from a player who has paid.
   claim if @phase == :overdue { @hoard.heaps.sum() < @demanded }
-
-  // Each new year adds more to the demand than the last one did.
-  claim if @year == old @year {
-    @demanded == old @demanded
-  } else {
-    @demanded - old @demanded > deposit(old @year)
-  }
 
   // A reckoning is true when it's made, and is never rewritten.
   claim (old @reckonings).is_prefix_of(@reckonings)

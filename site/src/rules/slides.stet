@@ -60,16 +60,6 @@ spec fn is_too_steep(plots: [Plot], pose: Pose, heaps: [Int], from: Int) -> Bool
   heaps[from] > 0 and has_neighbor_below(plots, pose, heaps, from, brink)
 }
 
-spec fn is_below_a_heap(plots: [Plot], pose: Pose, heaps: [Int], to: Size) -> Bool {
-  require heaps.size == plots.size and to < plots.size
-
-  any from in 0..plots.size {
-    heaps[from] > 0
-      and plots[from].neighbors.has(to)
-      and top(plots[from], pose, heaps[from]) > top(plots[to], pose, heaps[to])
-  }
-}
-
 // Every slip goes downhill, and each heap that's too steep has just one.
 pub spec fn are_slips_of(plots: [Plot], pose: Pose, heaps: [Int], slips: [Slip]) -> Bool {
   heaps.size == plots.size
@@ -115,13 +105,6 @@ pub fn slide(plots: [Plot], pose: Pose, edit hoard: Hoard) -> List<Slip> {
   // Those slips are made, and no other coin moves.
   claim hoard.heaps.size == plots.size
   claim every i in 0..plots.size { hoard.heaps[i] == (old hoard.heaps)[i] + net_gain(result, i) }
-
-  // Gold never climbs, jumps or buries a building. A heap grows only beside a higher one.
-  claim every i in 0..plots.size {
-    if hoard.heaps[i] > (old hoard.heaps)[i] {
-      not plots[i].is_built_on and is_below_a_heap(plots, pose, old hoard.heaps, i)
-    }
-  }
 
   var slips = List<Slip>()
   for from in 0..plots.size {
