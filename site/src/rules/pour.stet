@@ -8,12 +8,17 @@ import ./slides { Slip, are_slips_of, is_safe, net_gain }
 // has taken. It ran for `ticks`, and `ticks_since` have passed since its last.
 pub data Pour { coins: Hoard, ticks: Int = 0, ticks_since: Int = 0, has_won: Bool = false }
 
-// These coins carry on the last pour if it ran in the tick before, and otherwise begin a new one.
-pub fn add_to_pour(edit last: Pour?, plots: Size, plot: Size, coins: Int) {
-  if last?.ticks_since != 0 { last = Pour { coins: Hoard(plots) } }
+// Counts one tick, whose coins land on `landing` if there are any. They add to the last pour if it
+// ran in the tick before, and otherwise begin a new one.
+pub fn count_tick(edit last: Pour?, plots: Size, landing: Size?, coins: Int) {
+  if landing is not none and last?.ticks_since != 0 { last = Pour { coins: Hoard(plots) } }
   if edit last is some(pour) {
-    pour.coins.pour(plot, coins)
-    pour.ticks += 1
+    if landing is some(plot) {
+      pour.coins.pour(plot, coins)
+      pour.ticks += 1
+    } else {
+      pour.ticks_since += 1
+    }
   }
 }
 
