@@ -1,5 +1,6 @@
 // Helpers for the tests that read pixels back.
 import test_tabs { BrowserTab, TestColor, css }
+import ./paint/shapes { Segment }
 import ./rules/balance { Pose }
 import ./rules/grid { Point }
 import ./rules/island { Island }
@@ -36,17 +37,15 @@ pub fn is_under_a_cottage(island: Island, spot: Point) -> Bool {
   })
 }
 
-pub type Segment = (Point, Point)
-
 pub fn shore_on_map(island: Island, pose: Pose) -> List<Segment> {
   waterline(island, pose).map(stretch => {
-    (on_map(stretch.from.point(island)), on_map(stretch.to.point(island)))
+    Segment { from: on_map(stretch.from.point(island)), to: on_map(stretch.to.point(island)) }
   })
 }
 
 // The spots along the last waterline where the map shows something else, but not a cottage.
 pub fn gaps_in_waterline(tab: BrowserTab, reign: Reign) -> List<Point> {
-  spots = shore_on_map(reign.island, reign.pose).map(((from, to)) => from.toward(to, 0.5))
+  spots = shore_on_map(reign.island, reign.pose).map(it => it.from.toward(it.to, 0.5))
   spots.filter(spot => {
     not is_under_a_cottage(reign.island, spot) and not is_waterline(map_at(tab, spot.x, spot.y))
   })
@@ -54,7 +53,7 @@ pub fn gaps_in_waterline(tab: BrowserTab, reign: Reign) -> List<Point> {
 
 pub fn distance_to(line: [Segment], place: Point) -> F64 {
   var shortest = F64.infinity()
-  for (from, to) in line {
+  for Segment { from, to } in line {
     (along, out) = (to.minus(from), place.minus(from))
     share = if from == to { 0.0 } else { dot(out, along) / dot(along, along) }
     shortest = min(shortest, from.toward(to, share.clamp(0.0, 1.0)).distance_to(place))

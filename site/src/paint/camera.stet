@@ -3,7 +3,9 @@
 import browser
 import ../rules/balance { Pose }
 import ../rules/grid { Point }
-import ../rules/island { Plot, meter }
+import ../rules/island { Island, Plot, meter }
+import ../rules/shore { Crossing }
+import ./shapes { Segment }
 
 pub const width = 1100.0
 pub const height = 800.0
@@ -40,6 +42,14 @@ pub fn project(point: Point, above_sea: F64) -> Point { middle.plus(offset(point
 
 pub fn ground_at(plot: Plot, pose: Pose) -> Point {
   project(plot.spot.point(), meters(pose.clearance(plot)))
+}
+
+pub fn on_sea(island: Island, crossing: Crossing) -> Point { project(crossing.point(island), 0.0) }
+
+// The waterline, as it lies in the picture.
+pub fn project_shore(island: Island, pose: Pose) -> List<Segment> {
+  shore.waterline(island, pose)
+    .map(it => Segment { from: on_sea(island, it.from), to: on_sea(island, it.to) })
 }
 
 // Whether a door is on the island's far side, where its tag goes above the cottage.

@@ -7,7 +7,8 @@ import ../rules/reign { Reign }
 import ../rules/shore
 import ../words
 import ./brush { Color, Pen, at, fill, line, outline, oval, placed, polygon, stroke }
-import ./labels { Area }
+import ./labels
+import ./shapes { Area, Segment }
 import ./sheet { ink, paper, write }
 
 const plot_width = 21.0
@@ -27,6 +28,12 @@ const legend_y = 756.0
 pub const room_for_labels = Area { left: 24.0, top: 84.0, right: 776.0, bottom: 740.0 }
 
 pub fn place(point: Point) -> Point { at(400.0, 416.0).plus(point.times(plot_width)) }
+
+// The waterline, as it lies on the map.
+fn place_shore(island: Island, pose: Pose) -> List<Segment> {
+  shore.waterline(island, pose)
+    .map(it => Segment { from: place(it.from.point(island)), to: place(it.to.point(island)) })
+}
 
 pub fn paint(pen: Pen, title: Str, reign: Reign) {
   claim any sheet.write(_, text, _, _, _, _) returned _ { text == words.map_caption(reign) }
@@ -126,9 +133,7 @@ fn trace_waterline(pen: Pen, island: Island, pose: Pose) {
   claim before shore.waterline(_, sea) { sea == pose }
 
   pen.begin_path()
-  for stretch in shore.waterline(island, pose) {
-    outline(pen, [place(stretch.from.point(island)), place(stretch.to.point(island))])
-  }
+  for it in place_shore(island, pose) { outline(pen, [it.from, it.to]) }
 }
 
 // A larger heap is a larger, brighter coin, and lies on top of the smaller ones.
@@ -166,13 +171,7 @@ fn paint_rings(pen: Pen, reign: Reign) {
 pub fn label_areas(reign: Reign) -> List<Area> {
   island = reign.island
   var obstacles: List<Area> = [sheet.compass_area, Area.around(place(at(0.0, 0.0)), 42.0, 42.0)]
-  for stretch in shore.waterline(island, reign.pose) {
-    (from, to) = (place(stretch.from.point(island)), place(stretch.to.point(island)))
-    (across, down) = ((to.x - from.x).abs(), (to.y - from.y).abs())
-    obstacles.push(
-      Area.around(from.toward(to, 0.5), across + waterline_width, down + waterline_width)
-    )
-  }
+  for it in place_shore(island, reign.pose) { obstacles.push(it.area(waterline_width)) }
 
   for plot, coins in reign.hoard.heaps {
     across = 2.0 * heap_radius(coins) + 1.0

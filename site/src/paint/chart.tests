@@ -1,7 +1,7 @@
 // Reads the final map back, and compares it with the same reign played on the rules alone.
 import test_tabs { BrowserTab, TestColor, wait }
 import ../readback {
-  Segment, distance_to, gaps_in_waterline, is_by_a_cottage, is_gold, is_waterline, map_at, on_map,
+  distance_to, gaps_in_waterline, is_by_a_cottage, is_gold, is_waterline, map_at, on_map,
   shore_on_map,
 }
 import ../rules/isles { Isle }
@@ -30,7 +30,7 @@ test "a heap at the water's edge doesn't hide the last waterline" {
 
   plot = 807
   heap = on_map(reign.island.point(plot))
-  ends = shore_on_map(reign.island, reign.pose).flat_map(((from, to)) => [from, to])
+  ends = shore_on_map(reign.island, reign.pose).flat_map(it => [it.from, it.to])
   nearest = ends.sorted_by(end => end.distance_to(heap))[0]
   expect nearest.distance_to(heap) < radius_of(reign.hoard.heaps[plot]) - 2.5
   expect is_waterline(seen(tab, nearest))
@@ -52,7 +52,7 @@ test "the last waterline stays between the caption and the legend, however the i
   set_time_limit(120s)
   isle = Isle.all[each(0..Isle.all.size)]
   reign = play_toward(isle, 30.0 * F64(each(0..12)), each(30.0, 70.0, 130.0), _ => {})
-  for (from, to) in shore_on_map(reign.island, reign.pose) {
+  for Segment { from, to } in shore_on_map(reign.island, reign.pose) {
     expect min(from.y, to.y) - 2.0 > caption_y + 9.5 and max(from.y, to.y) + 2.0 < legend_y - 11.0
   }
 }
@@ -111,7 +111,7 @@ fn expect_shores(tab: BrowserTab, reign: Reign) {
     parts = clear_parts(reign, shores, year)
     expect parts.size >= 10
     for i in 0..10 {
-      (from, to) = parts[i * parts.size / 10]
+      Segment { from, to } = parts[i * parts.size / 10]
       middle = from.toward(to, 0.5)
       if year == 0 {
         expect is_ink(seen(tab, middle))
@@ -130,9 +130,9 @@ fn expect_shores(tab: BrowserTab, reign: Reign) {
 // The parts of one year's shore that nothing else is drawn over or beside.
 fn clear_parts(reign: Reign, shores: [List<Segment>], year: Int) -> List<Segment> {
   areas = label_areas(reign)
-  shores[year].filter(((from, to)) => {
-    middle = from.toward(to, 0.5)
-    from.distance_to(to) > 4.0
+  shores[year].filter(it => {
+    middle = it.from.toward(it.to, 0.5)
+    it.from.distance_to(it.to) > 4.0
       and not is_by_a_cottage(reign.island, middle)
       and not is_by_a_label(reign, areas, middle)
       and not is_by_a_heap(reign, middle)
@@ -146,7 +146,7 @@ fn is_by_a_label(reign: Reign, areas: [Area], spot: Point) -> Bool {
     home = on_map(reign.island.point(reign.island.cottages[i].door)).plus(at(0.0, -10.0))
     from_label = spot.minus(area.middle())
     (from_label.x.abs() < 46.0 and area.top - 2.0 < spot.y < area.bottom + 2.0)
-      or distance_to([(home, area.middle())], spot) < 6.0
+      or distance_to([Segment { from: home, to: area.middle() }], spot) < 6.0
   }
 }
 

@@ -7,7 +7,7 @@ import ./brush { Color, Pen, at, noise, stroke }
 import ./camera
 import ./gold
 import ./hidden
-import ./labels { Area }
+import ./shapes { Area }
 
 const most_at_once = 90
 

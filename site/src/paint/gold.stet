@@ -6,7 +6,7 @@ import ../rules/grid { Point }
 import ../rules/reign { Reign }
 import ./brush { Color, Pen, at, noise, oval }
 import ./camera
-import ./labels { Area }
+import ./shapes { Area }
 
 const coins_per_layer = 14.0
 const layer_height = 3.0

@@ -8,8 +8,7 @@ import ./brush { Pen, outline, placed, stroke }
 import ./camera
 import ./cottage
 import ./gold { Stack }
-import ./labels { Area }
-import ./land { Segment }
+import ./shapes { Area, Segment }
 
 // The coins can still be made out under both of these.
 const foam = "rgba(255, 255, 255, 0.45)"
@@ -17,20 +16,16 @@ const ink = "rgba(10, 58, 140, 0.75)"
 const foam_width = 8.0
 const dash_spacing = 13.0
 
-// Each of these has the area that it's painted in. A door's takes in the line on both its sides.
-type Stretch { ends: Segment, area: Area }
+// A door's area takes in the line on both its sides.
 type WetDoor { step: Point, facing: F64, area: Area, is_by_gold: Bool = false }
 
-pub type Hidden { line: List<Stretch>, doors: List<WetDoor>, lean: F64 }
+// Each segment of the line is kept with its area, since that's compared with every heap's.
+pub type Hidden { line: List<(Segment, Area)>, doors: List<WetDoor>, lean: F64 }
 
 pub fn Hidden.new(reign: Reign) -> Hidden {
   claim last shore.waterline(_, sea) returned _ and sea == reign.pose
 
-  line = land.waterline(reign.island, reign.pose).map(ends => Stretch {
-    ends,
-    area: Area.spanning([ends.from, ends.to], foam_width / 2.0, foam_width / 2.0),
-  })
-
+  line = camera.project_shore(reign.island, reign.pose).map(it => (it, it.area(foam_width)))
   Hidden { line, doors: wet_doors(reign), lean: camera.lean(reign.pose) }
 }
 
@@ -46,10 +41,14 @@ pub fn is_at_a_wet_door(reign: Reign, area: Area) -> Bool {
   wet_doors(reign).any(door => not door.area.misses(area))
 }
 
+fn Hidden.line_in(self, area: Area) -> List<Segment> {
+  @line.filter(((_, covered)) => not covered.misses(area)).map(((segment, _)) => segment)
+}
+
 // Paints on these stacks alone, so that a tree or a cottage in front of them can still cover it.
 pub fn Hidden.show_through(edit self, pen: Pen, stacks: [Stack]) {
   heap = gold.area_of(stacks)
-  line = @line.filter(it => not it.area.misses(heap)).map(it => it.ends)
+  line = @line_in(heap)
   if line.is_empty() and @doors.all(door => door.area.misses(heap)) { return }
 
   pen.save()
@@ -76,7 +75,7 @@ pub fn Hidden.show_through(edit self, pen: Pen, stacks: [Stack]) {
 pub fn Hidden.mark_steps(self, pen: Pen) {
   for door in @doors {
     if not door.is_by_gold { continue }
-    paint_dashes(pen, @line.filter(it => not it.area.misses(door.area)).map(it => it.ends))
+    paint_dashes(pen, @line_in(door.area))
   }
 }
 

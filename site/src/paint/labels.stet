@@ -1,5 +1,6 @@
 // Finds room on the map for the cottages' labels.
 import ../rules/grid { Point }
+import ./shapes { Area }
 
 // A label's room goes only by its lines, so that where it goes doesn't depend on the player's
 // fonts.
@@ -10,45 +11,6 @@ pub fn height(lines: Int) -> F64 { line_height * F64(lines) + 6.0 }
 
 // The bearings to try from a cottage. Straight below it and straight above it come first.
 const bearings = List.filled_by(36, i => 5.0 * F64(i)).flat_map(turn => [180.0 + turn, turn])
-
-pub data Area { left: F64, top: F64, right: F64, bottom: F64 }
-
-pub fn Area.around(middle: Point, across: F64, down: F64) -> Area {
-  Area {
-    left: middle.x - across / 2.0,
-    top: middle.y - down / 2.0,
-    right: middle.x + across / 2.0,
-    bottom: middle.y + down / 2.0,
-  }
-}
-
-// The least area that holds these points, with this much to spare beside, above and below them.
-pub fn Area.spanning(points: [Point], beside: F64, above: F64) -> Area {
-  far = F64.infinity()
-  var area = Area { left: far, top: far, right: -far, bottom: -far }
-  for point in points {
-    area = Area {
-      left: min(area.left, point.x - beside),
-      top: min(area.top, point.y - above),
-      right: max(area.right, point.x + beside),
-      bottom: max(area.bottom, point.y + above),
-    }
-  }
-
-  area
-}
-
-pub fn Area.middle(self) -> Point {
-  Point { x: (@left + @right) / 2.0, y: (@top + @bottom) / 2.0 }
-}
-
-fn Area.holds(self, inner: Area) -> Bool {
-  @left <= inner.left and inner.right <= @right and @top <= inner.top and inner.bottom <= @bottom
-}
-
-pub fn Area.misses(self, other: Area) -> Bool {
-  @right < other.left or other.right < @left or @bottom < other.top or other.bottom < @top
-}
 
 // A label's area for each cottage, as near to it as there's room. `lines` has each one's length.
 pub fn lay_out(room: Area, cottages: [Area], lines: [Int], obstacles: [Area]) -> List<Area> {

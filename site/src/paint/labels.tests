@@ -5,6 +5,7 @@ import ../rules/players { Player, play_out, play_toward }
 import ../rules/reign { Reign }
 import ./brush { at }
 import ./chart
+import ./shapes { Segment }
 import ./sheet
 
 test "every label is clear and by its own cottage, whichever way the island was tipped" {
@@ -63,7 +64,7 @@ fn expect_clear(reign: Reign) {
     expect gap(area, at(712.0, 108.0)) > 46.0 and gap(area, at(712.0, 50.0)) > 12.0
     expect gap(area, on_map(at(0.0, 0.0))) > 20.0
 
-    for (from, to) in shore_on_map(island, reign.pose) {
+    for Segment { from, to } in shore_on_map(island, reign.pose) {
       expect every tenth in 0..=10 { gap(area, from.toward(to, F64(tenth) / 10.0)) > 2.0 }
     }
 
@@ -83,7 +84,7 @@ fn expect_clear(reign: Reign) {
       // Its own cottage is much the nearest, and the way there passes no other cottage or label.
       door_level = area.middle().plus(at(0.0, 10.0))
       expect 1.8 * door_level.distance_to(doors[i]) < door_level.distance_to(door)
-      expect distance_to([(doors[i], area.middle())], door) > 40.0
+      expect distance_to([Segment { from: doors[i], to: area.middle() }], door) > 40.0
       expect every tenth in 0..=10 {
         gap(areas[j], doors[i].toward(area.middle(), F64(tenth) / 10.0)) > 0.0
       }

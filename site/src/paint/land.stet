@@ -3,9 +3,9 @@ import browser
 import ../rules/balance { Pose }
 import ../rules/grid { Point }
 import ../rules/island { Facet, Island }
-import ../rules/shore { Crossing }
+import ../rules/shore
 import ./brush { Color, Pen, at, noise, outline, polygon, stroke }
-import ./camera { ground_at, meters, project }
+import ./camera { ground_at, meters, on_sea, project }
 
 const sand = Color(238.0, 216.0, 160.0)
 const meadow = Color(134.0, 186.0, 92.0)
@@ -175,15 +175,5 @@ fn trace_waterline(pen: Pen, island: Island, pose: Pose) {
   claim before shore.waterline(_, sea) { sea == pose }
 
   pen.begin_path()
-  for it in waterline(island, pose) { outline(pen, [it.from, it.to]) }
+  for it in camera.project_shore(island, pose) { outline(pen, [it.from, it.to]) }
 }
-
-// A stretch of the waterline, as it lies in the picture.
-pub data Segment { from: Point, to: Point }
-
-pub fn waterline(island: Island, pose: Pose) -> List<Segment> {
-  shore.waterline(island, pose)
-    .map(it => Segment { from: on_sea(island, it.from), to: on_sea(island, it.to) })
-}
-
-fn on_sea(island: Island, crossing: Crossing) -> Point { project(crossing.point(island), 0.0) }

@@ -2,7 +2,7 @@
 import browser
 import ../rules/grid { Point }
 import ./brush { Pen, at, line, placed, polygon }
-import ./labels { Area }
+import ./shapes { Area }
 
 pub const size = 800.0
 pub const paper = "#f7ecd0"
