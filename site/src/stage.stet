@@ -2,8 +2,8 @@
 import browser
 import ./canvases
 import ./game
-import ./paint/balloon
 import ./paint/camera { is_far }
+import ./paint/dukes_balloon
 import ./paint/effects { Effects }
 import ./paint/scene { Scene }
 import ./rules/grid { Point }
@@ -64,7 +64,7 @@ fn animate(canvas: HTMLCanvasElement) {
     pen = camera.clear(canvas, pixels_across(canvas))
     scene.paint(pen, game.reign, now / 1000.0)
     effects.paint(pen, game.reign)
-    balloon.paint(pen, game.reign, game.chute_steps(), game.is_pouring, now / 1000.0)
+    dukes_balloon.paint(pen, game.reign, game.chute_steps(), game.is_pouring, now / 1000.0)
   }
 }
 

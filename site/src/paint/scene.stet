@@ -5,15 +5,15 @@ import ../rules/grid { Spot }
 import ../rules/island { Island, Plot, centimeter }
 import ../rules/reign { Reign }
 import ../words
-import ./effects
+import ./balloons
 import ./brush { Color, Pen, at, noise, placed }
 import ./camera
 import ./cottage
+import ./effects
 import ./field
 import ./gold { Stacks }
 import ./hidden { Hidden }
 import ./land { Land }
-import ./prizes
 import ./sea
 import ./village
 
@@ -65,7 +65,7 @@ pub fn Scene.paint(edit self, pen: Pen, reign: Reign, seconds: F64) {
   pen.save()
   spare_doors(pen, reign)
   field.paint(pen, reign)
-  prizes.paint(pen, reign, seconds)
+  balloons.paint(pen, reign, seconds)
   pen.restore()
 }
 

@@ -1,5 +1,5 @@
-// The cottagers' balloons. They're small, plain and violet, and have a string where the duke's has
-// a hopper.
+// Each `Balloon` that a cottager has won. They're small, plain and violet, and have a string where
+// the duke's has a hopper.
 import browser
 import ../rules/grid { Point }
 import ../rules/island { Cottage }

@@ -1,4 +1,4 @@
-// The tax collector's balloon, the chute that hangs from it, and the mark that it points at.
+// The duke's balloon, the chute that hangs from it, and the mark that it points at.
 import browser
 import math { tau }
 import ../rules/chute
@@ -13,7 +13,7 @@ const least_drop = 44.0
 
 // `steps` is how far the chute has flown, which may be between two ticks.
 pub fn paint(pen: Pen, reign: Reign, steps: F64, is_pouring: Bool, seconds: F64) {
-  // The tax collector makes off at the first wet door, so the balloon can't hide it.
+  // The balloon makes off at the first wet door, so that it can't hide it.
   if reign.phase == :ended { return }
 
   aim = chute.aim(steps)
