@@ -130,7 +130,7 @@ The sounds run during the tests, but nothing checks how they sound. On a touch s
 
 | In site/src | |
 |-|-|
-| rules/ | The island, the hoard, balance, slides, bargains, the last pour, the waterline and the reign, whose tick has a part in rules/reign/ for each of its sides. It has no vars or views |
+| rules/ | The island, the hoard, balance, slides, bargains, the last pour, the waterline, each door's state and the reign, whose tick has a part in rules/reign/ for each of its sides. It has no vars or views |
 | paint/ | The scene and the final map. hidden.stet shows the waterline and a flooded door through the gold. labels.stet finds room for the map's labels. shapes.stet has the areas and segments that they measure with. balloons.stet has the cottagers' balloons, and dukes_balloon.stet the duke's |
 | game.stet, saved.stet | The page's state, and what's kept between visits |
 | presses/ | What a press does. grips.stet has what holds the chute, keys.stet each key, and waits.stet the three waits |

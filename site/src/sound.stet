@@ -3,16 +3,15 @@ import browser
 import icons { Icon }
 import ./game
 import ./presses/grips
+import ./rules/doors
 import ./saved
-import ./words
 
 var audio: AudioContext? = none
 
 live is_playing = not game.is_paused and game.reign.phase is not :waiting | :ended
 
-live is_door_in_danger = game.reign.island.cottages.any(cottage => {
-  words.danger(words.centimeters_dry(game.reign.margin(cottage))) == :lapping
-})
+live is_door_in_danger =
+  game.reign.island.cottages.any(cottage => { doors.danger(game.reign, cottage) == :lapping })
 
 // A browser allows sound only after a press, and a phone may suspend it again at any time.
 task wake {

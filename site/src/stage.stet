@@ -6,6 +6,7 @@ import ./paint/camera { is_far }
 import ./paint/dukes_balloon
 import ./paint/effects { Effects }
 import ./paint/scene { Scene }
+import ./rules/doors
 import ./rules/grid { Point }
 import ./rules/island { Cottage }
 import ./words
@@ -26,12 +27,12 @@ pub view Stage() {
 }
 
 view DoorTag(cottage: Cottage) {
-  live centimeters = words.centimeters_dry(game.reign.margin(cottage))
+  live centimeters = doors.centimeters_dry(game.reign, cottage)
   live door = game.reign.island.point(cottage.door)
   live place = tag_place(@door)
 
   <li
-    class="door door-{words.danger(@centimeters).name}"
+    class="door door-{doors.danger(game.reign, cottage).name}"
     class.hanging={not is_far(@door)}
     style.left="{100.0 * @place.x / camera.width}%"
     style.top="{100.0 * @place.y / camera.height}%"

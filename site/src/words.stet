@@ -1,6 +1,6 @@
 // What the page says about a reign.
+import ./rules/doors
 import ./rules/grid { Point }
-import ./rules/island { centimeter }
 import ./rules/reign { Reign, deposit_for, ticks_per_second }
 
 const directions = [
@@ -12,24 +12,8 @@ const taxes = [
   "dry socks", "swimming",
 ]
 
-// This rounds up, so that a door is at 0 cm only once the sea has reached it.
-pub fn centimeters_dry(margin: Int) -> Int {
-  claim (result == 0) == (margin <= 0)
-
-  max(0, margin).ceil_div(centimeter)
-}
-
 pub fn door_height(centimeters: Int) -> Text {
   if centimeters == 0 { "Flooded" } else { "{centimeters} cm" }
-}
-
-pub type Danger = safe | near | lapping | flooded
-
-pub table danger(centimeters: Int) -> Danger {
-  0       => :flooded
-  1..=40  => :lapping
-  41..=90 => :near
-  else    => :safe
 }
 
 fn seconds_left(reign: Reign) -> Int { reign.ticks_left.ceil_div(ticks_per_second) }
@@ -56,8 +40,7 @@ pub fn direction(point: Point) -> Str {
 
 // Such as "the Fisher’s door", or several if the sea reached them together.
 pub fn flooded_doors(reign: Reign) -> Text {
-  flooded = reign.island.cottages.filter(cottage => reign.margin(cottage) <= 0)
-  flooded.map(cottage => "the {cottage.owner}’s door").join(" and ")
+  doors.flooded(reign).map(cottage => "the {cottage.owner}’s door").join(" and ")
 }
 
 pub fn advice(reign: Reign) -> Text {

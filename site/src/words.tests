@@ -1,9 +1,7 @@
 import ./rules/isles { Isle }
 import ./rules/players { Victim }
 
-expect [-5, 0, 1, 10_000, 10_001].map(centimeters_dry) == [0, 0, 1, 1, 2]
 expect [0, 1, 7].map(door_height) == ["Flooded", "1 cm", "7 cm"]
-expect [91, 90, 41, 40, 1, 0].map(danger) == [:safe, :near, :near, :lapping, :lapping, :flooded]
 expect direction(Point { x: -0.1, y: -5.0 }) == "north"
 expect direction(Point { x: -4.0, y: 5.0 }) == "south-west"
 expect tax(1) == "A tax on hearths" and tax(12) == tax(1)

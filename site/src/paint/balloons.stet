@@ -27,7 +27,7 @@ pub fn paint(pen: Pen, reign: Reign, seconds: F64) {
 // there. Then they're on its inland side, where no panel reaches.
 pub fn places(reign: Reign, cottage: Cottage) -> List<Point> {
   door = reign.island.point(cottage.door)
-  step = camera.ground_at(reign.island.plots[cottage.door], reign.pose)
+  step = camera.doorstep(reign, cottage)
   inland = inland_of(door)
   List.filled_by(reign.balloons_on(cottage).size, i => {
     (row, side) = (F64(i / 3), [0.0, 1.0, -1.0][i % 3])
@@ -48,7 +48,7 @@ fn inland_of(door: Point) -> F64 {
 // The strings are tied to the roof, or to the foot of a far cottage's back wall.
 fn knot(reign: Reign, cottage: Cottage) -> Point {
   door = reign.island.point(cottage.door)
-  step = camera.ground_at(reign.island.plots[cottage.door], reign.pose)
+  step = camera.doorstep(reign, cottage)
   roof = camera.offset(Point.at_bearing(cottage.facing, -0.8), 3.1)
   step.plus(if camera.is_far(door) { at(46.0 * inland_of(door), -14.0) } else { roof })
 }

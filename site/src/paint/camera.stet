@@ -3,7 +3,8 @@
 import browser
 import ../rules/balance { Pose }
 import ../rules/grid { Point }
-import ../rules/island { Island, Plot, meter }
+import ../rules/island { Cottage, Island, Plot, meter }
+import ../rules/reign { Reign }
 import ../rules/shore { Crossing }
 import ./shapes { Segment }
 
@@ -42,6 +43,11 @@ pub fn project(point: Point, above_sea: F64) -> Point { middle.plus(offset(point
 
 pub fn ground_at(plot: Plot, pose: Pose) -> Point {
   project(plot.spot.point(), meters(pose.clearance(plot)))
+}
+
+// The middle of a cottage's doorstep.
+pub fn doorstep(reign: Reign, cottage: Cottage) -> Point {
+  ground_at(reign.island.plots[cottage.door], reign.pose)
 }
 
 pub fn on_sea(island: Island, crossing: Crossing) -> Point { project(crossing.point(island), 0.0) }

@@ -1,6 +1,7 @@
 // The final map: the fortune and the waterline that ended the reign, seen from straight above.
 import browser
 import ../rules/balance { Pose }
+import ../rules/doors
 import ../rules/grid { Point }
 import ../rules/island { Cottage, Island, meter }
 import ../rules/reign { Reign }
@@ -160,8 +161,7 @@ fn ring_middle(island: Island, cottage: Cottage) -> Point {
 }
 
 fn paint_rings(pen: Pen, reign: Reign) {
-  for cottage in reign.island.cottages {
-    if reign.margin(cottage) > 0 { continue }
+  for cottage in doors.flooded(reign) {
     oval(pen, "#b02a2a22", ring_middle(reign.island, cottage), ring_radius, ring_radius)
     stroke(pen, crimson, 2.5)
   }
@@ -190,7 +190,7 @@ fn label_lines(reign: Reign, cottage: Cottage) -> Int {
 }
 
 fn cottage_area(reign: Reign, cottage: Cottage) -> Area {
-  if reign.margin(cottage) <= 0 {
+  if doors.is_flooded(reign, cottage) {
     across = 2.0 * ring_radius + 3.0
     Area.around(ring_middle(reign.island, cottage), across, across)
   } else {
@@ -234,7 +234,7 @@ fn paint_cottage(pen: Pen, reign: Reign, cottage: Cottage, label: Point) {
   }
 
   door = reign.island.point(cottage.door)
-  centimeters = words.centimeters_dry(reign.margin(cottage))
+  centimeters = doors.centimeters_dry(reign, cottage)
   color = if centimeters == 0 { crimson } else { ink }
   placed(pen, place(door), 0.0, () => {
     polygon(pen, paper, [at(-10.0, -14.0), at(-10.0, 0.0), at(10.0, 0.0), at(10.0, -14.0)])

@@ -1,6 +1,7 @@
 // What gold may stand in front of, but not hide: the waterline, and a flooded door. They show
 // through it, and the line is dashed there, as a hidden edge is in a drawing.
 import browser
+import ../rules/doors
 import ../rules/grid { Point }
 import ../rules/reign { Reign }
 import ../rules/shore
@@ -30,8 +31,8 @@ pub fn Hidden.new(reign: Reign) -> Hidden {
 }
 
 fn wet_doors(reign: Reign) -> List<WetDoor> {
-  reign.island.cottages.filter(home => reign.margin(home) <= 0).map(home => {
-    step = camera.ground_at(reign.island.plots[home.door], reign.pose)
+  doors.flooded(reign).map(home => {
+    step = camera.doorstep(reign, home)
     WetDoor { step, facing: home.facing, area: Area.around(step, 56.0, 56.0) }
   })
 }

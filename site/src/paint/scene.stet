@@ -1,10 +1,10 @@
 // Paints one frame of the game.
 import browser
 import math { tau }
+import ../rules/doors
 import ../rules/grid { Spot }
 import ../rules/island { Island, Plot, centimeter }
 import ../rules/reign { Reign }
-import ../words
 import ./balloons
 import ./brush { Color, Pen, at, noise, placed }
 import ./camera
@@ -74,7 +74,7 @@ fn spare_doors(pen: Pen, reign: Reign) {
   pen.begin_path()
   pen.rect(0, 0, camera.width, camera.height)
   for cottage in reign.island.cottages {
-    step = camera.ground_at(reign.island.plots[cottage.door], reign.pose)
+    step = camera.doorstep(reign, cottage)
     pen.move_to(step.x + 20.0, step.y - 8.0)
     pen.arc(step.x, step.y - 8.0, 20, 0, tau)
   }
@@ -98,7 +98,7 @@ fn paint_feature(pen: Pen, reign: Reign, plot: Plot, feature: Feature, seconds: 
 
 fn paint_household(pen: Pen, reign: Reign, number: Int, seconds: F64) {
   home = reign.island.cottages[number]
-  danger = words.danger(words.centimeters_dry(reign.margin(home)))
+  danger = doors.danger(reign, home)
   if danger == :flooded {
     for ring in [0.0, 0.33, 0.66] {
       effects.paint_ring(
