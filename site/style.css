@@ -1,3 +1,5 @@
+/* What every screen shares, and then the layout of a reign, which places the views of several files.
+   Each view's own look is in the .css file beside it. */
 @import "stet/look";
 
 @palette { color: #a32c2c; gray: warm }
@@ -54,7 +56,11 @@ button:disabled {
   --panels-below: 11rem;
   --panels-beside: 17.4rem;
   --zoom: 1;
-  --coin: 7.5rem;
+
+  /* The button that pours is a coin, which may shrink. Its place and "Take back" keep its full width. */
+  --full-coin: 7.5rem;
+  --coin: var(--full-coin);
+
   position: relative;
   display: grid;
   grid-template:
@@ -82,7 +88,11 @@ button:disabled {
   & > .take-back { grid-area: lever; position: absolute; right: 0; bottom: calc(var(--coin) + 1.2rem); pointer-events: auto; }
 }
 
-/* On an upright screen, the panels go above and below the island. */
+/* The layout above is for a laptop. The rules below fit it to other windows: upright ones, sideways
+   ones, narrow ones and large ones. Each group goes from its largest windows to its smallest, and
+   a later rule overrides an earlier one. */
+
+/* Any upright window, such as a phone's or a tablet's. The panels go above and below the island. */
 @media (orientation: portrait) {
   .play {
     grid-template:
@@ -99,23 +109,66 @@ button:disabled {
   }
 }
 
-@media (max-width: 34rem) {
+/* A short upright phone. The panels shrink. The narrower it is, the more lines the news and the
+   advice take below the island. */
+@media (orientation: portrait) and (height <= 45rem) {
+  .play {
+    --panels-above: 9.2rem;
+    --panels-below: clamp(8.5rem, 18rem - 40vw, 10rem);
+    --zoom: 0.75;
+  }
+}
+
+/* A sideways tablet, or a small window on a laptop. The panels shrink to fit the corners. */
+@media (orientation: landscape) and ((width <= 70rem) or (height <= 37rem)) {
+  .play {
+    --panels-above: 10rem;
+    --panels-beside: 14.6rem;
+    --zoom: 0.82;
+
+    & > .level { max-width: 19rem; }
+  }
+}
+
+/* A sideways phone. The panels shrink further. */
+@media (orientation: landscape) and ((width <= 56rem) or (height <= 34rem)) {
+  .play {
+    --panels-above: 8.2rem;
+    --panels-beside: 10.8rem;
+    --zoom: 0.68;
+    padding: 0.6rem;
+
+    & > .demand { width: 15rem; }
+    & > .level { gap: 0.5rem; max-width: 17.5rem; }
+    & > .level svg { width: 3rem; }
+    & .news p { font-size: 1rem; }
+  }
+}
+
+/* A sideways phone whose browser shows its bars. The coin shrinks, so that "Take back" has room
+   between it and the bargain's card. The advice narrows, since the near doors' tags come down
+   beside it. */
+@media (orientation: landscape) and (height < 20rem) {
+  .play {
+    --coin: 5.6rem;
+
+    & > .level { max-width: 15rem; }
+  }
+}
+
+/* Any narrow window, which is mostly an upright phone's. There's no room under the accounts, so the
+   bargain takes the title's place. */
+@media (width <= 34rem) {
   .play {
     & > h1 { max-width: calc(100vw - 13.5rem); font-size: 1.15rem; line-height: 1; white-space: normal; }
     & .accounts .fortune { flex-direction: column; align-items: end; gap: 0; }
-
-    /* There's no room under the accounts, so the bargain takes the title's place. */
     & > .bargain { grid-area: title; place-self: center start; width: 16rem; margin-block: -0.2rem; }
     &:has(.bargain) > h1 { opacity: 0; }
   }
 }
 
-@media (max-width: 22rem) and (height > 45rem) {
-  .play > .bargain { font-size: 0.75rem; }
-  .play > .bargain small { display: none; }
-}
-
-@media (max-width: 34rem) and (height > 45rem) {
+/* A tall upright phone. The panels keep their full size, so their words wrap or get smaller. */
+@media (width <= 34rem) and (height > 45rem) {
   .play {
     --panels-above: 14.5rem;
     --panels-below: 12.5rem;
@@ -129,53 +182,20 @@ button:disabled {
   }
 }
 
-/* The panels shrink and grow with the corners that they have to fit in. */
-@media (orientation: portrait) and (max-height: 45rem) {
-  /* The narrower the window, the more lines the news and the advice take. */
-  .play { --panels-above: 9.2rem; --panels-below: clamp(8.5rem, 18rem - 40vw, 10rem); --zoom: 0.75; }
-}
-
-@media (orientation: landscape) and ((max-width: 70rem) or (max-height: 37rem)) {
-  .play { --panels-above: 10rem; --panels-beside: 14.6rem; --zoom: 0.82; }
-  .play > .level { max-width: 19rem; }
-}
-
-@media (orientation: landscape) and ((max-width: 56rem) or (max-height: 34rem)) {
-  .play { --panels-above: 8.2rem; --panels-beside: 10.8rem; --zoom: 0.68; padding: 0.6rem; }
-  .play > .demand { width: 15rem; }
-  .play > .level { gap: 0.5rem; max-width: 17.5rem; }
-  .play > .level svg { width: 3rem; }
-  .play .news p { font-size: 1rem; }
-}
-
-/* The pour button shrinks, so that "Take back" has room between it and the bargain's card. The
-   advice narrows, since the near doors' tags come down beside it. */
-@media (orientation: landscape) and (height < 20rem) {
-  .play { --coin: 5.6rem; }
-  .play > .level { max-width: 15rem; }
-}
-
-@media (min-width: 100rem) and (min-height: 56rem) {
-  .play { --panels-above: 14.5rem; --panels-below: 13.5rem; --panels-beside: 21.4rem; --zoom: 1.25; }
-}
-
-.ledger {
-  border: 0;
-  background: none;
-
-  & :is(th, td) {
-    height: auto;
-    padding: 0.15rem 0.3rem;
-    border-color: #43291422;
-    background: none;
-    color: var(--ink);
-    font-size: 0.9rem;
+/* The narrowest of those phones. The bargain's card says less, to fit beside the toolbar. */
+@media (width <= 22rem) and (height > 45rem) {
+  .play {
+    & > .bargain { font-size: 0.75rem; }
+    & > .bargain small { display: none; }
   }
 }
 
-/* In a narrow ledger, a balloon's lift goes under its winner, and then the figures shrink. */
-.ledger td:last-child { white-space: normal; }
-
-@container (width < 20rem) {
-  .ledger :is(th, td) { padding-inline: 0.15rem; font-size: 0.78rem; }
+/* A large monitor. The panels grow with the corners. */
+@media (width >= 100rem) and (height >= 56rem) {
+  .play {
+    --panels-above: 14.5rem;
+    --panels-below: 13.5rem;
+    --panels-beside: 21.4rem;
+    --zoom: 1.25;
+  }
 }

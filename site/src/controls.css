@@ -6,14 +6,14 @@
   cursor: pointer;
 }
 
-/* The button is a large coin, which sinks while it's held. */
+/* The button is a large coin, which sinks while it's held. The layout in style.css gives its sizes. */
 .pour {
   display: grid;
   place-content: center;
   gap: 0;
   width: var(--coin);
   height: var(--coin);
-  margin-inline: calc((7.5rem - var(--coin)) / 2);
+  margin-inline: calc((var(--full-coin) - var(--coin)) / 2);
   border-radius: 50%;
   background: radial-gradient(circle at 35% 28%, #ffeda6, var(--gold) 55%, #e5a526);
   box-shadow: inset 0 0 0 0.4rem #ffe58a, inset 0 0 0 0.5rem #c98a1c, 0 0.5rem 0 #a56812, 0 0.9rem 1rem #04203c66;
@@ -47,7 +47,7 @@
   align-items: center;
   justify-content: center;
   gap: 0.3rem;
-  width: 7.5rem;
+  width: var(--full-coin);
   max-width: 100%;
   height: calc(2.75rem / var(--zoom));
   padding: 0;

@@ -44,6 +44,29 @@ button:not(.primary) {
   font-weight: 700;
 }
 
+/* The ledger's cells are made by the data table, and not by ending.stet, so they need :global. */
+.ledger {
+  border: 0;
+  background: none;
+}
+
+.ledger :global(:is(th, td)) {
+  height: auto;
+  padding: 0.15rem 0.3rem;
+  border-color: #43291422;
+  background: none;
+  color: var(--ink);
+  font-size: 0.9rem;
+}
+
+/* In a narrow ledger, a balloon's lift goes under its winner, and then the figures shrink. */
+.ledger :global(td:last-child) { white-space: normal; }
+
+@container (width < 20rem) {
+  .ledger :global(:is(th, td)) { padding-inline: 0.15rem; font-size: 0.78rem; }
+}
+
+/* A sideways window that's wide enough has the accounts beside the map, and not under it. */
 @media (orientation: landscape) and (min-width: 52rem), (min-aspect-ratio: 5 / 4) and (min-width: 34rem) {
   .ending { --beside-map: clamp(19rem, 45%, 27rem); }
   canvas { width: min(100% - var(--beside-map) - 1.5rem, 100dvh - 2rem, 60rem); }
